@@ -1,0 +1,1 @@
+// Predicts the fragments that enzymes cut from DNA, and picks enzymes that tell two designs apart.
