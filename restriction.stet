@@ -1,1 +1,5 @@
 // Predicts the fragments that enzymes cut from DNA, and picks enzymes that tell two designs apart.
+
+must only panic explicitly
+
+import ./src/dna
