@@ -3,3 +3,4 @@
 must only panic explicitly
 
 import ./src/dna
+import ./src/pattern

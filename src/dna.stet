@@ -2,6 +2,7 @@
 // the sequence spells.
 
 pub type Base = a | c | g | t
+pub type Strand = top | bottom
 pub type Topology = circular | linear
 
 // Returns the base that this one pairs with on the other strand.
@@ -62,3 +63,6 @@ export fn Dna.new(letters: Str, topology: Topology) -> Dna fails BadSequence {
 
 // Returns the number of base pairs.
 export fn Dna.length(self) -> Size { @bases.size }
+
+// Returns the top strand's base at a position, which on a ring may be past the starting point.
+pub spec fn Dna.base_at(self, position: Int) -> Base { @bases[position.floor_mod(@bases.size)] }
