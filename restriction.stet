@@ -2,5 +2,4 @@
 
 must only panic explicitly
 
-import ./src/dna
-import ./src/pattern
+import ./src/enzyme
