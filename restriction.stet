@@ -3,3 +3,4 @@
 must only panic explicitly
 
 import ./src/enzyme
+import ./src/fragments
