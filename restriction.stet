@@ -2,5 +2,5 @@
 
 must only panic explicitly
 
-import ./src/enzyme
+import ./src/catalog
 import ./src/fragments
