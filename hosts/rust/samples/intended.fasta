@@ -1,0 +1,13 @@
+>intended circular
+TTCACTGAGCGTGCCATGTCAGCATGCTAGCGTATCGCCCCCCAATGCCCCGCAATAGGGTAATTCGCCGACGAG
+TAAGCGTAGATTACACACCCAGGAAACGATCTAGACAGATTGAAATCCCCTTCATTATAGGTCGTGTAGCGCTAG
+GGATCCACAGTCACCTTTAAAGGAAGAATCAGAGGCAAGATCTACGTGGCGCTAAAGACAATTACATAACGGTCT
+CTAAGTCCTTATTCTCTCACGTTGTGTTACGAAAGATTCACTCGAGGTCGTGTGAGGGTTGGGCTAGCGGCAATT
+ATGAAACTATCACATCACATAAGCGGGCTAGATATAATTTAATCTTAATCCATAAAACACTAGCTCAGCAGTTGA
+AAAAATGGCTAGGTTCCAGCTTTTGGGGAGACGTCTTTCTGAGGGTCAGCCGTGATTCCGATTCGATTAGACTGG
+TCCCCACGGGTCCATGAGTACGAGGAATGCACAACTCGGTATCGAGCCTAAAAGTTATAAGGCATCTCGCCCAGG
+AAAGTAACGACGTATGGGTAGTTCTCCATCACCAGCTATAATGGCTAGCGCACTCTCGTTCCAGGGCGTAGTTAC
+AGTCTCGTGTTGACGCCTTAGCCGGTGGCGAACAGTATTGACCTGGCCGATGCTAATATTCTGATTTGGGGTTGA
+TTTGCGCTTCAGGCGCTAAAGTGGTTTTGAGTAACATGTCCTTTTGACGGGAGCAGGTCGCCTCAAGATAAGAGT
+AAACCTGCCTACCAAAACTTTAAGCCGGCAGAAGCTTAACTATACCCACCCCAGCTGGGATGTGTACTCTGTTAC
+ACCGTCAGTGAGTGTAATGCTCTGGCTAGAGCCCACGCTTCCGGCTTCGTCCTCGTGCTCCAAGTACGATACGAA

@@ -1,0 +1,48 @@
+//! Reads the caller's files. The library itself takes only values.
+use std::{error::Error, fs};
+use stet_restriction::{Catalog, Definition, Dna, Topology};
+
+pub type Result<T> = std::result::Result<T, Box<dyn Error>>;
+
+/// Reads a file with `parse`, and names the file in any error.
+pub fn load<T>(path: &str, parse: fn(&str) -> Result<T>) -> Result<T> {
+    let read = || parse(&fs::read_to_string(path)?);
+    read().map_err(|error| format!("{path}: {error}").into())
+}
+
+/// Each line has a name, a pattern and two offsets, unless it's blank or begins with #.
+pub fn parse_catalog(text: &str) -> Result<Catalog> {
+    let mut definitions = Vec::new();
+    for (index, line) in text.lines().map(str::trim).enumerate() {
+        if line.is_empty() || line.starts_with('#') {
+            continue;
+        }
+        let problem = || format!("line {} isn't a name, a pattern and two offsets", index + 1);
+        definitions.push(parse_definition(line).ok_or_else(problem)?);
+    }
+    Ok(Catalog::new(&definitions)?)
+}
+
+fn parse_definition(line: &str) -> Option<Definition> {
+    let [name, pattern, top, bottom] = line.split_whitespace().collect::<Vec<_>>()[..] else {
+        return None;
+    };
+    Some(Definition {
+        name: name.into(),
+        pattern: pattern.into(),
+        top_offset: top.parse().ok()?,
+        bottom_offset: bottom.parse().ok()?,
+    })
+}
+
+/// Reads one FASTA record, whose header ends with the word `circular` or `linear`.
+pub fn parse_fasta(text: &str) -> Result<Dna> {
+    let (header, body) = text.split_once('\n').unwrap_or((text, ""));
+    let header = header.strip_prefix('>').ok_or("the first line has to begin with >")?;
+    let topology = match header.split_whitespace().last() {
+        Some("circular") => Topology::Circular,
+        Some("linear") => Topology::Linear,
+        _ => return Err("the first line has to end with circular or linear".into()),
+    };
+    Ok(Dna::new(&body.split_whitespace().collect::<String>(), topology)?)
+}

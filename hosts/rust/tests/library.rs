@@ -1,0 +1,30 @@
+//! Calls the library as the design tool would.
+use stet_restriction::{stet::Error::Failed, *};
+
+fn define(name: &str, pattern: &str, top_offset: i32, bottom_offset: i32) -> Definition {
+    Definition { name: name.into(), pattern: pattern.into(), top_offset, bottom_offset }
+}
+
+fn lengths(catalog: &Catalog, letters: &str, topology: Topology, names: &[&str]) -> Vec<usize> {
+    let names: Vec<String> = names.iter().map(|name| name.to_string()).collect();
+    let found = digest(catalog, &Dna::new(letters, topology).unwrap(), &names).unwrap();
+    let mut lengths: Vec<usize> = found.fragments.iter().map(|piece| piece.length).collect();
+    lengths.sort();
+    lengths
+}
+
+#[test]
+fn one_catalog_serves_rings_and_straight_molecules() {
+    let catalog = Catalog::new(&[define("BosI", "GAATTC", 1, 5)]).unwrap();
+    assert_eq!(lengths(&catalog, "TTCAGAATTCAAAGAA", Topology::Circular, &["BosI"]), [7, 9]);
+    assert_eq!(lengths(&catalog, "TTCAGAATTCAAAGAA", Topology::Linear, &["BosI"]), [5, 11]);
+}
+
+#[test]
+fn bad_input_fails_with_its_own_type() {
+    assert!(matches!(Dna::new("ACNT", Topology::Linear), Err(Failed(BadSequence::NotABase(2)))));
+    assert!(matches!(
+        Catalog::new(&[define("BosI", "GAXTTC", 1, 5)]),
+        Err(Failed(BadCatalog::BadPattern { problem: BadPattern::UnknownLetter(2), .. }))
+    ));
+}
