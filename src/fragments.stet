@@ -7,7 +7,7 @@ pub data Fragment { start: Size, length: Size }
 
 // Returns the fragments in order of position. The breaks may be in any order, and may repeat.
 pub fn split(dna: Dna, breaks: [Size]) -> List<Fragment> {
-  require every position in breaks { position < dna.bases.size }
+  proved require every position in breaks { position < dna.bases.size }
 
   claim result.sum(fragment => fragment.length) == dna.bases.size
   claim tiles(result, dna.bases.size)
@@ -44,8 +44,9 @@ pub spec fn tiles(fragments: [Fragment], size: Int) -> Bool {
 pub spec fn end_of(fragment: Fragment) -> Int { fragment.start + fragment.length }
 
 fn between(starts: [Size], size: Size) -> List<Fragment> {
-  require starts.size > 0, every start in starts { start < size }
-  require every at in 1..starts.size { starts[at - 1] < starts[at] }
+  require starts.size > 0
+  proved require every start in starts { start < size }
+  proved require every at in 1..starts.size { starts[at - 1] < starts[at] }
 
   claim result.sum(fragment => fragment.length) == size
   claim tiles(result, size)

@@ -52,3 +52,18 @@ test "cuts and lengths agree with the model" (
 
   expect lengths(found).sorted() == model_lengths(enzymes, sample.letters(), sample.topology)
 }
+
+test "rotating a ring changes no lengths" (
+  first: SampleEnzyme,
+  second: SampleEnzyme,
+  sample: SampleDna,
+) {
+  enzymes = catalog_of([first, second])
+  names = names_of([first, second])
+  letters = sample.letters()
+  expected = lengths(digest(enzymes, Dna.new(letters, :circular), names)).sorted()
+  for shift in 1..letters.size {
+    rotated = Dna.new(letters[shift..] + letters[..shift], :circular)
+    expect lengths(digest(enzymes, rotated, names)).sorted() == expected
+  }
+}

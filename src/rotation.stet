@@ -1,0 +1,228 @@
+// The proof that rotating a ring changes no lengths. Its sites move with it, so its breaks do, and
+// so its fragments are the same ones, listed from another point. Nothing here is built.
+
+import ./digestion { Digest, breaks_at, is_cut, is_digest }
+import ./dna { Dna, Strand }
+import ./enzyme { Cut, Enzyme }
+import ./fragments { Fragment, starts_at, tiles }
+import ./pattern { Pattern }
+
+// Says whether `rotated` is the same ring, written from position `shift`.
+pub spec fn is_rotation(ring: Dna, rotated: Dna, shift: Int) -> Bool {
+  ring.topology is :circular
+    and rotated.topology is :circular
+    and 0 <= shift <= ring.bases.size
+    and rotated.bases == ring.bases[shift..] + ring.bases[..shift]
+}
+
+pub spec fn lengths(fragments: [Fragment]) -> List<Int> {
+  fragments.map(fragment => fragment.length)
+}
+
+// Returns where a position of the ring is after the rotation.
+spec fn moved(position: Int, shift: Int, size: Int) -> Int {
+  if position >= shift { position - shift } else { position - shift + size }
+}
+
+pub proof fn digests_agree(
+  enzymes: [Enzyme],
+  ring: Dna,
+  rotated: Dna,
+  shift: Int,
+  before: Digest,
+  after: Digest,
+) {
+  require is_rotation(ring, rotated, shift)
+  require is_digest(before, enzymes, ring), is_digest(after, enzymes, rotated)
+  claim is_permutation(lengths(before.fragments), lengths(after.fragments))
+
+  size = ring.bases.size
+  prove is_rotation(rotated, ring, size - shift)
+  prove every position in 0..size {
+    breaks_at(enzymes, ring, position) == breaks_at(enzymes, rotated, moved(position, shift, size))
+  } by {
+    break_moves(enzymes, ring, rotated, shift, position)
+    break_moves(enzymes, rotated, ring, size - shift, moved(position, shift, size))
+  }
+
+  prove every position: Size {
+    if breaks_at(enzymes, ring, position) { is_cut(enzymes, rotated) }
+  } by {
+    break_moves(enzymes, ring, rotated, shift, position)
+  }
+
+  prove every position: Size {
+    if breaks_at(enzymes, rotated, position) { is_cut(enzymes, ring) }
+  } by {
+    break_moves(enzymes, rotated, ring, size - shift, position)
+  }
+
+  if is_cut(enzymes, ring) {
+    tilings_agree(before.fragments, after.fragments, shift, size)
+  } else {
+    prove every fragment in before.fragments { fragment.start == 0 } by {
+      prove starts_at(before.fragments, fragment.start)
+    }
+
+    prove every fragment in after.fragments { fragment.start == 0 } by {
+      prove starts_at(after.fragments, fragment.start)
+    }
+
+    is_whole(before.fragments, size)
+    is_whole(after.fragments, size)
+  }
+}
+
+proof fn is_whole(fragments: [Fragment], size: Int) {
+  require tiles(fragments, size), every fragment in fragments { fragment.start == 0 }
+  claim lengths(fragments) == [size]
+
+  if fragments.size > 1 { prove fragments[1].start > fragments[0].start }
+}
+
+proof fn break_moves(enzymes: [Enzyme], ring: Dna, rotated: Dna, shift: Int, position: Int) {
+  require is_rotation(ring, rotated, shift)
+  claim if breaks_at(enzymes, ring, position) {
+    position < ring.bases.size
+      and breaks_at(enzymes, rotated, moved(position, shift, ring.bases.size))
+  }
+
+  prove every enzyme in enzymes {
+    every cut: Cut {
+      if enzyme.makes(ring, cut) {
+        cut.top < ring.bases.size
+          and breaks_at(enzymes, rotated, moved(cut.top, shift, ring.bases.size))
+      }
+    }
+  } by {
+    cut_moves(enzyme, ring, rotated, shift, :top, cut)
+    cut_moves(enzyme, ring, rotated, shift, :bottom, cut)
+  }
+}
+
+proof fn cut_moves(enzyme: Enzyme, ring: Dna, rotated: Dna, shift: Int, strand: Strand, cut: Cut) {
+  require is_rotation(ring, rotated, shift)
+  claim if enzyme.makes_from(ring, strand, cut) {
+    cut.top < ring.bases.size and any other: Cut {
+      enzyme.makes_from(rotated, strand, other)
+        and other.top == moved(cut.top, shift, ring.bases.size)
+    }
+  }
+
+  size = ring.bases.size
+  prove every start in 0..size {
+    if enzyme.pattern.has_site(ring, strand, start)
+        and enzyme.cut_for_site(ring, strand, start) == cut {
+      enzyme.cut_for_site(rotated, strand, moved(start, shift, size)) is some(other)
+        and enzyme.makes_from(rotated, strand, other)
+        and other.top == moved(cut.top, shift, size)
+    }
+  } by {
+    site_moves(enzyme.pattern, ring, rotated, shift, strand, start)
+    offset_moves(start, enzyme.top_offset, shift, size)
+    offset_moves(start, enzyme.pattern.length() - enzyme.bottom_offset, shift, size)
+  }
+}
+
+proof fn site_moves(
+  pattern: Pattern,
+  ring: Dna,
+  rotated: Dna,
+  shift: Int,
+  strand: Strand,
+  start: Int,
+) {
+  require is_rotation(ring, rotated, shift), pattern.has_site(ring, strand, start)
+  claim pattern.has_site(rotated, strand, moved(start, shift, ring.bases.size))
+
+  size = ring.bases.size
+  prove every at in 0..pattern.length() {
+    rotated.base_at(moved(start, shift, size) + at) == ring.base_at(start + at)
+  } by {
+    offset_moves(start, at, shift, size)
+  }
+}
+
+proof fn offset_moves(start: Int, offset: Int, shift: Int, size: Int) {
+  require 0 <= start < size, 0 <= shift <= size
+  claim (moved(start, shift, size) + offset).floor_mod(size)
+    == moved((start + offset).floor_mod(size), shift, size)
+}
+
+proof fn tilings_agree(before: [Fragment], after: [Fragment], shift: Int, size: Int) {
+  require 0 <= shift <= size, tiles(before, size), tiles(after, size)
+  require every position in 0..size {
+    starts_at(before, position) == starts_at(after, moved(position, shift, size))
+  }
+
+  claim is_permutation(lengths(before), lengths(after))
+
+  starts_rise(before, size)
+  first = before.find_where(fragment => fragment.start >= shift) else before.size
+  turned = (before[first..] + before[..first]).map(fragment => Fragment {
+    ..fragment,
+    start: moved(fragment.start, shift, size),
+  })
+
+  turned_tiles(before, turned, first, shift, size)
+  prove every position in 0..size { starts_at(turned, position) == starts_at(after, position) } by {
+    prove starts_at(before, moved(position, size - shift, size)) == starts_at(after, position)
+    prove starts_at(before, moved(position, size - shift, size)) == starts_at(turned, position)
+  }
+
+  starts_decide_lengths(turned, after, size)
+  prove lengths(turned) == lengths(before)[first..] + lengths(before)[..first]
+}
+
+// `turned` has the same fragments, listed from the first one that starts at or after `shift`.
+proof fn turned_tiles(before: [Fragment], turned: [Fragment], first: Int, shift: Int, size: Int) {
+  require 0 <= shift <= size, 0 <= first <= before.size, tiles(before, size)
+  require every at in 0..before.size { (before[at].start >= shift) == (at >= first) }
+  require turned.size == before.size
+  require every at in 0..turned.size {
+    source = before[moved(at, before.size - first, before.size)]
+    turned[at].length == source.length and turned[at].start == moved(source.start, shift, size)
+  }
+
+  claim tiles(turned, size)
+  claim every position in 0..size {
+    starts_at(before, position) == starts_at(turned, moved(position, shift, size))
+  }
+
+  prove every at in 0..before.size {
+    turned[moved(at, first, before.size)].start == moved(before[at].start, shift, size)
+  }
+}
+
+proof fn starts_decide_lengths(a: [Fragment], b: [Fragment], size: Int) {
+  require tiles(a, size), tiles(b, size)
+  require every position in 0..size { starts_at(a, position) == starts_at(b, position) }
+  claim lengths(a) == lengths(b)
+
+  starts_rise(a, size)
+  starts_rise(b, size)
+  prove every fragment in a { starts_at(b, fragment.start) } by {
+    prove starts_at(a, fragment.start)
+  }
+
+  prove every fragment in b { starts_at(a, fragment.start) } by {
+    prove starts_at(b, fragment.start)
+  }
+
+  same_members_sorted(
+    a.map(fragment => fragment.start),
+    b.map(fragment => fragment.start),
+    (x, y) => x < y,
+  )
+  prove a.size == b.size and every at in 0..a.size { a[at].start == b[at].start }
+  prove every at in 0..a.size - 1 { a[at].length == b[at].length } by {
+    prove a[at + 1].start == b[at + 1].start
+  }
+}
+
+proof fn starts_rise(fragments: [Fragment], size: Int) {
+  require tiles(fragments, size)
+  claim every j in 0..fragments.size {
+    every i in 0..j { fragments[i].start < fragments[j].start }
+  }
+}
