@@ -5,6 +5,7 @@ must only panic explicitly
 import ./src/catalog { Catalog, UnknownEnzyme }
 import ./src/digestion { Digest, is_digest }
 import ./src/dna { Dna }
+import ./src/gel
 
 // Cuts a molecule at every site of the named enzymes.
 export fn digest(catalog: Catalog, dna: Dna, names: [Text]) -> Digest fails UnknownEnzyme {

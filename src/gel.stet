@@ -1,0 +1,89 @@
+// Decides which fragments tell two molecules apart, when only their lengths can be seen.
+
+import ./dna { Dna }
+import ./enzyme { Cut }
+import ./fragments { Fragment, split }
+
+// The smallest difference in length, in bases, that the lab can see.
+pub type Resolution = Int where it >= 1, "the resolution has to be at least 1"
+
+// A cut molecule, as it's loaded on a gel. An overhang makes a fragment's two strands differ in
+// length, and which is the top one depends only on how the file was written. So `strand_lengths`
+// has both, or a molecule could be told apart from itself.
+pub type Lane {
+  pub readonly fragments: List<Fragment>,
+  pub readonly strand_lengths: List<Size>,
+  pub readonly is_uncut_ring: Bool,
+}
+  claim @strand_lengths.size > 0 and @strand_lengths.is_sorted()
+  claim every fragment in @fragments { @strand_lengths.has(fragment.length) }
+
+pub fn Lane.new(dna: Dna, cuts: [Cut]) -> Lane {
+  proved require every cut in cuts { cut.top < dna.bases.size and cut.bottom < dna.bases.size }
+
+  top = split(dna, cuts.map(cut => cut.top))
+  bottom = split(dna, cuts.map(cut => cut.bottom))
+  var strand_lengths = top.map(piece => piece.length) + bottom.map(piece => piece.length)
+  strand_lengths.sort()
+  Lane {
+    fragments: top,
+    strand_lengths,
+    is_uncut_ring: dna.topology is :circular and cuts.is_empty(),
+  }
+}
+
+// Returns how far a length is from the nearest one in this lane.
+fn Lane.distance(self, length: Size) -> Size {
+  claim every other in @strand_lengths { result <= (length - other).abs() }
+  claim any other in @strand_lengths { result == (length - other).abs() }
+
+  above = @strand_lengths.partition_point(other => other < length)
+  if above == 0 { return @strand_lengths[0] - length }
+
+  to_shorter = length - @strand_lengths[above - 1]
+  if above == @strand_lengths.size { return to_shorter }
+  min(to_shorter, @strand_lengths[above] - length)
+}
+
+// Says whether a length is at least `gap` away from everything in a lane.
+pub spec fn stands_clear(length: Int, lane: Lane, gap: Int) -> Bool {
+  every other in lane.strand_lengths { (length - other).abs() >= gap }
+}
+
+// Says whether either lane has a fragment that's at least `gap` away from everything in the other.
+pub spec fn differ_by(first: Lane, second: Lane, gap: Int) -> Bool {
+  (any fragment in first.fragments { stands_clear(fragment.length, second, gap) })
+    or (any fragment in second.fragments { stands_clear(fragment.length, first, gap) })
+}
+
+// Returns the fragments that can be told from everything in the other lane. How many fragments
+// share a length is ignored, since they'd form one band.
+pub fn Lane.distinguishable_from(self, other: Lane, resolution: Resolution) -> List<Fragment> {
+  claim every fragment in result {
+    @fragments.has(fragment) and stands_clear(fragment.length, other, resolution)
+  }
+
+  claim every fragment in @fragments {
+    if stands_clear(fragment.length, other, resolution) { result.has(fragment) }
+  }
+
+  @fragments.filter(fragment => other.distance(fragment.length) >= resolution)
+}
+
+// Returns the coarsest resolution at which the lanes can be told apart, or 0 if there's none.
+pub fn widest_gap(first: Lane, second: Lane) -> Size {
+  claim every resolution: Resolution {
+    differ_by(first, second, resolution) == (resolution <= result)
+  }
+
+  max(first.farthest_from(second), second.farthest_from(first))
+}
+
+fn Lane.farthest_from(self, other: Lane) -> Size {
+  claim every fragment in @fragments { not stands_clear(fragment.length, other, result + 1) }
+  claim result == 0 or any fragment in @fragments { stands_clear(fragment.length, other, result) }
+
+  var farthest: Size = 0
+  for fragment in @fragments { farthest = max(farthest, other.distance(fragment.length)) }
+  farthest
+}

@@ -1,0 +1,42 @@
+fn straight(length: Size) -> Dna { Dna.new("A".repeat(length), :linear) }
+
+// Returns the lane of a straight molecule that's cut bluntly into these lengths.
+fn lane(lengths: [Size]) -> Lane {
+  var cuts = List<Cut>(), total = 0
+  for length in lengths {
+    if total > 0 { cuts.push(Cut { top: total, bottom: total }) }
+    total += length
+  }
+
+  Lane.new(straight(total), cuts)
+}
+
+fn telling(first: [Size], second: [Size], resolution: Resolution) -> List<Size> {
+  lane(first).distinguishable_from(lane(second), resolution).map(fragment => fragment.length)
+}
+
+test "a difference of exactly the resolution can be seen, and one base less can't" {
+  expect telling([100, 300], [120, 280], 20) == [100, 300]
+  expect telling([100, 300], [120, 280], 21) == []
+}
+
+test "a fragment has to stand clear of its neighbors on both sides" {
+  expect telling([200], [100, 205], 10) == []
+  expect telling([200], [195, 300], 10) == []
+  expect telling([200], [190, 210], 10) == [200]
+}
+
+test "two fragments of one length look like one" {
+  expect widest_gap(lane([100, 100, 50]), lane([50, 100])) == 0
+}
+
+test "the widest gap may be in either lane" {
+  expect widest_gap(lane([100, 500]), lane([110])) == 390
+  expect widest_gap(lane([110]), lane([100, 500])) == 390
+}
+
+test "an overhang doesn't tell a molecule from itself turned over" {
+  written = Lane.new(straight(100), [Cut { top: 10, bottom: 14 }])
+  turned = Lane.new(straight(100), [Cut { top: 86, bottom: 90 }])
+  expect widest_gap(written, turned) == 0
+}
