@@ -3,9 +3,10 @@
 must only panic explicitly
 
 import ./src/catalog { Catalog, UnknownEnzyme }
+import ./src/choice { Choice, TooFewEnzymes, choose, keeps_resolution }
 import ./src/digestion { Digest, is_digest }
 import ./src/dna { Dna }
-import ./src/gel
+import ./src/gel { Resolution }
 
 // Cuts a molecule at every site of the named enzymes.
 export fn digest(catalog: Catalog, dna: Dna, names: [Text]) -> Digest fails UnknownEnzyme {
@@ -17,4 +18,17 @@ export fn digest(catalog: Catalog, dna: Dna, names: [Text]) -> Digest fails Unkn
   claim if succeeds { is_digest(result, catalog.select(names), dna) }
 
   Digest.of(catalog.select(names), dna)
+}
+
+// Picks the two enzymes that, used together, best tell two designs apart. That's the pair with the
+// widest gap, except that one which leaves a ring uncut is a last resort. Ties go to the enzymes
+// that come first in the catalog. Returns none if no pair can tell them apart.
+export fn best_pair(catalog: Catalog, first: Dna, second: Dna, resolution: Resolution) -> Choice?
+    fails TooFewEnzymes {
+  claim fails == (catalog.enzymes.size < 2)
+  claim if succeeds and result is some(choice) { keeps_resolution(choice, resolution) }
+  claim if succeeds { result == choose(catalog.enzymes, first, second, resolution) }
+
+  if catalog.enzymes.size < 2 { fail TooFewEnzymes {} }
+  choose(catalog.enzymes, first, second, resolution)
 }

@@ -2,7 +2,7 @@
 
 import ./dna { Dna }
 import ./enzyme { Cut, Enzyme }
-import ./fragments { Fragment, split, starts_at, tiles }
+import ./fragments { Fragment, is_split, split, starts_at, tiles }
 
 // One enzyme's cuts, in order of position.
 pub data EnzymeCuts { enzyme: Text, cuts: List<Cut> }
@@ -19,10 +19,13 @@ pub data Digest {
 pub spec fn is_digest(found: Digest, enzymes: [Enzyme], dna: Dna) -> Bool {
   found.enzymes.size == enzymes.size
     and (every at in 0..enzymes.size { lists_cuts(found.enzymes[at], enzymes[at], dna) })
-    and tiles(found.fragments, dna.bases.size)
-    and every position: Size {
-      starts_at(found.fragments, position) == is_boundary(enzymes, dna, position)
-    }
+    and are_fragments(found.fragments, enzymes, dna)
+}
+
+pub spec fn are_fragments(fragments: [Fragment], enzymes: [Enzyme], dna: Dna) -> Bool {
+  tiles(fragments, dna.bases.size) and every position: Size {
+    starts_at(fragments, position) == is_boundary(enzymes, dna, position)
+  }
 }
 
 pub spec fn lists_cuts(entry: EnzymeCuts, enzyme: Enzyme, dna: Dna) -> Bool {
@@ -43,6 +46,19 @@ pub spec fn breaks_at(enzymes: [Enzyme], dna: Dna, position: Int) -> Bool {
 
 pub spec fn is_cut(enzymes: [Enzyme], dna: Dna) -> Bool {
   any position: Size { breaks_at(enzymes, dna, position) }
+}
+
+pub proof fn split_at_every_break(
+  fragments: [Fragment],
+  breaks: [Size],
+  enzymes: [Enzyme],
+  dna: Dna,
+) {
+  require is_split(fragments, dna, breaks)
+  require every position: Size { breaks.has(position) == breaks_at(enzymes, dna, position) }
+  claim are_fragments(fragments, enzymes, dna)
+
+  if breaks.size > 0 { prove breaks_at(enzymes, dna, breaks[0]) }
 }
 
 pub fn Digest.of(enzymes: [Enzyme], dna: Dna) -> Digest {

@@ -10,11 +10,7 @@ pub fn split(dna: Dna, breaks: [Size]) -> List<Fragment> {
   proved require every position in breaks { position < dna.bases.size }
 
   claim result.sum(fragment => fragment.length) == dna.bases.size
-  claim tiles(result, dna.bases.size)
-  claim every position: Size {
-    starts_at(result, position)
-      == (breaks.has(position) or (position == 0 and starts_at_origin(dna, breaks)))
-  }
+  claim is_split(result, dna, breaks)
 
   var starts = copy breaks
   if dna.topology is :linear or breaks.is_empty() { starts.push(0) }
@@ -23,9 +19,13 @@ pub fn split(dna: Dna, breaks: [Size]) -> List<Fragment> {
   between(starts, dna.bases.size)
 }
 
-// A straight molecule has an end at position 0, and an uncut ring is said to begin there.
-pub spec fn starts_at_origin(dna: Dna, breaks: [Size]) -> Bool {
-  dna.topology is :linear or breaks.is_empty()
+// Says whether the fragments start at the breaks and nowhere else, except that a straight molecule
+// has an end at position 0, and an uncut ring is said to begin there.
+pub spec fn is_split(fragments: [Fragment], dna: Dna, breaks: [Size]) -> Bool {
+  starts_at_zero = dna.topology is :linear or breaks.is_empty()
+  tiles(fragments, dna.bases.size) and every position: Size {
+    starts_at(fragments, position) == (breaks.has(position) or (position == 0 and starts_at_zero))
+  }
 }
 
 pub spec fn starts_at(fragments: [Fragment], position: Int) -> Bool {

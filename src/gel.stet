@@ -2,7 +2,7 @@
 
 import ./dna { Dna }
 import ./enzyme { Cut }
-import ./fragments { Fragment, split }
+import ./fragments { Fragment, is_split, split }
 
 // The smallest difference in length, in bases, that the lab can see.
 pub type Resolution = Int where it >= 1, "the resolution has to be at least 1"
@@ -20,6 +20,7 @@ pub type Lane {
 
 pub fn Lane.new(dna: Dna, cuts: [Cut]) -> Lane {
   proved require every cut in cuts { cut.top < dna.bases.size and cut.bottom < dna.bases.size }
+  claim is_split(result.fragments, dna, cuts.map(cut => cut.top))
 
   top = split(dna, cuts.map(cut => cut.top))
   bottom = split(dna, cuts.map(cut => cut.bottom))

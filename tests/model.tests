@@ -118,3 +118,40 @@ pub fn model_lengths(enzymes: [SampleEnzyme], letters: Str, topology: Topology) 
 
   lengths.sorted()
 }
+
+// Returns each length in a design, and how far it is from the nearest in either strand of the
+// other.
+pub fn model_distances(
+  pair: [SampleEnzyme],
+  ours: SampleDna,
+  theirs: SampleDna,
+) -> List<(Int, Int)> {
+  others = model_lengths(pair, theirs.letters(), theirs.topology)
+    + model_lengths(pair, other_strand(theirs.letters()), theirs.topology)
+  model_lengths(pair, ours.letters(), ours.topology)
+    .map(length => (length, others.map(other => (length - other).abs()).sorted()[0]))
+}
+
+// Lists every pair that would do, with the best one first, as (leaves a ring uncut, -gap, i, j).
+pub fn model_ranking(
+  enzymes: [SampleEnzyme],
+  first: SampleDna,
+  second: SampleDna,
+  resolution: Int,
+) -> List<(Bool, Int, Int, Int)> {
+  var ranking = List<(Bool, Int, Int, Int)>()
+  for i in 0..enzymes.size {
+    for j in i + 1..enzymes.size {
+      pair = [enzymes[i], enzymes[j]]
+      distances = model_distances(pair, first, second) + model_distances(pair, second, first)
+      gap = distances.map(entry => entry.1).sorted()[distances.size - 1]
+      is_uncut = [first, second].any(
+        design => design.topology is :circular
+          and pair.all(enzyme => model_cuts(enzyme, design.letters(), :circular).is_empty())
+      )
+      if gap >= resolution { ranking.push((is_uncut, -gap, i, j)) }
+    }
+  }
+
+  ranking.sorted()
+}

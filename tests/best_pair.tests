@@ -1,0 +1,108 @@
+import /restriction { best_pair, digest }
+import /src/catalog { Catalog, Definition }
+import /src/choice { TooFewEnzymes }
+import /src/dna { Dna }
+import /src/fragments { Fragment }
+import ./model {
+  SampleDna, SampleEnzyme, catalog_of, model_distances, model_ranking, names_of, other_strand,
+}
+
+// Each enzyme is named for its palindrome, and cuts bluntly in the middle of it.
+fn stock(patterns: [Str]) -> Catalog {
+  Catalog.new(patterns.map(pattern => Definition {
+    name: pattern,
+    pattern,
+    top_offset: 2,
+    bottom_offset: 2,
+  }))
+}
+
+// Returns a ring of 100 bases, which each of the palindromes cuts at the given position.
+fn ring(sites: [(Str, Size)]) -> Dna {
+  var letters = "A".repeat(100)
+  for (pattern, position) in sites {
+    letters = letters[..position - 2] + pattern + letters[position + 2..]
+  }
+
+  Dna.new(letters, :circular)
+}
+
+fn lengths(fragments: [Fragment]) -> List<Int> {
+  fragments.map(fragment => Int(fragment.length)).sorted()
+}
+
+test "the pair with the widest gap is picked, down to the resolution" {
+  enzymes = stock(["GATC", "CATG", "GTAC"])
+  first = ring([("GATC", 10), ("CATG", 30), ("GTAC", 60)])
+  second = ring([("GATC", 10), ("CATG", 35), ("GTAC", 50)])
+  choice = best_pair(enzymes, first, second, 15) else panic("no pair")
+  expect choice.enzymes == ("CATG", "GTAC") and choice.gap == 15
+  expect lengths(choice.first.distinguishable) == [30, 70]
+  expect lengths(choice.second.distinguishable) == [15, 85]
+  expect best_pair(enzymes, first, second, 16) is none
+}
+
+test "a tie goes to the enzymes that come first" {
+  first = ring([("GATC", 10), ("GATC", 30)])
+  second = ring([("GATC", 10), ("GATC", 50)])
+  expect best_pair(stock(["CATG", "GTAC", "GATC"]), first, second, 1)?.enzymes == ("CATG", "GATC")
+}
+
+test "a pair that leaves a ring uncut is a last resort" {
+  enzymes = stock(["GATC", "CATG", "GTAC"])
+  first = ring([("GTAC", 10), ("GTAC", 50)])
+  second = ring([("GTAC", 10), ("GTAC", 50), ("GATC", 20), ("GATC", 70)])
+  cutting = best_pair(enzymes, first, second, 30) else panic("no pair")
+  expect cutting.enzymes == ("GATC", "GTAC") and cutting.gap == 30 and not cutting.leaves_ring_uncut
+
+  fallback = best_pair(enzymes, first, second, 31) else panic("no pair")
+  expect fallback.enzymes == ("GATC", "CATG") and fallback.gap == 50 and fallback.leaves_ring_uncut
+}
+
+test "a pair needs two enzymes" {
+  expect best_pair(stock(["GATC"][..each(0, 1)]), ring([]), ring([]), 1) fails TooFewEnzymes {}
+}
+
+type SmallResolution = Int where 1 <= it <= 6
+
+test "the choice agrees with the model" (
+  enzymes: [SampleEnzyme; 4],
+  first: SampleDna,
+  second: SampleDna,
+  resolution: SmallResolution,
+) {
+  catalog = catalog_of(enzymes)
+  found = best_pair(catalog, first.dna(), second.dna(), resolution)
+  (is_uncut, negated_gap, i, j) = model_ranking(enzymes, first, second, resolution).first() else {
+    expect found is none
+    return
+  }
+
+  choice = found else panic("a pair was overlooked")
+  names = [names_of(enzymes)[i], names_of(enzymes)[j]]
+  expect choice.enzymes == (names[0], names[1])
+  expect choice.gap == -negated_gap and choice.leaves_ring_uncut == is_uncut
+  for (prediction, ours, theirs) in [
+    (choice.first, first, second),
+    (choice.second, second, first),
+  ] {
+    clear =
+      model_distances([enzymes[i], enzymes[j]], ours, theirs).filter(entry => entry.1 >= resolution)
+    expect lengths(prediction.distinguishable) == clear.map(entry => entry.0)
+    expect prediction.fragments == digest(catalog, ours.dna(), names).fragments
+  }
+}
+
+test "a design is never told from itself, from any start or strand" (
+  enzymes: [SampleEnzyme; 3],
+  sample: SampleDna,
+  turn: u8,
+) {
+  letters = sample.letters()
+  shift = if sample.topology is :circular { Int(turn) % letters.size } else { 0 }
+  rotated = letters[shift..] + letters[..shift]
+  for spelling in [rotated, other_strand(rotated)] {
+    expect best_pair(catalog_of(enzymes), sample.dna(), Dna.new(spelling, sample.topology), 1)
+      is none
+  }
+}
