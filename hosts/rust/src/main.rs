@@ -2,15 +2,19 @@
 mod files;
 
 use files::{load, parse_catalog, parse_fasta, Result};
-use std::{env, process::ExitCode};
-use stet_restriction::digest;
+use std::{cmp::Reverse, collections::HashSet, env, process::ExitCode};
+use stet_restriction::{best_pair, digest, Fragment, Prediction};
 
-const USAGE: &str = "usage: ringcheck cut CATALOG FASTA ENZYME...";
+const USAGE: &str = "usage: ringcheck cut CATALOG FASTA ENZYME...
+       ringcheck pick CATALOG FASTA FASTA RESOLUTION";
 
 fn main() -> ExitCode {
     let args: Vec<String> = env::args().skip(1).collect();
     let outcome = match &args[..] {
         [command, catalog, fasta, names @ ..] if command == "cut" => cut(catalog, fasta, names),
+        [command, catalog, first, second, resolution] if command == "pick" => {
+            pick(catalog, first, second, resolution)
+        }
         _ => Err(USAGE.into()),
     };
     outcome.unwrap_or_else(|error| {
@@ -33,4 +37,37 @@ fn cut(catalog: &str, fasta: &str, names: &[String]) -> Result<ExitCode> {
         println!("{} bp from {}", fragment.length, fragment.start);
     }
     Ok(ExitCode::SUCCESS)
+}
+
+/// Exits with 1 if no pair tells the designs apart.
+fn pick(catalog: &str, first: &str, second: &str, resolution: &str) -> Result<ExitCode> {
+    let resolution =
+        resolution.parse().map_err(|_| "the resolution has to be a whole number of bases")?;
+    let catalog = load(catalog, parse_catalog)?;
+    let designs = (load(first, parse_fasta)?, load(second, parse_fasta)?);
+    let Some(choice) = best_pair(&catalog, &designs.0, &designs.1, resolution)? else {
+        println!("no pair tells them apart at {resolution} bp");
+        return Ok(ExitCode::from(1));
+    };
+    println!("{} + {}, with a gap of {} bp", choice.enzymes.0, choice.enzymes.1, choice.gap);
+    println!("{first}: {}", bands(&choice.first));
+    println!("{second}: {}", bands(&choice.second));
+    if choice.leaves_ring_uncut {
+        println!("warning: a ring stays uncut, so it won't run as its length suggests");
+    }
+    Ok(ExitCode::SUCCESS)
+}
+
+/// Lists the lengths from the longest down, with a star on those that tell the designs apart.
+fn bands(prediction: &Prediction) -> String {
+    let mut fragments: Vec<&Fragment> = prediction.fragments.iter().collect();
+    fragments.sort_by_key(|fragment| Reverse(fragment.length));
+    let telling: HashSet<usize> =
+        prediction.distinguishable.iter().map(|fragment| fragment.length).collect();
+    let star = |length| if telling.contains(&length) { "*" } else { "" };
+    let labels: Vec<String> = fragments
+        .iter()
+        .map(|fragment| format!("{}{}", fragment.length, star(fragment.length)))
+        .collect();
+    labels.join(" ")
 }

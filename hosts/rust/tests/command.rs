@@ -22,6 +22,26 @@ fn cut_lists_the_cuts_and_the_fragments() {
 }
 
 #[test]
+fn pick_shows_which_way_an_insert_went_in() {
+    let expected = "CamI + KenI, with a gap of 342 bp\n\
+                    intended.fasta: 824* 76*\n\
+                    flipped.fasta: 482* 418*\n";
+    assert_eq!(
+        run("pick enzymes.txt intended.fasta flipped.fasta 50"),
+        (0, expected.into(), "".into())
+    );
+}
+
+#[test]
+fn pick_says_when_no_pair_will_do() {
+    let expected = "no pair tells them apart at 500 bp\n";
+    assert_eq!(
+        run("pick enzymes.txt intended.fasta flipped.fasta 500"),
+        (1, expected.into(), "".into())
+    );
+}
+
+#[test]
 fn a_mistake_is_explained() {
     for (args, message) in [
         ("cut enzymes.txt intended.fasta Bos", "the catalog has no enzyme named Bos\n"),

@@ -28,3 +28,16 @@ fn bad_input_fails_with_its_own_type() {
         Err(Failed(BadCatalog::BadPattern { problem: BadPattern::UnknownLetter(2), .. }))
     ));
 }
+
+#[test]
+fn a_resolution_below_one_is_rejected() {
+    let catalog =
+        Catalog::new(&[define("BosI", "GAATTC", 1, 5), define("CamI", "GGATCC", 1, 5)]).unwrap();
+    let ring = Dna::new("GAATTCGGATCC", Topology::Circular).unwrap();
+    for resolution in [0, -1, i64::MIN] {
+        assert!(matches!(best_pair(&catalog, &ring, &ring, resolution), Err(stet::Error::Call(_))));
+    }
+    for resolution in [1, i64::MAX] {
+        assert!(best_pair(&catalog, &ring, &ring, resolution).unwrap().is_none());
+    }
+}
