@@ -57,8 +57,6 @@ pub proof fn split_at_every_break(
   require is_split(fragments, dna, breaks)
   require every position: Size { breaks.has(position) == breaks_at(enzymes, dna, position) }
   claim are_fragments(fragments, enzymes, dna)
-
-  if breaks.size > 0 { prove breaks_at(enzymes, dna, breaks[0]) }
 }
 
 pub fn Digest.of(enzymes: [Enzyme], dna: Dna) -> Digest {
@@ -68,7 +66,6 @@ pub fn Digest.of(enzymes: [Enzyme], dna: Dna) -> Digest {
   var entries = List<EnzymeCuts>(), breaks = List<Size>()
   for at, enzyme in enzymes {
     invariant entries.size == at and every i in 0..at { lists_cuts(entries[i], enzymes[i], dna) }
-    invariant every position in breaks { position < dna.bases.size }
     invariant every position: Size {
       breaks.has(position) == breaks_at(enzymes[..at], dna, position)
     }

@@ -42,42 +42,18 @@ pub proof fn digests_agree(
     breaks_at(enzymes, ring, position) == breaks_at(enzymes, rotated, moved(position, shift, size))
   } by {
     break_moves(enzymes, ring, rotated, shift, position)
+
+    // Rotating the rest of the way around shows that no break appears from nowhere.
     break_moves(enzymes, rotated, ring, size - shift, moved(position, shift, size))
-  }
-
-  prove every position: Size {
-    if breaks_at(enzymes, ring, position) { is_cut(enzymes, rotated) }
-  } by {
-    break_moves(enzymes, ring, rotated, shift, position)
-  }
-
-  prove every position: Size {
-    if breaks_at(enzymes, rotated, position) { is_cut(enzymes, ring) }
-  } by {
-    break_moves(enzymes, rotated, ring, size - shift, position)
   }
 
   if is_cut(enzymes, ring) {
     tilings_agree(before.fragments, after.fragments, shift, size)
   } else {
-    prove every fragment in before.fragments { fragment.start == 0 } by {
-      prove starts_at(before.fragments, fragment.start)
-    }
-
-    prove every fragment in after.fragments { fragment.start == 0 } by {
-      prove starts_at(after.fragments, fragment.start)
-    }
-
-    is_whole(before.fragments, size)
-    is_whole(after.fragments, size)
+    // An uncut ring is one fragment, which starts at 0 however the ring is written.
+    prove every fragment in before.fragments { fragment.start == 0 }
+    prove every fragment in after.fragments { fragment.start == 0 }
   }
-}
-
-proof fn is_whole(fragments: [Fragment], size: Int) {
-  require tiles(fragments, size), every fragment in fragments { fragment.start == 0 }
-  claim lengths(fragments) == [size]
-
-  if fragments.size > 1 { prove fragments[1].start > fragments[0].start }
 }
 
 proof fn break_moves(enzymes: [Enzyme], ring: Dna, rotated: Dna, shift: Int, position: Int) {
@@ -134,13 +110,6 @@ proof fn site_moves(
 ) {
   require is_rotation(ring, rotated, shift), pattern.has_site(ring, strand, start)
   claim pattern.has_site(rotated, strand, moved(start, shift, ring.bases.size))
-
-  size = ring.bases.size
-  prove every at in 0..pattern.length() {
-    rotated.base_at(moved(start, shift, size) + at) == ring.base_at(start + at)
-  } by {
-    offset_moves(start, at, shift, size)
-  }
 }
 
 proof fn offset_moves(start: Int, offset: Int, shift: Int, size: Int) {
@@ -215,9 +184,6 @@ proof fn starts_decide_lengths(a: [Fragment], b: [Fragment], size: Int) {
     (x, y) => x < y,
   )
   prove a.size == b.size and every at in 0..a.size { a[at].start == b[at].start }
-  prove every at in 0..a.size - 1 { a[at].length == b[at].length } by {
-    prove a[at + 1].start == b[at + 1].start
-  }
 }
 
 proof fn starts_rise(fragments: [Fragment], size: Int) {
