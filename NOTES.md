@@ -12,3 +12,14 @@
 4. Fragments closer in size than the resolution never count as distinguishable.
 5. No pair in the catalog is better than the one that's picked, and "no pair will do" is said only when it's true.
 6. A design is never told apart from itself, wherever its file starts and whichever strand it spells.
+
+## Other rules
+- A straight molecule is cut only if both strands break inside it. A site whose cut would fall at or past an end, on either strand, cuts nothing.
+- On a ring, an offset wraps around as often as it needs to. A ring that's shorter than a pattern has no site for it.
+- Every site cuts, even if it overlaps another site or another cut. Partial digests and methylation aren't modeled.
+- A palindrome whose offsets aren't symmetric cuts twice, once from each strand. An enzyme's identical cuts are listed once.
+- An uncut molecule is one fragment that starts at 0. A ring that's cut once is one fragment that starts at the cut.
+- Fragments of one length form one band, so a difference in their number tells nothing. No fragment is too short to be seen.
+- A pair is two different entries of the catalog, though one of them may cut nothing. A catalog of fewer than two is an error for `best_pair`, which is not the same as no pair being good enough.
+- An enzyme's name can't be blank or repeated, and is matched exactly, including its case.
+- An empty sequence or pattern is refused, and so is whitespace in either.
