@@ -3,9 +3,8 @@ import /src/catalog { Catalog, Definition }
 import /src/choice { TooFewEnzymes }
 import /src/dna { Dna }
 import /src/fragments { Fragment }
-import ./model {
-  SampleDna, SampleEnzyme, catalog_of, model_distances, model_ranking, names_of, other_strand,
-}
+import ./model { Design, model_distances, model_ranking }
+import ./samples { SampleDna, SampleEnzyme, definitions_of }
 
 // Each enzyme is named for its palindrome, and cuts bluntly in the middle of it.
 fn stock(patterns: [Str]) -> Catalog {
@@ -63,15 +62,8 @@ test "a pair needs two enzymes" {
   expect best_pair(stock(["GATC"][..each(0, 1)]), ring([]), ring([]), 1) fails TooFewEnzymes {}
 }
 
-type SmallResolution = Int where 1 <= it <= 6
-
-test "the choice agrees with the model" (
-  enzymes: [SampleEnzyme; 4],
-  first: SampleDna,
-  second: SampleDna,
-  resolution: SmallResolution,
-) {
-  catalog = catalog_of(enzymes)
+fn expect_model_choice(enzymes: [Definition], first: Design, second: Design, resolution: Int) {
+  catalog = Catalog.new(enzymes)
   found = best_pair(catalog, first.dna(), second.dna(), resolution)
   (is_uncut, negated_gap, i, j) = model_ranking(enzymes, first, second, resolution).first() else {
     expect found is none
@@ -79,7 +71,7 @@ test "the choice agrees with the model" (
   }
 
   choice = found else panic("a pair was overlooked")
-  names = [names_of(enzymes)[i], names_of(enzymes)[j]]
+  names = [enzymes[i].name, enzymes[j].name]
   expect choice.enzymes == (names[0], names[1])
   expect choice.gap == -negated_gap and choice.leaves_ring_uncut == is_uncut
   for (prediction, ours, theirs) in [
@@ -93,16 +85,27 @@ test "the choice agrees with the model" (
   }
 }
 
+fn expect_same_as_itself(enzymes: [Definition], design: Design, turn: Size) {
+  for spelling in [design.rotated(turn), design.rotated(turn).turned()] {
+    expect best_pair(Catalog.new(enzymes), design.dna(), spelling.dna(), 1) is none
+  }
+}
+
+type SmallResolution = Int where 1 <= it <= 6
+
+test "the choice agrees with the model" (
+  enzymes: [SampleEnzyme; 4],
+  first: SampleDna,
+  second: SampleDna,
+  resolution: SmallResolution,
+) {
+  expect_model_choice(definitions_of(enzymes), first.design(), second.design(), resolution)
+}
+
 test "a design is never told from itself, from any start or strand" (
   enzymes: [SampleEnzyme; 3],
   sample: SampleDna,
   turn: u8,
 ) {
-  letters = sample.letters()
-  shift = if sample.topology is :circular { Int(turn) % letters.size } else { 0 }
-  rotated = letters[shift..] + letters[..shift]
-  for spelling in [rotated, other_strand(rotated)] {
-    expect best_pair(catalog_of(enzymes), sample.dna(), Dna.new(spelling, sample.topology), 1)
-      is none
-  }
+  expect_same_as_itself(definitions_of(enzymes), sample.design(), turn)
 }

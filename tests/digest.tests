@@ -4,7 +4,8 @@ import /src/digestion { Digest, EnzymeCuts }
 import /src/dna { Dna }
 import /src/enzyme { Cut }
 import /src/fragments { Fragment }
-import ./model { SampleDna, SampleEnzyme, catalog_of, model_cuts, model_lengths, names_of }
+import ./model { Design, model_cuts, model_lengths }
+import ./samples { SampleDna, SampleEnzyme, definitions_of }
 
 fn stock() -> Catalog {
   Catalog.new([
@@ -38,32 +39,29 @@ test "an unknown enzyme is refused" {
   expect digest(stock(), Dna.new("A", :linear), ["BosI", "Bos"]) fails UnknownEnzyme { name: "Bos" }
 }
 
-test "cuts and lengths agree with the model" (
-  first: SampleEnzyme,
-  second: SampleEnzyme,
-  sample: SampleDna,
-) {
-  enzymes = [first, second]
-  found = digest(catalog_of(enzymes), sample.dna(), names_of(enzymes))
-  for at, enzyme in enzymes {
-    cuts = found.enzymes[at].cuts.map(cut => (Int(cut.top), Int(cut.bottom)))
-    expect cuts == model_cuts(enzyme, sample.letters(), sample.topology)
-  }
-
-  expect lengths(found).sorted() == model_lengths(enzymes, sample.letters(), sample.topology)
+fn digest_with_all(enzymes: [Definition], design: Design) -> Digest {
+  digest(Catalog.new(enzymes), design.dna(), enzymes.map(enzyme => enzyme.name))
 }
 
-test "rotating a ring changes no lengths" (
-  first: SampleEnzyme,
-  second: SampleEnzyme,
-  sample: SampleDna,
-) {
-  enzymes = catalog_of([first, second])
-  names = names_of([first, second])
-  letters = sample.letters()
-  expected = lengths(digest(enzymes, Dna.new(letters, :circular), names)).sorted()
-  for shift in 1..letters.size {
-    rotated = Dna.new(letters[shift..] + letters[..shift], :circular)
-    expect lengths(digest(enzymes, rotated, names)).sorted() == expected
+fn expect_model_digest(enzymes: [Definition], design: Design) {
+  found = digest_with_all(enzymes, design)
+  for at, enzyme in enzymes {
+    cuts = found.enzymes[at].cuts.map(cut => (Int(cut.top), Int(cut.bottom)))
+    expect cuts == model_cuts(enzyme, design)
+  }
+
+  expect lengths(found).sorted() == model_lengths(enzymes, design)
+}
+
+test "cuts and lengths agree with the model" (enzymes: [SampleEnzyme; 2], sample: SampleDna) {
+  expect_model_digest(definitions_of(enzymes), sample.design())
+}
+
+test "rotating a ring changes no lengths" (samples: [SampleEnzyme; 2], sample: SampleDna) {
+  enzymes = definitions_of(samples)
+  ring = Design { ..sample.design(), topology: :circular }
+  expected = lengths(digest_with_all(enzymes, ring)).sorted()
+  for shift in 1..ring.letters.size {
+    expect lengths(digest_with_all(enzymes, ring.rotated(shift))).sorted() == expected
   }
 }
