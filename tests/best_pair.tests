@@ -3,6 +3,7 @@ import /src/catalog { Catalog, Definition }
 import /src/choice { TooFewEnzymes }
 import /src/dna { Dna }
 import /src/fragments { Fragment }
+import ./lab { Lab }
 import ./model { Design, model_distances, model_ranking }
 import ./samples { SampleDna, SampleEnzyme, definitions_of }
 
@@ -108,4 +109,16 @@ test "a design is never told from itself, from any start or strand" (
   turn: u8,
 ) {
   expect_same_as_itself(definitions_of(enzymes), sample.design(), turn)
+}
+
+type LabResolution = Int where 1 <= it <= 60
+
+test "the choice for a lab's designs agrees with the model" (seed: u32, resolution: LabResolution) {
+  lab = Lab.new(seed)
+  expect_model_choice(lab.enzymes, lab.intended, lab.mistaken, resolution)
+}
+
+test "a lab's design is never told from itself" (seed: u32, turn: u16) {
+  lab = Lab.new(seed)
+  expect_same_as_itself(lab.enzymes, lab.intended, turn)
 }

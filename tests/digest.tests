@@ -4,6 +4,7 @@ import /src/digestion { Digest, EnzymeCuts }
 import /src/dna { Dna }
 import /src/enzyme { Cut }
 import /src/fragments { Fragment }
+import ./lab { Lab }
 import ./model { Design, model_cuts, model_lengths }
 import ./samples { SampleDna, SampleEnzyme, definitions_of }
 
@@ -55,6 +56,11 @@ fn expect_model_digest(enzymes: [Definition], design: Design) {
 
 test "cuts and lengths agree with the model" (enzymes: [SampleEnzyme; 2], sample: SampleDna) {
   expect_model_digest(definitions_of(enzymes), sample.design())
+}
+
+test "a lab's patterns and offsets agree with the model" (seed: u32) {
+  lab = Lab.new(seed)
+  expect_model_digest(lab.enzymes, lab.intended)
 }
 
 test "rotating a ring changes no lengths" (samples: [SampleEnzyme; 2], sample: SampleDna) {

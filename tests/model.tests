@@ -27,7 +27,7 @@ pub fn other_strand(letters: Str) -> Text {
   turned
 }
 
-table codes_for(base: u8) -> Str {
+pub table codes_for(base: u8) -> Str {
   'a'  => "arwmdhvn"
   'c'  => "cysmbhvn"
   'g'  => "grskbdvn"
@@ -51,6 +51,8 @@ fn site_starts(pattern: Str, design: Design) -> List<Int> {
   starts
 }
 
+fn wrapped(position: Int, size: Int) -> Int { (position % size + size) % size }
+
 // Returns each cut as its positions on the top and bottom strands.
 pub fn model_cuts(enzyme: Definition, design: Design) -> List<(Int, Int)> {
   size = design.letters.size
@@ -64,7 +66,7 @@ pub fn model_cuts(enzyme: Definition, design: Design) -> List<(Int, Int)> {
   }
 
   if design.topology is :circular {
-    cuts = cuts.map(((top, bottom)) => ((top + 20 * size) % size, (bottom + 20 * size) % size))
+    cuts = cuts.map(((top, bottom)) => (wrapped(top, size), wrapped(bottom, size)))
   } else {
     cuts.retain(((top, bottom)) => min(top, bottom) > 0 and max(top, bottom) < size)
   }
