@@ -1,7 +1,7 @@
 // Compiles the enzymes that a lab has, and looks them up by name.
 
 import ./enzyme { Enzyme }
-import ./pattern { BadPattern, Pattern }
+import ./pattern { BadPattern, Pattern, is_pattern }
 
 // An enzyme as a catalog lists it. Both offsets count base pairs from the pattern's first letter,
 // in the pattern's own direction, and may be negative or past its end. So an enzyme that cuts
@@ -14,6 +14,13 @@ pub data Definition {
   top_offset: i32,
   // Where the other strand is cut.
   bottom_offset: i32,
+}
+
+pub spec fn Definition.compiles_to(self, enzyme: Enzyme) -> Bool {
+  enzyme.name == @name
+    and enzyme.pattern.means(@pattern)
+    and enzyme.top_offset == @top_offset
+    and enzyme.bottom_offset == @bottom_offset
 }
 
 // Why a catalog was refused. `unnamed` has the definition's index, from 0.
@@ -47,6 +54,17 @@ pub type Catalog { pub readonly enzymes: List<Enzyme> }
 
 // Compiles every definition, or reports the first one that's wrong.
 export fn Catalog.new(definitions: [Definition]) -> Catalog fails BadCatalog {
+  claim succeeds == every j in 0..definitions.size {
+    not definitions[j].name.is_blank()
+      and is_pattern(definitions[j].pattern)
+      and every i in 0..j { definitions[i].name != definitions[j].name }
+  }
+
+  claim if succeeds {
+    result.enzymes.size == definitions.size
+      and every at in 0..definitions.size { definitions[at].compiles_to(result.enzymes[at]) }
+  }
+
   var enzymes = List<Enzyme>()
   for index, definition in definitions {
     Definition { name, pattern, top_offset, bottom_offset } = definition

@@ -23,6 +23,12 @@ table base_of(letter: u8) -> Base? {
   else       => none
 }
 
+claim every letter: u8 {
+  every base: Base {
+    (base_of(letter) == base) == (letter.lower_ascii() == base.name[0])
+  }
+}
+
 // Why a sequence was refused. `not_a_base` has the position of the first bad letter, from 0.
 pub type BadSequence = empty | not_a_base(Size)
 

@@ -34,6 +34,21 @@ table base_set(lower_case_letter: u8) -> BaseSet? {
   else => none
 }
 
+// The IUPAC codes again, by base and not by letter, so that a slip in either list is caught.
+pub spec fn stands_for(letter: u8, base: Base) -> Bool {
+  code = letter.lower_ascii()
+  match base {
+    :a => code is 'a' | 'r' | 'w' | 'm' | 'd' | 'h' | 'v' | 'n'
+    :c => code is 'c' | 'y' | 's' | 'm' | 'b' | 'h' | 'v' | 'n'
+    :g => code is 'g' | 'r' | 's' | 'k' | 'b' | 'd' | 'v' | 'n'
+    :t => code is 't' | 'y' | 'w' | 'k' | 'b' | 'd' | 'h' | 'n'
+  }
+}
+
+pub spec fn is_pattern(text: Str) -> Bool {
+  text.size > 0 and every letter in text.bytes { Base.all.any(base => stands_for(letter, base)) }
+}
+
 fn complement(set: BaseSet) -> BaseSet {
   claim every base: Base { allows(result, base) == allows(set, base.complement()) }
 
@@ -67,6 +82,9 @@ pub type Pattern { letters: List<BaseSet>, mirrored: List<BaseSet> }
 
 // Compiles a pattern that's written from its 5' end, in IUPAC codes of either case.
 pub fn Pattern.new(text: Str) -> Pattern fails BadPattern {
+  claim succeeds == is_pattern(text)
+  claim if succeeds { result.means(text) }
+
   if text.is_empty() { fail :empty }
 
   var letters = List<BaseSet>()
@@ -76,6 +94,13 @@ pub fn Pattern.new(text: Str) -> Pattern fails BadPattern {
 
   mirrored = List.filled_by(letters.size, at => complement(letters[letters.size - 1 - at]))
   Pattern { letters, mirrored }
+}
+
+// Says whether each letter allows just the bases that the text's letter stands for.
+pub spec fn Pattern.means(self, text: Str) -> Bool {
+  @letters.size == text.size and every at in 0..text.size {
+    every base: Base { allows(@letters[at], base) == stands_for(text[at], base) }
+  }
 }
 
 pub fn Pattern.length(self) -> Size { @letters.size }
