@@ -33,9 +33,11 @@ pub spec fn Enzyme.makes(self, dna: Dna, cut: Cut) -> Bool {
 }
 
 pub spec fn Enzyme.makes_from(self, dna: Dna, strand: Strand, cut: Cut) -> Bool {
-  any start in 0..dna.bases.size {
-    @pattern.has_site(dna, strand, start) and @cut_for_site(dna, strand, start) == cut
-  }
+  any start in 0..dna.bases.size { @makes_at(dna, strand, start, cut) }
+}
+
+pub spec fn Enzyme.makes_at(self, dna: Dna, strand: Strand, start: Int, cut: Cut) -> Bool {
+  @pattern.has_site(dna, strand, start) and @cut_for_site(dna, strand, start) == cut
 }
 
 fn Enzyme.cuts_from(self, dna: Dna, strand: Strand) -> List<Cut> {
