@@ -1,7 +1,7 @@
 // Cuts a molecule with several enzymes at once.
 
 import ./dna { Dna }
-import ./enzyme { Cut, Enzyme }
+import ./enzyme { Cut, Enzyme, is_in_order }
 import ./fragments { Fragment, is_split, split, starts_at, tiles }
 
 // One enzyme's cuts, in order of position.
@@ -29,7 +29,9 @@ pub spec fn are_fragments(fragments: [Fragment], enzymes: [Enzyme], dna: Dna) ->
 }
 
 pub spec fn lists_cuts(entry: EnzymeCuts, enzyme: Enzyme, dna: Dna) -> Bool {
-  entry.enzyme == enzyme.name and every cut: Cut { entry.cuts.has(cut) == enzyme.makes(dna, cut) }
+  entry.enzyme == enzyme.name
+    and is_in_order(entry.cuts)
+    and every cut: Cut { entry.cuts.has(cut) == enzyme.makes(dna, cut) }
 }
 
 // A fragment starts at each break, and at position 0 unless the molecule is a ring that was cut.

@@ -9,6 +9,13 @@ pub data Cut { top: Size, bottom: Size }
 
 Cut is Ordered
 
+// Says whether the cuts rise along the top strand, and then the bottom one, so that none repeats.
+pub spec fn is_in_order(cuts: [Cut]) -> Bool {
+  every at in 1..cuts.size {
+    (cuts[at - 1].top, cuts[at - 1].bottom) < (cuts[at].top, cuts[at].bottom)
+  }
+}
+
 // Both offsets count base pairs from the pattern's first letter, in the pattern's own direction.
 // `top_offset` is for the strand that has the pattern, and `bottom_offset` for the other.
 pub data Enzyme { name: Text, pattern: Pattern, top_offset: i32, bottom_offset: i32 }
@@ -20,6 +27,8 @@ pub fn Enzyme.cuts(self, dna: Dna) -> List<Cut> {
   claim every cut: Cut {
     if @makes(dna, cut) { result.has(cut) }
   }
+
+  claim is_in_order(result)
 
   var cuts = @cuts_from(dna, :top) + @cuts_from(dna, :bottom)
   cuts.sort()
