@@ -4,8 +4,9 @@ import ./restriction { digest }
 import ./src/catalog { Catalog, Definition }
 import ./src/dna { Dna }
 import ./src/enzyme { Cut }
+import ./src/fragments { lengths }
 import ./src/meaning { calls_for, cuts_as_defined }
-import ./src/rotation { digests_agree, is_rotation, lengths }
+import ./src/rotation { digests_agree, is_rotation }
 
 // The cuts that are listed under a name are exactly those that its definition's text calls for.
 pub proof fn cuts_follow_the_definitions(definitions: [Definition], dna: Dna, names: [Text]) {

@@ -88,8 +88,8 @@ pub fn choose(enzymes: [Enzyme], first: Dna, second: Dna, resolution: Resolution
 
 spec fn describes(choice: Choice, a: Enzyme, b: Enzyme, first: Dna, second: Dna) -> Bool {
   choice.enzymes == (a.name, b.name)
-    and are_fragments(choice.first.fragments, [a, b], first)
-    and are_fragments(choice.second.fragments, [a, b], second)
+    and are_fragments(choice.first.fragments, [a, b], first, :top)
+    and are_fragments(choice.second.fragments, [a, b], second, :top)
 }
 
 fn describe(a: Enzyme, b: Enzyme, first: Dna, second: Dna, resolution: Resolution) -> Choice {
@@ -118,14 +118,20 @@ fn describe(a: Enzyme, b: Enzyme, first: Dna, second: Dna, resolution: Resolutio
 }
 
 fn pair_lane(a: Enzyme, b: Enzyme, dna: Dna) -> Lane {
-  claim are_fragments(result.fragments, [a, b], dna)
+  claim result.shows([a, b], dna)
 
   cuts = a.cuts(dna) + b.cuts(dna)
-  spec breaks = cuts.map(cut => cut.top)
+  spec tops = cuts.map(cut => cut.top)
+  spec bottoms = cuts.map(cut => cut.bottom)
   prove every cut: Cut { cuts.has(cut) == (a.makes(dna, cut) or b.makes(dna, cut)) }
-  prove every position: Size { breaks.has(position) == breaks_at([a, b], dna, position) }
+  prove every position: Size { tops.has(position) == breaks_at([a, b], dna, :top, position) }
+  prove every position: Size {
+    bottoms.has(position) == breaks_at([a, b], dna, :bottom, position)
+  }
+
   lane = Lane.new(dna, cuts)
-  proof split_at_every_break(lane.fragments, breaks, [a, b], dna)
+  proof split_at_every_break(lane.fragments, tops, [a, b], dna, :top)
+  proof split_at_every_break(lane.bottom_fragments, bottoms, [a, b], dna, :bottom)
   lane
 }
 

@@ -1,6 +1,6 @@
 // Cuts a molecule with several enzymes at once.
 
-import ./dna { Dna }
+import ./dna { Dna, Strand }
 import ./enzyme { Cut, Enzyme, is_in_order }
 import ./fragments { Fragment, is_split, split, starts_at, tiles }
 
@@ -19,12 +19,17 @@ pub data Digest {
 pub spec fn is_digest(found: Digest, enzymes: [Enzyme], dna: Dna) -> Bool {
   found.enzymes.size == enzymes.size
     and (every at in 0..enzymes.size { lists_cuts(found.enzymes[at], enzymes[at], dna) })
-    and are_fragments(found.fragments, enzymes, dna)
+    and are_fragments(found.fragments, enzymes, dna, :top)
 }
 
-pub spec fn are_fragments(fragments: [Fragment], enzymes: [Enzyme], dna: Dna) -> Bool {
+pub spec fn are_fragments(
+  fragments: [Fragment],
+  enzymes: [Enzyme],
+  dna: Dna,
+  strand: Strand,
+) -> Bool {
   tiles(fragments, dna.bases.size) and every position: Size {
-    starts_at(fragments, position) == is_boundary(enzymes, dna, position)
+    starts_at(fragments, position) == is_boundary(enzymes, dna, strand, position)
   }
 }
 
@@ -35,19 +40,25 @@ pub spec fn lists_cuts(entry: EnzymeCuts, enzyme: Enzyme, dna: Dna) -> Bool {
 }
 
 // A fragment starts at each break, and at position 0 unless the molecule is a ring that was cut.
-pub spec fn is_boundary(enzymes: [Enzyme], dna: Dna, position: Int) -> Bool {
-  breaks_at(enzymes, dna, position)
+pub spec fn is_boundary(enzymes: [Enzyme], dna: Dna, strand: Strand, position: Int) -> Bool {
+  breaks_at(enzymes, dna, strand, position)
     or (position == 0 and (dna.topology is :linear or not is_cut(enzymes, dna)))
 }
 
-pub spec fn breaks_at(enzymes: [Enzyme], dna: Dna, position: Int) -> Bool {
+pub spec fn breaks_at(enzymes: [Enzyme], dna: Dna, strand: Strand, position: Int) -> Bool {
   any enzyme in enzymes {
-    any cut: Cut { enzyme.makes(dna, cut) and cut.top == position }
+    any cut: Cut { enzyme.makes(dna, cut) and cut.on(strand) == position }
   }
 }
 
 pub spec fn is_cut(enzymes: [Enzyme], dna: Dna) -> Bool {
-  any position: Size { breaks_at(enzymes, dna, position) }
+  any enzyme in enzymes {
+    any cut: Cut { enzyme.makes(dna, cut) }
+  }
+}
+
+pub spec fn leaves_ring_uncut(enzymes: [Enzyme], dna: Dna) -> Bool {
+  dna.topology is :circular and not is_cut(enzymes, dna)
 }
 
 pub proof fn split_at_every_break(
@@ -55,10 +66,14 @@ pub proof fn split_at_every_break(
   breaks: [Size],
   enzymes: [Enzyme],
   dna: Dna,
+  strand: Strand,
 ) {
   require is_split(fragments, dna, breaks)
-  require every position: Size { breaks.has(position) == breaks_at(enzymes, dna, position) }
-  claim are_fragments(fragments, enzymes, dna)
+  require every position: Size {
+    breaks.has(position) == breaks_at(enzymes, dna, strand, position)
+  }
+
+  claim are_fragments(fragments, enzymes, dna, strand)
 }
 
 pub fn Digest.of(enzymes: [Enzyme], dna: Dna) -> Digest {
@@ -69,7 +84,7 @@ pub fn Digest.of(enzymes: [Enzyme], dna: Dna) -> Digest {
   for at, enzyme in enzymes {
     invariant entries.size == at and every i in 0..at { lists_cuts(entries[i], enzymes[i], dna) }
     invariant every position: Size {
-      breaks.has(position) == breaks_at(enzymes[..at], dna, position)
+      breaks.has(position) == breaks_at(enzymes[..at], dna, :top, position)
     }
 
     cuts = enzyme.cuts(dna)
@@ -77,5 +92,7 @@ pub fn Digest.of(enzymes: [Enzyme], dna: Dna) -> Digest {
     entries.push(EnzymeCuts { enzyme: enzyme.name, cuts })
   }
 
-  Digest { enzymes: entries, fragments: split(dna, breaks) }
+  fragments = split(dna, breaks)
+  proof split_at_every_break(fragments, breaks, enzymes, dna, :top)
+  Digest { enzymes: entries, fragments }
 }

@@ -9,6 +9,10 @@ pub data Cut { top: Size, bottom: Size }
 
 Cut is Ordered
 
+pub spec fn Cut.on(self, strand: Strand) -> Int {
+  if strand is :top { @top } else { @bottom }
+}
+
 // Says whether the cuts rise along the top strand, and then the bottom one, so that none repeats.
 pub spec fn is_in_order(cuts: [Cut]) -> Bool {
   every at in 1..cuts.size {

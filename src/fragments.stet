@@ -28,6 +28,10 @@ pub spec fn is_split(fragments: [Fragment], dna: Dna, breaks: [Size]) -> Bool {
   }
 }
 
+pub spec fn lengths(fragments: [Fragment]) -> List<Int> {
+  fragments.map(fragment => fragment.length)
+}
+
 pub spec fn starts_at(fragments: [Fragment], position: Int) -> Bool {
   any fragment in fragments { fragment.start == position }
 }

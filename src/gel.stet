@@ -1,8 +1,9 @@
 // Decides which fragments tell two molecules apart, when only their lengths can be seen.
 
+import ./digestion { are_fragments, leaves_ring_uncut }
 import ./dna { Dna }
-import ./enzyme { Cut }
-import ./fragments { Fragment, is_split, split }
+import ./enzyme { Cut, Enzyme }
+import ./fragments { Fragment, is_split, lengths, split }
 
 // The smallest difference in length, in bases, that the lab can see.
 pub type Resolution = Int where it >= 1, "the resolution has to be at least 1"
@@ -12,15 +13,22 @@ pub type Resolution = Int where it >= 1, "the resolution has to be at least 1"
 // has both, or a molecule could be told apart from itself.
 pub type Lane {
   pub readonly fragments: List<Fragment>,
+  pub readonly bottom_fragments: ProofOnly<List<Fragment>>,
   pub readonly strand_lengths: List<Size>,
   pub readonly is_uncut_ring: Bool,
 }
   claim @strand_lengths.size > 0 and @strand_lengths.is_sorted()
   claim every fragment in @fragments { @strand_lengths.has(fragment.length) }
+  claim every fragment in @bottom_fragments { @strand_lengths.has(fragment.length) }
+  claim every length in @strand_lengths {
+    lengths(@fragments).has(length) or lengths(@bottom_fragments).has(length)
+  }
 
 pub fn Lane.new(dna: Dna, cuts: [Cut]) -> Lane {
   proved require every cut in cuts { cut.top < dna.bases.size and cut.bottom < dna.bases.size }
   claim is_split(result.fragments, dna, cuts.map(cut => cut.top))
+  claim is_split(result.bottom_fragments, dna, cuts.map(cut => cut.bottom))
+  claim result.is_uncut_ring == (dna.topology is :circular and cuts.size == 0)
 
   top = split(dna, cuts.map(cut => cut.top))
   bottom = split(dna, cuts.map(cut => cut.bottom))
@@ -28,9 +36,17 @@ pub fn Lane.new(dna: Dna, cuts: [Cut]) -> Lane {
   strand_lengths.sort()
   Lane {
     fragments: top,
+    bottom_fragments: proof_only(bottom),
     strand_lengths,
     is_uncut_ring: dna.topology is :circular and cuts.is_empty(),
   }
+}
+
+// Says whether this is what the enzymes leave of a molecule, on both strands.
+pub spec fn Lane.shows(self, enzymes: [Enzyme], dna: Dna) -> Bool {
+  are_fragments(@fragments, enzymes, dna, :top)
+    and are_fragments(@bottom_fragments, enzymes, dna, :bottom)
+    and @is_uncut_ring == leaves_ring_uncut(enzymes, dna)
 }
 
 // Returns how far a length is from the nearest one in this lane.

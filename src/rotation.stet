@@ -4,7 +4,7 @@
 import ./digestion { Digest, breaks_at, is_cut, is_digest }
 import ./dna { Dna, Strand }
 import ./enzyme { Cut, Enzyme }
-import ./fragments { Fragment, starts_at, tiles }
+import ./fragments { Fragment, lengths, starts_at, tiles }
 import ./pattern { Pattern }
 
 // Says whether `rotated` is the same ring, written from position `shift`.
@@ -13,10 +13,6 @@ pub spec fn is_rotation(ring: Dna, rotated: Dna, shift: Int) -> Bool {
     and rotated.topology is :circular
     and 0 <= shift <= ring.bases.size
     and rotated.bases == ring.bases[shift..] + ring.bases[..shift]
-}
-
-pub spec fn lengths(fragments: [Fragment]) -> List<Int> {
-  fragments.map(fragment => fragment.length)
 }
 
 // Returns where a position of the ring is after the rotation.
@@ -37,16 +33,7 @@ pub proof fn digests_agree(
   claim is_permutation(lengths(before.fragments), lengths(after.fragments))
 
   size = ring.bases.size
-  prove is_rotation(rotated, ring, size - shift)
-  prove every position in 0..size {
-    breaks_at(enzymes, ring, position) == breaks_at(enzymes, rotated, moved(position, shift, size))
-  } by {
-    break_moves(enzymes, ring, rotated, shift, position)
-
-    // Rotating the rest of the way around shows that no break appears from nowhere.
-    break_moves(enzymes, rotated, ring, size - shift, moved(position, shift, size))
-  }
-
+  breaks_move(enzymes, ring, rotated, shift, :top)
   if is_cut(enzymes, ring) {
     tilings_agree(before.fragments, after.fragments, shift, size)
   } else {
@@ -56,18 +43,34 @@ pub proof fn digests_agree(
   }
 }
 
-proof fn break_moves(enzymes: [Enzyme], ring: Dna, rotated: Dna, shift: Int, position: Int) {
+proof fn breaks_move(enzymes: [Enzyme], ring: Dna, rotated: Dna, shift: Int, strand: Strand) {
   require is_rotation(ring, rotated, shift)
-  claim if breaks_at(enzymes, ring, position) {
-    position < ring.bases.size
-      and breaks_at(enzymes, rotated, moved(position, shift, ring.bases.size))
+  claim is_cut(enzymes, ring) == is_cut(enzymes, rotated)
+  claim every position in 0..ring.bases.size {
+    breaks_at(enzymes, ring, strand, position)
+      == breaks_at(enzymes, rotated, strand, moved(position, shift, ring.bases.size))
   }
 
-  prove every enzyme in enzymes {
+  size = ring.bases.size
+  cuts_move(enzymes, ring, rotated, shift)
+
+  // Rotating the rest of the way around shows that no cut appears from nowhere.
+  cuts_move(enzymes, rotated, ring, size - shift)
+}
+
+spec fn moved_cut(cut: Cut, shift: Int, size: Int) -> Cut {
+  if not (0 <= shift <= size <= 1 << 56) or cut.top >= size or cut.bottom >= size { return cut }
+  Cut { top: moved(cut.top, shift, size), bottom: moved(cut.bottom, shift, size) }
+}
+
+proof fn cuts_move(enzymes: [Enzyme], ring: Dna, rotated: Dna, shift: Int) {
+  require is_rotation(ring, rotated, shift)
+  claim every enzyme in enzymes {
     every cut: Cut {
       if enzyme.makes(ring, cut) {
         cut.top < ring.bases.size
-          and breaks_at(enzymes, rotated, moved(cut.top, shift, ring.bases.size))
+          and cut.bottom < ring.bases.size
+          and enzyme.makes(rotated, moved_cut(cut, shift, ring.bases.size))
       }
     }
   } by {
@@ -79,23 +82,21 @@ proof fn break_moves(enzymes: [Enzyme], ring: Dna, rotated: Dna, shift: Int, pos
 proof fn cut_moves(enzyme: Enzyme, ring: Dna, rotated: Dna, shift: Int, strand: Strand, cut: Cut) {
   require is_rotation(ring, rotated, shift)
   claim if enzyme.makes_from(ring, strand, cut) {
-    cut.top < ring.bases.size and any other: Cut {
-      enzyme.makes_from(rotated, strand, other)
-        and other.top == moved(cut.top, shift, ring.bases.size)
-    }
+    cut.top < ring.bases.size
+      and cut.bottom < ring.bases.size
+      and enzyme.makes_from(rotated, strand, moved_cut(cut, shift, ring.bases.size))
   }
 
   size = ring.bases.size
   prove every start in 0..size {
-    if enzyme.pattern.has_site(ring, strand, start)
-        and enzyme.cut_for_site(ring, strand, start) == cut {
-      enzyme.cut_for_site(rotated, strand, moved(start, shift, size)) is some(other)
-        and enzyme.makes_from(rotated, strand, other)
-        and other.top == moved(cut.top, shift, size)
+    if enzyme.makes_at(ring, strand, start, cut) {
+      enzyme.makes_at(rotated, strand, moved(start, shift, size), moved_cut(cut, shift, size))
     }
   } by {
     site_moves(enzyme.pattern, ring, rotated, shift, strand, start)
     offset_moves(start, enzyme.top_offset, shift, size)
+    offset_moves(start, enzyme.bottom_offset, shift, size)
+    offset_moves(start, enzyme.pattern.length() - enzyme.top_offset, shift, size)
     offset_moves(start, enzyme.pattern.length() - enzyme.bottom_offset, shift, size)
   }
 }
