@@ -1,6 +1,7 @@
 // Searches every pair of enzymes for the one that best tells two designs apart.
 
-import ./digestion { are_fragments, breaks_at, split_at_every_break }
+import ./bands { is_clear, lane_has_bands, lanes_differ, tells_apart }
+import ./digestion { are_fragments, breaks_at, leaves_ring_uncut, split_at_every_break }
 import ./dna { Dna }
 import ./enzyme { Cut, Enzyme }
 import ./fragments { Fragment }
@@ -137,7 +138,17 @@ fn pair_lane(a: Enzyme, b: Enzyme, dna: Dna) -> Lane {
 
 // This is what `search` works out for each pair, without reading the designs again.
 fn merit_of(a: Enzyme, b: Enzyme, first: Dna, second: Dna) -> Merit {
-  Merit.of(pair_lane(a, b, first), pair_lane(a, b, second))
+  claim every gap: Resolution {
+    tells_apart([a, b], first, second, gap) == (gap <= result.gap)
+  }
+
+  claim result.cuts_every_ring
+    == not (leaves_ring_uncut([a, b], first) or leaves_ring_uncut([a, b], second))
+
+  ours = pair_lane(a, b, first)
+  theirs = pair_lane(a, b, second)
+  proof lanes_differ(ours, theirs, [a, b], first, second)
+  Merit.of(ours, theirs)
 }
 
 // Returns the indexes of the best pair.

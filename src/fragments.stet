@@ -47,6 +47,13 @@ pub spec fn tiles(fragments: [Fragment], size: Int) -> Bool {
 
 pub spec fn end_of(fragment: Fragment) -> Int { fragment.start + fragment.length }
 
+pub proof fn starts_rise(fragments: [Fragment], size: Int) {
+  require tiles(fragments, size)
+  claim every j in 0..fragments.size {
+    every i in 0..j { fragments[i].start < fragments[j].start }
+  }
+}
+
 fn between(starts: [Size], size: Size) -> List<Fragment> {
   require starts.size > 0
   proved require every start in starts { start < size }

@@ -4,7 +4,7 @@
 import ./digestion { Digest, breaks_at, is_cut, is_digest }
 import ./dna { Dna, Strand }
 import ./enzyme { Cut, Enzyme }
-import ./fragments { Fragment, lengths, starts_at, tiles }
+import ./fragments { Fragment, lengths, starts_at, starts_rise, tiles }
 import ./pattern { Pattern }
 
 // Says whether `rotated` is the same ring, written from position `shift`.
@@ -185,11 +185,4 @@ proof fn starts_decide_lengths(a: [Fragment], b: [Fragment], size: Int) {
     (x, y) => x < y,
   )
   prove a.size == b.size and every at in 0..a.size { a[at].start == b[at].start }
-}
-
-proof fn starts_rise(fragments: [Fragment], size: Int) {
-  require tiles(fragments, size)
-  claim every j in 0..fragments.size {
-    every i in 0..j { fragments[i].start < fragments[j].start }
-  }
 }

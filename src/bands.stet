@@ -1,0 +1,130 @@
+// What a gel shows, stated from the enzymes' cuts alone, and the proof that a Lane agrees. It must
+// not call the code that it checks. Nothing here is built.
+
+import ./digestion { are_fragments, is_boundary }
+import ./dna { Dna, Strand }
+import ./enzyme { Enzyme }
+import ./fragments { Fragment, lengths, starts_at, starts_rise, tiles }
+import ./gel { Lane, differ_by, stands_clear }
+
+// Says whether either design has a fragment that's at least `gap` away from all of the other's.
+pub spec fn tells_apart(enzymes: [Enzyme], first: Dna, second: Dna, gap: Int) -> Bool {
+  has_own_band(enzymes, first, second, gap) or has_own_band(enzymes, second, first, gap)
+}
+
+pub spec fn has_own_band(enzymes: [Enzyme], ours: Dna, theirs: Dna, gap: Int) -> Bool {
+  any length: Size {
+    has_length(enzymes, ours, :top, length) and is_clear(length, enzymes, theirs, gap)
+  }
+}
+
+// Says whether a length is at least `gap` away from every piece of both strands of a molecule.
+pub spec fn is_clear(length: Int, enzymes: [Enzyme], dna: Dna, gap: Int) -> Bool {
+  every other: Size {
+    if has_band(enzymes, dna, other) { (length - other).abs() >= gap }
+  }
+}
+
+pub spec fn has_band(enzymes: [Enzyme], dna: Dna, length: Int) -> Bool {
+  has_length(enzymes, dna, :top, length) or has_length(enzymes, dna, :bottom, length)
+}
+
+pub spec fn has_length(enzymes: [Enzyme], dna: Dna, strand: Strand, length: Int) -> Bool {
+  size = dna.bases.size
+  any from in 0..size {
+    any to in 0..size {
+      is_piece(enzymes, dna, strand, from, to) and span(from, to, size) == length
+    }
+  }
+}
+
+// Says whether these are two boundaries with no other between them. A straight molecule's far end
+// counts as position 0.
+pub spec fn is_piece(enzymes: [Enzyme], dna: Dna, strand: Strand, from: Int, to: Int) -> Bool {
+  size = dna.bases.size
+  is_boundary(enzymes, dna, strand, from)
+    and is_boundary(enzymes, dna, strand, to)
+    and every other in 0..size {
+      if is_boundary(enzymes, dna, strand, other) {
+        span(from, other, size) >= span(from, to, size)
+      }
+    }
+}
+
+// Returns how far it is forward from one position to another, or all the way around to itself.
+pub spec fn span(from: Int, to: Int, size: Int) -> Int {
+  if to > from { to - from } else { to - from + size }
+}
+
+pub proof fn lanes_differ(ours: Lane, theirs: Lane, enzymes: [Enzyme], first: Dna, second: Dna) {
+  require ours.shows(enzymes, first), theirs.shows(enzymes, second)
+  claim every gap: Int {
+    differ_by(ours, theirs, gap) == tells_apart(enzymes, first, second, gap)
+  }
+
+  lane_has_bands(ours, enzymes, first)
+  lane_has_bands(theirs, enzymes, second)
+}
+
+pub proof fn lane_has_bands(lane: Lane, enzymes: [Enzyme], dna: Dna) {
+  require lane.shows(enzymes, dna)
+  claim every length: Size {
+    lengths(lane.fragments).has(length) == has_length(enzymes, dna, :top, length)
+  }
+
+  claim every length: Size {
+    every gap: Int {
+      stands_clear(length, lane, gap) == is_clear(length, enzymes, dna, gap)
+    }
+  }
+
+  fragments_are_pieces(lane.fragments, enzymes, dna, :top)
+  fragments_are_pieces(lane.bottom_fragments, enzymes, dna, :bottom)
+  prove every length: Size {
+    lane.strand_lengths.has(length) == has_band(enzymes, dna, length)
+  }
+}
+
+proof fn fragments_are_pieces(fragments: [Fragment], enzymes: [Enzyme], dna: Dna, strand: Strand) {
+  require are_fragments(fragments, enzymes, dna, strand)
+  claim every length: Size {
+    lengths(fragments).has(length) == has_length(enzymes, dna, strand, length)
+  }
+
+  size = dna.bases.size
+  prove every at in 0..fragments.size {
+    is_piece(enzymes, dna, strand, fragments[at].start, next_start(fragments, at))
+      and has_length(enzymes, dna, strand, fragments[at].length)
+  } by {
+    reaches_next_start(fragments, at, size)
+  }
+
+  prove every from in 0..size {
+    every to in 0..size {
+      if is_piece(enzymes, dna, strand, from, to) { lengths(fragments).has(span(from, to, size)) }
+    }
+  } by {
+    prove starts_at(fragments, from)
+    if fragments.find_where(fragment => fragment.start == from) is some(at) {
+      reaches_next_start(fragments, at, size)
+      prove fragments[at].length == span(from, to, size)
+    }
+  }
+}
+
+spec fn next_start(fragments: [Fragment], at: Int) -> Int {
+  fragments[if at + 1 < fragments.size { at + 1 } else { 0 }].start
+}
+
+proof fn reaches_next_start(fragments: [Fragment], at: Int, size: Int) {
+  require tiles(fragments, size), 0 <= at < fragments.size
+  claim starts_at(fragments, next_start(fragments, at)) and next_start(fragments, at) < size
+  claim fragments[at].length == span(fragments[at].start, next_start(fragments, at), size)
+  claim every other in 0..size {
+    if starts_at(fragments, other) {
+      span(fragments[at].start, other, size) >= fragments[at].length
+    }
+  }
+
+  starts_rise(fragments, size)
+}
