@@ -7,6 +7,7 @@ import ./src/choice { Choice, TooFewEnzymes, choose, keeps_resolution }
 import ./src/digestion { Digest, is_digest }
 import ./src/dna { Dna }
 import ./src/gel { Resolution }
+import ./src/ranking { Question }
 
 // Cuts a molecule at every site of the named enzymes.
 export fn digest(catalog: Catalog, dna: Dna, names: [Text]) -> Digest fails UnknownEnzyme {
@@ -27,7 +28,9 @@ export fn best_pair(catalog: Catalog, first: Dna, second: Dna, resolution: Resol
     fails TooFewEnzymes {
   claim fails == (catalog.enzymes.size < 2)
   claim if succeeds and result is some(choice) { keeps_resolution(choice, resolution) }
-  claim if succeeds { result == choose(catalog.enzymes, first, second, resolution) }
+  claim if succeeds {
+    Question { enzymes: catalog.enzymes, first, second, resolution }.has_answer(result)
+  }
 
   if catalog.enzymes.size < 2 { fail TooFewEnzymes {} }
   choose(catalog.enzymes, first, second, resolution)

@@ -1,14 +1,15 @@
 // What a gel shows, stated from the enzymes' cuts alone, and the proof that a Lane agrees. It must
 // not call the code that it checks. Nothing here is built.
 
-import ./digestion { are_fragments, is_boundary }
+import ./digestion { are_fragments, breaks_at, is_boundary, split_at_every_break }
 import ./dna { Dna, Strand }
-import ./enzyme { Enzyme }
+import ./enzyme { Cut, Enzyme }
 import ./fragments { Fragment, lengths, starts_at, starts_rise, tiles }
 import ./gel { Lane, differ_by, stands_clear }
 
 // Says whether either design has a fragment that's at least `gap` away from all of the other's.
 pub spec fn tells_apart(enzymes: [Enzyme], first: Dna, second: Dna, gap: Int) -> Bool {
+  opaque
   has_own_band(enzymes, first, second, gap) or has_own_band(enzymes, second, first, gap)
 }
 
@@ -54,6 +55,22 @@ pub spec fn is_piece(enzymes: [Enzyme], dna: Dna, strand: Strand, from: Int, to:
 // Returns how far it is forward from one position to another, or all the way around to itself.
 pub spec fn span(from: Int, to: Int, size: Int) -> Int {
   if to > from { to - from } else { to - from + size }
+}
+
+pub proof fn lane_shows_pair(lane: Lane, cuts: [Cut], a: Enzyme, b: Enzyme, dna: Dna) {
+  require lane.is_cut_at(dna, cuts)
+  require every cut: Cut { cuts.has(cut) == (a.makes(dna, cut) or b.makes(dna, cut)) }
+  claim lane.shows([a, b], dna)
+
+  tops = cuts.map(cut => cut.top)
+  bottoms = cuts.map(cut => cut.bottom)
+  prove every position: Size { tops.has(position) == breaks_at([a, b], dna, :top, position) }
+  prove every position: Size {
+    bottoms.has(position) == breaks_at([a, b], dna, :bottom, position)
+  }
+
+  split_at_every_break(lane.fragments, tops, [a, b], dna, :top)
+  split_at_every_break(lane.bottom_fragments, bottoms, [a, b], dna, :bottom)
 }
 
 pub proof fn lanes_differ(ours: Lane, theirs: Lane, enzymes: [Enzyme], first: Dna, second: Dna) {

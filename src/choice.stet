@@ -1,11 +1,11 @@
 // Searches every pair of enzymes for the one that best tells two designs apart.
 
-import ./bands { is_clear, lane_has_bands, lanes_differ, tells_apart }
-import ./digestion { are_fragments, breaks_at, leaves_ring_uncut, split_at_every_break }
+import ./bands { lane_has_bands, lane_shows_pair, lanes_differ }
 import ./dna { Dna }
 import ./enzyme { Cut, Enzyme }
 import ./fragments { Fragment }
 import ./gel { Lane, Resolution, differ_by, widest_gap }
+import ./ranking { Question, Rank, predicts, scores }
 
 // What the chosen pair does to one design.
 pub data Prediction {
@@ -65,43 +65,30 @@ fn Merit.of(first: Lane, second: Lane) -> Merit {
 }
 
 pub fn choose(enzymes: [Enzyme], first: Dna, second: Dna, resolution: Resolution) -> Choice? {
-  claim if result is some(choice) { keeps_resolution(choice, resolution) }
-  claim if result is some(choice) {
-    any i in 0..enzymes.size {
-      any j in i + 1..enzymes.size { describes(choice, enzymes[i], enzymes[j], first, second) }
-    }
-  }
+  spec question = Question { enzymes, first, second, resolution }
 
-  // No pair that would do is overlooked, or is better than the choice.
-  claim every i in 0..enzymes.size {
-    every j in i + 1..enzymes.size {
-      merit = merit_of(enzymes[i], enzymes[j], first, second)
-      if merit.gap >= resolution {
-        result is some(choice)
-          and merit <= Merit { cuts_every_ring: not choice.leaves_ring_uncut, gap: choice.gap }
-      }
-    }
-  }
+  claim if result is some(choice) { keeps_resolution(choice, resolution) }
+  claim question.has_answer(result)
 
   (i, j) = try search(enzymes, first, second, resolution)
-  describe(enzymes[i], enzymes[j], first, second, resolution)
-}
-
-spec fn describes(choice: Choice, a: Enzyme, b: Enzyme, first: Dna, second: Dna) -> Bool {
-  choice.enzymes == (a.name, b.name)
-    and are_fragments(choice.first.fragments, [a, b], first, :top)
-    and are_fragments(choice.second.fragments, [a, b], second, :top)
+  choice = describe(enzymes[i], enzymes[j], first, second, resolution)
+  prove question.is_won_by(choice, i, j)
+  choice
 }
 
 fn describe(a: Enzyme, b: Enzyme, first: Dna, second: Dna, resolution: Resolution) -> Choice {
-  claim describes(result, a, b, first, second)
-  claim merit_of(a, b, first, second)
-    == Merit { cuts_every_ring: not result.leaves_ring_uncut, gap: result.gap }
+  claim result.enzymes == (a.name, b.name)
+  claim scores([a, b], first, second, result.leaves_ring_uncut, result.gap)
+  claim predicts(result.first, [a, b], first, second, resolution)
+  claim predicts(result.second, [a, b], second, first, resolution)
   claim if result.gap >= resolution { keeps_resolution(result, resolution) }
 
   ours = pair_lane(a, b, first)
   theirs = pair_lane(a, b, second)
   merit = Merit.of(ours, theirs)
+  proof lanes_differ(ours, theirs, [a, b], first, second)
+  proof lane_has_bands(ours, [a, b], first)
+  proof lane_has_bands(theirs, [a, b], second)
   prove if merit.gap >= resolution { differ_by(ours, theirs, resolution) }
   Choice {
     enzymes: (a.name, b.name),
@@ -122,78 +109,47 @@ fn pair_lane(a: Enzyme, b: Enzyme, dna: Dna) -> Lane {
   claim result.shows([a, b], dna)
 
   cuts = a.cuts(dna) + b.cuts(dna)
-  spec tops = cuts.map(cut => cut.top)
-  spec bottoms = cuts.map(cut => cut.bottom)
-  prove every cut: Cut { cuts.has(cut) == (a.makes(dna, cut) or b.makes(dna, cut)) }
-  prove every position: Size { tops.has(position) == breaks_at([a, b], dna, :top, position) }
-  prove every position: Size {
-    bottoms.has(position) == breaks_at([a, b], dna, :bottom, position)
-  }
-
   lane = Lane.new(dna, cuts)
-  proof split_at_every_break(lane.fragments, tops, [a, b], dna, :top)
-  proof split_at_every_break(lane.bottom_fragments, bottoms, [a, b], dna, :bottom)
+  proof lane_shows_pair(lane, cuts, a, b, dna)
   lane
 }
 
-// This is what `search` works out for each pair, without reading the designs again.
-fn merit_of(a: Enzyme, b: Enzyme, first: Dna, second: Dna) -> Merit {
-  claim every gap: Resolution {
-    tells_apart([a, b], first, second, gap) == (gap <= result.gap)
-  }
-
-  claim result.cuts_every_ring
-    == not (leaves_ring_uncut([a, b], first) or leaves_ring_uncut([a, b], second))
-
-  ours = pair_lane(a, b, first)
-  theirs = pair_lane(a, b, second)
-  proof lanes_differ(ours, theirs, [a, b], first, second)
-  Merit.of(ours, theirs)
-}
-
-// Returns the indexes of the best pair.
+// Returns the indexes of the best pair. Each enzyme reads the designs only once.
 fn search(enzymes: [Enzyme], first: Dna, second: Dna, resolution: Resolution) -> (Size, Size)? {
-  claim if result is some((a, b)) {
-    a < b < enzymes.size and merit_of(enzymes[a], enzymes[b], first, second).gap >= resolution
-  }
+  spec question = Question { enzymes, first, second, resolution }
 
-  claim every i in 0..enzymes.size {
-    every j in i + 1..enzymes.size {
-      merit = merit_of(enzymes[i], enzymes[j], first, second)
-      if merit.gap >= resolution {
-        result is some((a, b)) and merit <= merit_of(enzymes[a], enzymes[b], first, second)
-      }
+  claim if result is some((i, j)) {
+    any merit: Merit {
+      question.is_earned(merit.rank(i, j)) and question.is_unbeaten(merit.rank(i, j))
     }
+  } else {
+    question.is_unbeaten(none)
   }
 
   first_cuts = enzymes.map(enzyme => enzyme.cuts(first))
   second_cuts = enzymes.map(enzyme => enzyme.cuts(second))
   var best: (Size, Size)? = none, best_merit = Merit { cuts_every_ring: false, gap: 0 }
   for i in 0..enzymes.size {
-    invariant holds_best(best, best_merit, enzymes, first, second, resolution)
-    invariant every a in 0..i {
-      every b in a + 1..enzymes.size {
-        is_no_better(merit_of(enzymes[a], enzymes[b], first, second), best_merit, resolution)
-      }
-    }
+    invariant is_best_before(question, i, 0, best, best_merit)
 
     for j in i + 1..enzymes.size {
-      invariant holds_best(best, best_merit, enzymes, first, second, resolution)
-      invariant every a in 0..i {
-        every b in a + 1..enzymes.size {
-          is_no_better(merit_of(enzymes[a], enzymes[b], first, second), best_merit, resolution)
-        }
+      invariant is_best_before(question, i, j, best, best_merit)
+
+      ours = Lane.new(first, first_cuts[i] + first_cuts[j])
+      theirs = Lane.new(second, second_cuts[i] + second_cuts[j])
+      merit = Merit.of(ours, theirs)
+      prove scores(
+        [enzymes[i], enzymes[j]],
+        first,
+        second,
+        not merit.cuts_every_ring,
+        merit.gap,
+      ) by {
+        lane_shows_pair(ours, first_cuts[i] + first_cuts[j], enzymes[i], enzymes[j], first)
+        lane_shows_pair(theirs, second_cuts[i] + second_cuts[j], enzymes[i], enzymes[j], second)
+        lanes_differ(ours, theirs, [enzymes[i], enzymes[j]], first, second)
       }
 
-      invariant every b in i + 1..j {
-        is_no_better(merit_of(enzymes[i], enzymes[b], first, second), best_merit, resolution)
-      }
-
-      merit = Merit.of(
-        Lane.new(first, first_cuts[i] + first_cuts[j]),
-        Lane.new(second, second_cuts[i] + second_cuts[j]),
-      )
-      prove merit == merit_of(enzymes[i], enzymes[j], first, second)
       if merit.gap >= resolution and merit > best_merit { (best, best_merit) = ((i, j), merit) }
     }
   }
@@ -201,23 +157,27 @@ fn search(enzymes: [Enzyme], first: Dna, second: Dna, resolution: Resolution) ->
   best
 }
 
-spec fn is_no_better(merit: Merit, best: Merit, resolution: Int) -> Bool {
-  merit.gap < resolution or merit <= best
+spec fn Merit.rank(self, i: Int, j: Int) -> Rank {
+  Rank { is_last_resort: not @cuts_every_ring, gap: @gap, i, j }
 }
 
-spec fn holds_best(
+// Says whether this is the best of the pairs that come before the one at `i` and `j`.
+spec fn is_best_before(
+  question: Question,
+  i: Int,
+  j: Int,
   best: (Size, Size)?,
   merit: Merit,
-  enzymes: [Enzyme],
-  first: Dna,
-  second: Dna,
-  resolution: Int,
 ) -> Bool {
-  if best is some((a, b)) {
-    a < b < enzymes.size
-      and merit == merit_of(enzymes[a], enzymes[b], first, second)
-      and merit.gap >= resolution
+  rank: Rank? = if best is some((a, b)) { merit.rank(a, b) } else { none }
+  (if rank is some(held) {
+    question.is_earned(held) and (held.i, held.j) < (i, j)
   } else {
     merit.gap == 0 and not merit.cuts_every_ring
-  }
+  })
+    and every a in 0..question.enzymes.size {
+      every b in a + 1..question.enzymes.size {
+        if (a, b) < (i, j) { question.is_no_better(a, b, rank) }
+      }
+    }
 }

@@ -26,9 +26,7 @@ pub type Lane {
 
 pub fn Lane.new(dna: Dna, cuts: [Cut]) -> Lane {
   proved require every cut in cuts { cut.top < dna.bases.size and cut.bottom < dna.bases.size }
-  claim is_split(result.fragments, dna, cuts.map(cut => cut.top))
-  claim is_split(result.bottom_fragments, dna, cuts.map(cut => cut.bottom))
-  claim result.is_uncut_ring == (dna.topology is :circular and cuts.size == 0)
+  claim result.is_cut_at(dna, cuts)
 
   top = split(dna, cuts.map(cut => cut.top))
   bottom = split(dna, cuts.map(cut => cut.bottom))
@@ -40,6 +38,12 @@ pub fn Lane.new(dna: Dna, cuts: [Cut]) -> Lane {
     strand_lengths,
     is_uncut_ring: dna.topology is :circular and cuts.is_empty(),
   }
+}
+
+pub spec fn Lane.is_cut_at(self, dna: Dna, cuts: [Cut]) -> Bool {
+  is_split(@fragments, dna, cuts.map(cut => cut.top))
+    and is_split(@bottom_fragments, dna, cuts.map(cut => cut.bottom))
+    and @is_uncut_ring == (dna.topology is :circular and cuts.size == 0)
 }
 
 // Says whether this is what the enzymes leave of a molecule, on both strands.

@@ -1,0 +1,92 @@
+// What it means for a choice to be the best, stated without the search's own `Merit` or its order.
+// Nothing here is built.
+
+import ./bands { is_clear, tells_apart }
+import ./choice { Choice, Prediction }
+import ./digestion { are_fragments, leaves_ring_uncut }
+import ./dna { Dna }
+import ./enzyme { Enzyme }
+import ./fragments { Fragment }
+import ./gel { Resolution }
+
+// What `best_pair` is asked.
+pub spec data Question { enzymes: List<Enzyme>, first: Dna, second: Dna, resolution: Int }
+
+// How well the enzymes at two indexes of the catalog tell the designs apart.
+pub spec data Rank { is_last_resort: Bool, gap: Int, i: Int, j: Int }
+
+// A pair that cuts every ring comes first, then the wider gap, and then the catalog's order.
+pub spec fn Rank.beats(self, other: Rank) -> Bool {
+  if @is_last_resort != other.is_last_resort { return other.is_last_resort }
+  if @gap != other.gap { return @gap > other.gap }
+  (@i, @j) < (other.i, other.j)
+}
+
+// Says whether this is the best pair, with a true account of it, or else that no pair will do.
+pub spec fn Question.has_answer(self, found: Choice?) -> Bool {
+  choice = found else return @is_unbeaten(none)
+  any i in 0..@enzymes.size {
+    any j in i + 1..@enzymes.size { @is_won_by(choice, i, j) }
+  }
+}
+
+pub spec fn Question.is_won_by(self, choice: Choice, i: Int, j: Int) -> Bool {
+  rank = Rank { is_last_resort: choice.leaves_ring_uncut, gap: choice.gap, i, j }
+  @is_earned(rank)
+    and @is_unbeaten(rank)
+    and choice.enzymes == (@enzymes[i].name, @enzymes[j].name)
+    and predicts(choice.first, [@enzymes[i], @enzymes[j]], @first, @second, @resolution)
+    and predicts(choice.second, [@enzymes[i], @enzymes[j]], @second, @first, @resolution)
+}
+
+// Says whether a pair will do, and has exactly this rank.
+pub spec fn Question.is_earned(self, rank: Rank) -> Bool {
+  0 <= rank.i < rank.j < @enzymes.size
+    and rank.gap >= @resolution
+    and scores([@enzymes[rank.i], @enzymes[rank.j]], @first, @second, rank.is_last_resort, rank.gap)
+}
+
+pub spec fn scores(pair: [Enzyme], first: Dna, second: Dna, is_last: Bool, widest: Int) -> Bool {
+  is_last == is_last_resort(pair, first, second)
+    and every gap: Resolution { tells_apart(pair, first, second, gap) == (gap <= widest) }
+}
+
+// With no best pair, this says that none will do.
+pub spec fn Question.is_unbeaten(self, best: Rank?) -> Bool {
+  every i in 0..@enzymes.size {
+    every j in i + 1..@enzymes.size { @is_no_better(i, j, best) }
+  }
+}
+
+pub spec fn Question.is_no_better(self, i: Int, j: Int, best: Rank?) -> Bool {
+  pair = [@enzymes[i], @enzymes[j]]
+  every gap: Resolution {
+    if gap >= @resolution and tells_apart(pair, @first, @second, gap) {
+      best is some(rank)
+        and not Rank { is_last_resort: is_last_resort(pair, @first, @second), gap, i, j }.beats(
+          rank
+        )
+    }
+  }
+}
+
+pub spec fn is_last_resort(pair: [Enzyme], first: Dna, second: Dna) -> Bool {
+  opaque
+  leaves_ring_uncut(pair, first) or leaves_ring_uncut(pair, second)
+}
+
+// Says whether these are one design's fragments, with exactly those that the other has none near.
+pub spec fn predicts(
+  prediction: Prediction,
+  pair: [Enzyme],
+  ours: Dna,
+  theirs: Dna,
+  resolution: Int,
+) -> Bool {
+  opaque
+  are_fragments(prediction.fragments, pair, ours, :top) and every fragment: Fragment {
+    prediction.distinguishable.has(fragment)
+      == (prediction.fragments.has(fragment)
+        and is_clear(fragment.length, pair, theirs, resolution))
+  }
+}
