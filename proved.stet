@@ -1,12 +1,15 @@
 // Rules that span several calls of the library.
 
-import ./restriction { digest }
+import ./restriction { best_pair, digest }
+import ./src/bands { looks_alike }
 import ./src/catalog { Catalog, Definition }
 import ./src/dna { Dna }
 import ./src/enzyme { Cut }
 import ./src/fragments { lengths }
+import ./src/gel { Resolution }
 import ./src/meaning { calls_for, cuts_as_defined }
-import ./src/rotation { digests_agree, is_rotation }
+import ./src/ranking { Question, answers_agree, is_same_choice }
+import ./src/rotation { digests_agree, is_rewritten, is_rotation, rotation_looks_alike }
 
 // The cuts that are listed under a name are exactly those that its definition's text calls for.
 pub proof fn cuts_follow_the_definitions(definitions: [Definition], dna: Dna, names: [Text]) {
@@ -49,5 +52,47 @@ pub proof fn rotation_changes_no_lengths(
 
   if digest(catalog, ring, names) returns before and digest(catalog, rotated, names) returns after {
     digests_agree(catalog.select(names), ring, rotated, shift, before, after)
+  }
+}
+
+// Rotating either of two designs, or both, leaves the chosen pair, its gap and its warning as they
+// were. If no pair would do, none does.
+pub proof fn rotation_changes_no_choice(
+  catalog: Catalog,
+  designs: (Dna, Dna),
+  rotated: (Dna, Dna),
+  shifts: (Int, Int),
+  resolution: Resolution,
+) {
+  require is_rewritten(designs.0, rotated.0, shifts.0), is_rewritten(designs.1, rotated.1, shifts.1)
+  claim if best_pair(catalog, designs.0, designs.1, resolution) returns before
+      and best_pair(catalog, rotated.0, rotated.1, resolution) returns after {
+    is_same_choice(before, after)
+  }
+
+  prove every a in catalog.enzymes {
+    every b in catalog.enzymes {
+      looks_alike([a, b], designs.0, rotated.0) and looks_alike([a, b], designs.1, rotated.1)
+    }
+  } by {
+    rotation_looks_alike([a, b], designs.0, rotated.0, shifts.0)
+    rotation_looks_alike([a, b], designs.1, rotated.1, shifts.1)
+  }
+
+  if best_pair(catalog, designs.0, designs.1, resolution) returns before
+      and best_pair(catalog, rotated.0, rotated.1, resolution) returns after {
+    question = Question {
+      enzymes: catalog.enzymes,
+      first: designs.0,
+      second: designs.1,
+      resolution,
+    }
+
+    answers_agree(
+      question,
+      Question { ..question, first: rotated.0, second: rotated.1 },
+      before,
+      after,
+    )
   }
 }

@@ -1,7 +1,9 @@
 // What a gel shows, stated from the enzymes' cuts alone, and the proof that a Lane agrees. It must
 // not call the code that it checks. Nothing here is built.
 
-import ./digestion { are_fragments, breaks_at, is_boundary, split_at_every_break }
+import ./digestion {
+  are_fragments, breaks_at, is_boundary, leaves_ring_uncut, split_at_every_break,
+}
 import ./dna { Dna, Strand }
 import ./enzyme { Cut, Enzyme }
 import ./fragments { Fragment, lengths, starts_at, starts_rise, tiles }
@@ -55,6 +57,15 @@ pub spec fn is_piece(enzymes: [Enzyme], dna: Dna, strand: Strand, from: Int, to:
 // Returns how far it is forward from one position to another, or all the way around to itself.
 pub spec fn span(from: Int, to: Int, size: Int) -> Int {
   if to > from { to - from } else { to - from + size }
+}
+
+// Says whether the enzymes leave the same lengths of two molecules, strand for strand.
+pub spec fn looks_alike(enzymes: [Enzyme], one: Dna, other: Dna) -> Bool {
+  leaves_ring_uncut(enzymes, one) == leaves_ring_uncut(enzymes, other) and every strand: Strand {
+    every length: Size {
+      has_length(enzymes, one, strand, length) == has_length(enzymes, other, strand, length)
+    }
+  }
 }
 
 pub proof fn lane_shows_pair(lane: Lane, cuts: [Cut], a: Enzyme, b: Enzyme, dna: Dna) {

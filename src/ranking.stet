@@ -1,7 +1,7 @@
 // What it means for a choice to be the best, stated without the search's own `Merit` or its order.
 // Nothing here is built.
 
-import ./bands { is_clear, tells_apart }
+import ./bands { is_clear, looks_alike, tells_apart }
 import ./choice { Choice, Prediction }
 import ./digestion { are_fragments, leaves_ring_uncut }
 import ./dna { Dna }
@@ -89,4 +89,44 @@ pub spec fn predicts(
       == (prediction.fragments.has(fragment)
         and is_clear(fragment.length, pair, theirs, resolution))
   }
+}
+
+// The answer depends only on the lengths that each pair leaves, and on the rings that it can't cut.
+pub proof fn answers_agree(one: Question, other: Question, before: Choice?, after: Choice?) {
+  require one.has_answer(before), other.has_answer(after)
+  require one.enzymes == other.enzymes, one.resolution == other.resolution, 1 <= one.resolution
+  require every a in one.enzymes {
+    every b in one.enzymes {
+      looks_alike([a, b], one.first, other.first) and looks_alike([a, b], one.second, other.second)
+    }
+  }
+
+  claim is_same_choice(before, after)
+
+  prove every i in 0..one.enzymes.size {
+    every j in 0..one.enzymes.size { pairs_agree(one, other, [one.enzymes[i], one.enzymes[j]]) }
+  } by {
+    alike_pairs_agree(one, other, [one.enzymes[i], one.enzymes[j]])
+  }
+}
+
+pub spec fn is_same_choice(before: Choice?, after: Choice?) -> Bool {
+  one = before else return after is none
+  after is some(other)
+    and one.enzymes == other.enzymes
+    and one.gap == other.gap
+    and one.leaves_ring_uncut == other.leaves_ring_uncut
+}
+
+spec fn pairs_agree(one: Question, other: Question, pair: [Enzyme]) -> Bool {
+  is_last_resort(pair, one.first, one.second) == is_last_resort(pair, other.first, other.second)
+    and every gap: Int {
+      tells_apart(pair, one.first, one.second, gap)
+        == tells_apart(pair, other.first, other.second, gap)
+    }
+}
+
+proof fn alike_pairs_agree(one: Question, other: Question, pair: [Enzyme]) {
+  require looks_alike(pair, one.first, other.first), looks_alike(pair, one.second, other.second)
+  claim pairs_agree(one, other, pair)
 }

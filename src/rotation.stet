@@ -1,7 +1,8 @@
 // The proof that rotating a ring changes no lengths. Its sites move with it, so its breaks do, and
 // so its fragments are the same ones, listed from another point. Nothing here is built.
 
-import ./digestion { Digest, breaks_at, is_cut, is_digest }
+import ./bands { has_length, is_piece, looks_alike, span }
+import ./digestion { Digest, breaks_at, is_boundary, is_cut, is_digest }
 import ./dna { Dna, Strand }
 import ./enzyme { Cut, Enzyme }
 import ./fragments { Fragment, lengths, starts_at, starts_rise, tiles }
@@ -13,6 +14,11 @@ pub spec fn is_rotation(ring: Dna, rotated: Dna, shift: Int) -> Bool {
     and rotated.topology is :circular
     and 0 <= shift <= ring.bases.size
     and rotated.bases == ring.bases[shift..] + ring.bases[..shift]
+}
+
+// Says whether `rewritten` is the same molecule, and if it's a ring, perhaps with another start.
+pub spec fn is_rewritten(design: Dna, rewritten: Dna, shift: Int) -> Bool {
+  rewritten == design or is_rotation(design, rewritten, shift)
 }
 
 // Returns where a position of the ring is after the rotation.
@@ -40,6 +46,62 @@ pub proof fn digests_agree(
     // An uncut ring is one fragment, which starts at 0 however the ring is written.
     prove every fragment in before.fragments { fragment.start == 0 }
     prove every fragment in after.fragments { fragment.start == 0 }
+  }
+}
+
+pub proof fn rotation_looks_alike(enzymes: [Enzyme], ring: Dna, rotated: Dna, shift: Int) {
+  require is_rewritten(ring, rotated, shift)
+  claim looks_alike(enzymes, ring, rotated)
+
+  if rotated == ring { return }
+  breaks_move(enzymes, ring, rotated, shift, :top)
+  prove every strand: Strand {
+    every length: Size {
+      has_length(enzymes, ring, strand, length) == has_length(enzymes, rotated, strand, length)
+    }
+  } by {
+    length_stays(enzymes, ring, rotated, shift, strand, length)
+    length_stays(enzymes, rotated, ring, ring.bases.size - shift, strand, length)
+  }
+}
+
+proof fn length_stays(
+  enzymes: [Enzyme],
+  ring: Dna,
+  rotated: Dna,
+  shift: Int,
+  strand: Strand,
+  length: Int,
+) {
+  require is_rotation(ring, rotated, shift)
+  claim if has_length(enzymes, ring, strand, length) {
+    has_length(enzymes, rotated, strand, length)
+  }
+
+  size = ring.bases.size
+  breaks_move(enzymes, ring, rotated, shift, strand)
+
+  // An uncut ring's one piece starts at 0 however the ring is written.
+  turn = if is_cut(enzymes, ring) { shift } else { 0 }
+  prove every position in 0..size {
+    is_boundary(enzymes, ring, strand, position)
+      == is_boundary(enzymes, rotated, strand, moved(position, turn, size))
+  }
+
+  prove every from in 0..size {
+    every to in 0..size {
+      if is_piece(enzymes, ring, strand, from, to) {
+        is_piece(enzymes, rotated, strand, moved(from, turn, size), moved(to, turn, size))
+          and has_length(enzymes, rotated, strand, span(from, to, size))
+      }
+    }
+  } by {
+    prove every other in 0..size {
+      if is_boundary(enzymes, rotated, strand, other) {
+        is_boundary(enzymes, ring, strand, moved(other, size - turn, size))
+          and span(moved(from, turn, size), other, size) >= span(from, to, size)
+      }
+    }
   }
 }
 

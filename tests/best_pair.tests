@@ -1,6 +1,6 @@
 import /restriction { best_pair, digest }
 import /src/catalog { Catalog, Definition }
-import /src/choice { TooFewEnzymes }
+import /src/choice { Choice, TooFewEnzymes }
 import /src/dna { Dna }
 import /src/fragments { Fragment }
 import ./lab { Lab }
@@ -121,4 +121,26 @@ test "the choice for a lab's designs agrees with the model" (seed: u32, resoluti
 test "a lab's design is never told from itself" (seed: u32, turn: u16) {
   lab = Lab.new(seed)
   expect_same_as_itself(lab.enzymes, lab.intended, turn)
+}
+
+// Returns all of a choice but where its fragments start.
+fn summary(choice: Choice) -> ((Text, Text), Size, Bool, List<List<Int>>) {
+  bands = [choice.first, choice.second].flat_map(prediction => [
+    lengths(prediction.fragments),
+    lengths(prediction.distinguishable),
+  ])
+  (choice.enzymes, choice.gap, choice.leaves_ring_uncut, bands)
+}
+
+test "rotating either design changes neither the choice nor its bands" (
+  seed: u32,
+  turn: u16,
+  resolution: LabResolution,
+) {
+  Lab { enzymes, intended, mistaken } = Lab.new(seed)
+  catalog = Catalog.new(enzymes)
+  expected = best_pair(catalog, intended.dna(), mistaken.dna(), resolution).map(summary)
+  for (first, second) in [(intended.rotated(turn), mistaken), (intended, mistaken.rotated(turn))] {
+    expect best_pair(catalog, first.dna(), second.dna(), resolution).map(summary) == expected
+  }
 }
