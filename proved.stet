@@ -1,7 +1,7 @@
 // Rules that span several calls of the library.
 
 import ./restriction { best_pair, digest }
-import ./src/bands { looks_alike }
+import ./src/bands { looks_alike, tells_apart }
 import ./src/catalog { Catalog, Definition }
 import ./src/dna { Dna }
 import ./src/enzyme { Cut }
@@ -10,6 +10,7 @@ import ./src/gel { Resolution }
 import ./src/meaning { calls_for, cuts_as_defined }
 import ./src/ranking { Question, answers_agree, is_same_choice }
 import ./src/rotation { digests_agree, is_rewritten, is_rotation, rotation_looks_alike }
+import ./src/turning { is_turned, turning_swaps_strands }
 
 // The cuts that are listed under a name are exactly those that its definition's text calls for.
 pub proof fn cuts_follow_the_definitions(definitions: [Definition], dna: Dna, names: [Text]) {
@@ -94,5 +95,26 @@ pub proof fn rotation_changes_no_choice(
       before,
       after,
     )
+  }
+}
+
+// No pair tells a design from itself, wherever its file starts and whichever strand it spells.
+pub proof fn no_design_is_told_from_itself(
+  catalog: Catalog,
+  design: Dna,
+  rotated: Dna,
+  shift: Int,
+  spelling: Dna,
+  resolution: Resolution,
+) {
+  require is_rewritten(design, rotated, shift)
+  require spelling == rotated or is_turned(rotated, spelling)
+  claim if best_pair(catalog, design, spelling, resolution) returns found { found is none }
+
+  prove every a in catalog.enzymes {
+    every b in catalog.enzymes { not tells_apart([a, b], design, spelling, resolution) }
+  } by {
+    rotation_looks_alike([a, b], design, rotated, shift)
+    if spelling != rotated { turning_swaps_strands([a, b], rotated, spelling) }
   }
 }

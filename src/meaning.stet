@@ -89,7 +89,7 @@ pub proof fn cuts_as_defined(definition: Definition, enzyme: Enzyme, dna: Dna, c
 }
 
 // Returns where a site starts if it's counted along the other strand.
-spec fn far_end(dna: Dna, start: Int, length: Int) -> Int {
+pub spec fn far_end(dna: Dna, start: Int, length: Int) -> Int {
   rest = dna.bases.size - start - length
   if rest < 0 { rest + dna.bases.size } else { rest }
 }
@@ -127,7 +127,7 @@ proof fn bottom_site(
   same_place(size - (along_bottom + bottom), along_top + length - bottom, size)
 }
 
-proof fn same_place(a: Int, b: Int, size: Int) {
+pub proof fn same_place(a: Int, b: Int, size: Int) {
   require size > 0, b == a or b == a + size
   claim a.floor_mod(size) == b.floor_mod(size)
 }
