@@ -24,3 +24,8 @@ test "a bad pattern is reported with its enzyme's name" {
 
   expect false
 }
+
+test "the first wrong definition is the one that's reported" {
+  expect Catalog.new([define("BosI", ""), define("", "GC")]) fails :bad_pattern("BosI", :empty)
+  expect Catalog.new([define("", "GC"), define("BosI", "")]) fails :unnamed(0)
+}

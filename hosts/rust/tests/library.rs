@@ -21,6 +21,22 @@ fn one_catalog_serves_rings_and_straight_molecules() {
 }
 
 #[test]
+fn threads_share_a_catalog() {
+    let catalog = &Catalog::new(&[define("BosI", "GAATTC", 1, 5)]).unwrap();
+    std::thread::scope(|scope| {
+        for spacer in 1..=4 {
+            scope.spawn(move || {
+                let letters = format!("GAATTCGAATTC{}", "A".repeat(spacer));
+                for _ in 0..1_000 {
+                    let found = lengths(catalog, &letters, Topology::Circular, &["BosI"]);
+                    assert_eq!(found, [6, 6 + spacer]);
+                }
+            });
+        }
+    });
+}
+
+#[test]
 fn bad_input_fails_with_its_own_type() {
     assert!(matches!(Dna::new("ACNT", Topology::Linear), Err(Failed(BadSequence::NotABase(2)))));
     assert!(matches!(
