@@ -59,6 +59,19 @@ test "a pair that leaves a ring uncut is a last resort" {
   expect fallback.enzymes == ("GATC", "CATG") and fallback.gap == 50 and fallback.leaves_ring_uncut
 }
 
+// This is an open question in NOTES.md.
+test "with an overhang, the gap depends on which strand a design's file spells" {
+  enzymes = Catalog.new([
+    Definition { name: "Sticky", pattern: "GATC", top_offset: 0, bottom_offset: 4 },
+    Definition { name: "Idle", pattern: "CCCC", top_offset: 2, bottom_offset: 2 },
+  ])
+
+  first = Design { letters: "a".repeat(10) + "gatc" + "a".repeat(86), topology: :linear }
+  second = Design { letters: "a".repeat(20) + "gatc" + "a".repeat(76), topology: :linear }
+  expect best_pair(enzymes, first.dna(), second.dna(), 1)?.gap == 10
+  expect best_pair(enzymes, first.turned().dna(), second.dna(), 1)?.gap == 6
+}
+
 test "a pair needs two enzymes" {
   expect best_pair(stock(["GATC"][..each(0, 1)]), ring([]), ring([]), 1) fails TooFewEnzymes {}
 }
