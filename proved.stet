@@ -77,6 +77,8 @@ pub proof fn rotation_changes_no_choice(
     }
   } by {
     rotation_looks_alike([a, b], designs.0, rotated.0, shifts.0)
+
+    // The second design is rotated by a shift of its own.
     rotation_looks_alike([a, b], designs.1, rotated.1, shifts.1)
   }
 

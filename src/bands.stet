@@ -1,9 +1,7 @@
 // What a gel shows, stated from the enzymes' cuts alone, and the proof that a Lane agrees. It must
 // not call the code that it checks. Nothing here is built.
 
-import ./digestion {
-  are_fragments, breaks_at, is_boundary, leaves_ring_uncut, split_at_every_break,
-}
+import ./digestion { are_fragments, breaks_at, is_boundary, leaves_ring_uncut }
 import ./dna { Dna, Strand }
 import ./enzyme { Cut, Enzyme }
 import ./fragments { Fragment, lengths, starts_at, starts_rise, tiles }
@@ -79,9 +77,6 @@ pub proof fn lane_shows_pair(lane: Lane, cuts: [Cut], a: Enzyme, b: Enzyme, dna:
   prove every position: Size {
     bottoms.has(position) == breaks_at([a, b], dna, :bottom, position)
   }
-
-  split_at_every_break(lane.fragments, tops, [a, b], dna, :top)
-  split_at_every_break(lane.bottom_fragments, bottoms, [a, b], dna, :bottom)
 }
 
 pub proof fn lanes_differ(ours: Lane, theirs: Lane, enzymes: [Enzyme], first: Dna, second: Dna) {

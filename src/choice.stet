@@ -71,9 +71,7 @@ pub fn choose(enzymes: [Enzyme], first: Dna, second: Dna, resolution: Resolution
   claim question.has_answer(result)
 
   (i, j) = try search(enzymes, first, second, resolution)
-  choice = describe(enzymes[i], enzymes[j], first, second, resolution)
-  prove question.is_won_by(choice, i, j)
-  choice
+  describe(enzymes[i], enzymes[j], first, second, resolution)
 }
 
 fn describe(a: Enzyme, b: Enzyme, first: Dna, second: Dna, resolution: Resolution) -> Choice {

@@ -114,14 +114,6 @@ proof fn bottom_site(
       == dna.base_at(along_top + (length - 1 - at)).complement()
   }
 
-  prove every at in 0..length {
-    base_along(dna, :bottom, along_bottom + (length - 1 - at))
-      == dna.base_at(along_top + at).complement()
-  }
-
-  prove reads(definition.pattern, dna, :bottom, along_bottom)
-    == enzyme.pattern.has_site(dna, :bottom, along_top)
-
   (size, top, bottom) = (dna.bases.size, definition.top_offset, definition.bottom_offset)
   same_place(size - (along_bottom + top), along_top + length - top, size)
   same_place(size - (along_bottom + bottom), along_top + length - bottom, size)

@@ -22,18 +22,14 @@ pub proof fn turning_swaps_strands(enzymes: [Enzyme], dna: Dna, turned: Dna) {
     has_length(enzymes, dna, :top, length) == has_length(enzymes, turned, :bottom, length)
       and has_length(enzymes, dna, :bottom, length) == has_length(enzymes, turned, :top, length)
   } by {
+    // Each strand's lengths move to the other one.
     length_turns(enzymes, dna, turned, :top, length)
     length_turns(enzymes, dna, turned, :bottom, length)
+
+    // Turning the molecule back shows that no length appears from nowhere.
     length_turns(enzymes, turned, dna, :top, length)
     length_turns(enzymes, turned, dna, :bottom, length)
   }
-
-  turning_back(dna, turned)
-}
-
-proof fn turning_back(dna: Dna, turned: Dna) {
-  require is_turned(dna, turned)
-  claim is_turned(turned, dna)
 }
 
 spec fn opposite(strand: Strand) -> Strand {
@@ -82,7 +78,6 @@ proof fn boundaries_turn(enzymes: [Enzyme], dna: Dna, turned: Dna, strand: Stran
       == is_boundary(enzymes, turned, opposite(strand), mirrored(position, dna.bases.size))
   }
 
-  turning_back(dna, turned)
   cuts_turn(enzymes, dna, turned)
   cuts_turn(enzymes, turned, dna)
   prove is_cut(enzymes, dna) == is_cut(enzymes, turned)
@@ -99,6 +94,7 @@ proof fn cuts_turn(enzymes: [Enzyme], dna: Dna, turned: Dna) {
       }
     }
   } by {
+    // The cut's site may be on either strand.
     cut_turns(enzyme, dna, turned, :top, cut)
     cut_turns(enzyme, dna, turned, :bottom, cut)
   }
@@ -135,12 +131,6 @@ proof fn cut_turns(enzyme: Enzyme, dna: Dna, turned: Dna, strand: Strand, cut: C
 proof fn site_turns(pattern: Pattern, dna: Dna, turned: Dna, strand: Strand, start: Int) {
   require is_turned(dna, turned), pattern.has_site(dna, strand, start)
   claim pattern.has_site(turned, opposite(strand), far_end(dna, start, pattern.length()))
-
-  length = pattern.length()
-  prove every at in 0..length {
-    turned.base_at(far_end(dna, start, length) + at)
-      == dna.base_at(start + (length - 1 - at)).complement()
-  }
 }
 
 proof fn offset_turns(dna: Dna, start: Int, length: Int, offset: Int) {
