@@ -55,17 +55,24 @@ A star marks a distinguishable fragment. The exit code is 1 if no pair will do, 
 The search tries every pair, so its time grows with the square of the catalog. It takes about 1.5 s for 300 enzymes on two rings of 20,000 bases. One enzyme cuts a ring of 5 million bases in under 0.2 s.
 
 ## What's proved
-For every compiled catalog and sequence:
-- Fragment lengths add up exactly to the sequence's length. No fragment is empty, and each starts where the one before it ends.
-- Every site is found, on both strands and across a ring's starting point. The cuts that are listed are exactly those of the sites, and the top strand is split at those cuts and nowhere else.
-- Rotating a ring changes no lengths, nor how many fragments have each (proved.stet).
-- A fragment that's called distinguishable is at least the resolution away from every fragment that's predicted for the other design. A chosen pair always has one, and its fragments are those that the two named enzymes cut.
-- The search overlooks no pair whose gap reaches the resolution, and none of those ranks above the chosen one.
+For every catalog and sequence:
+- A catalog is accepted exactly when its names are distinct and not blank, and its patterns are one or more IUPAC codes. A sequence is accepted exactly when it's one or more of ACGT, and is read as it's written.
+- Every site is found, on both strands and across a ring's starting point. The cuts that are listed under a name are exactly those that its definition's pattern and offsets call for, in order and once each.
+- The top strand is split at those cuts and nowhere else. Fragment lengths add up exactly to the sequence's length. No fragment is empty, and each starts where the one before it ends.
+- A chosen pair's fragments are those that the two named enzymes cut. A fragment is called distinguishable exactly when it's at least the resolution away from every piece of both strands of the other design, and a choice always has one. Its gap, and whether it leaves a ring uncut, are reported exactly.
+- No pair that would do ranks above the chosen one, by cutting every ring, then by gap, and then by the catalog's order. "No pair will do" is said exactly when it's true.
+- Rotating a ring changes no lengths, nor how many fragments have each. Rotating either of two designs, or both, leaves the chosen pair, its gap and its warning as they were.
+- A design is never told apart from itself, when it's rotated, written from its other strand, or both.
+- No index or sum in the library can panic, though a call can still run out of memory.
+
+The claims are on the exported functions, and those that span several calls are in proved.stet.
+
+**Where the proofs stop.** They show that the code agrees with a second statement of each rule, which a person has to read: `stands_for` in src/pattern.stet for the IUPAC codes, src/meaning.stet for sites and offsets, src/digestion.stet and src/fragments.stet for fragments, src/bands.stet for gaps, and src/ranking.stet for the best pair. They can't show that those match a real enzyme or gel. Writing one of two *different* designs from its other strand isn't covered, and can change the choice (NOTES.md).
 
 ## What's only tested
-These are checked by examples, and on generated inputs against a slow model that shares no code with the library:
-- What each letter stands for and pairs with, that a definition compiles to the enzyme it describes, and where a site's offsets put its cuts. Also that cuts are listed in order, once each.
-- What the ranking is fed and how it's ordered: the bottom strand's lengths, whether a ring is left uncut, the last resort and ties. Also that a choice lists all of its distinguishable fragments.
-- That a design is never told apart from itself, when it's rotated or written from its other strand.
+- Which mistake a refusal reports, and its position. Also `Dna::length`, and that a distinguishable fragment is listed only once.
+- The Rust caller, threads that share a catalog, and real sizes: a ring of 5 million bases, and 300 enzymes.
 
-The Rust caller is tested by examples. That a resolution is at least 1 is checked on every call.
+Cuts, lengths and choices are also compared with a slow model that shares no code with the library, as a check on the statements above. It's given short patterns with many sites, and assembled designs whose patterns have 4 to about 80 letters and cut as far as 2,000 bases away.
+
+That a resolution is at least 1 is checked on every call.
