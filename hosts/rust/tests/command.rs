@@ -1,15 +1,24 @@
 //! Runs the built caller on the sample files.
-use std::process::Command;
+use std::{ffi::OsStr, fs, os::unix::ffi::OsStrExt, path::Path, process::Command};
+
+const SAMPLES: &str = concat!(env!("CARGO_MANIFEST_DIR"), "/samples");
+const SCRATCH: &str = env!("CARGO_TARGET_TMPDIR");
+
+fn ringcheck(args: &str) -> Command {
+    let mut command = Command::new(env!("CARGO_BIN_EXE_ringcheck"));
+    command.current_dir(SAMPLES).args(args.split_whitespace());
+    command
+}
 
 /// Returns the exit code, the output and the error output.
-fn run(args: &str) -> (i32, String, String) {
-    let output = Command::new(env!("CARGO_BIN_EXE_ringcheck"))
-        .current_dir(concat!(env!("CARGO_MANIFEST_DIR"), "/samples"))
-        .args(args.split_whitespace())
-        .output()
-        .unwrap();
+fn outcome(command: &mut Command) -> (i32, String, String) {
+    let output = command.output().unwrap();
     let text = |bytes| String::from_utf8(bytes).unwrap();
     (output.status.code().unwrap(), text(output.stdout), text(output.stderr))
+}
+
+fn run(args: &str) -> (i32, String, String) {
+    outcome(&mut ringcheck(args))
 }
 
 #[test]
@@ -52,5 +61,32 @@ fn a_mistake_is_explained() {
         ),
     ] {
         assert_eq!(run(args), (2, "".into(), message.into()));
+    }
+}
+
+#[test]
+#[cfg(target_os = "linux")] // Other systems may refuse such a name.
+fn a_file_is_read_even_if_its_name_is_not_unicode() {
+    let latin_1 = Path::new(SCRATCH).join(OsStr::from_bytes(b"pr\xe9vu.fasta"));
+    fs::copy(Path::new(SAMPLES).join("intended.fasta"), &latin_1).unwrap();
+    assert_eq!(
+        outcome(ringcheck("cut enzymes.txt").arg(&latin_1).arg("BosI")),
+        run("cut enzymes.txt intended.fasta BosI")
+    );
+}
+
+#[test]
+fn any_other_argument_that_is_not_unicode_is_refused() {
+    for (args, message) in [
+        ("cut enzymes.txt intended.fasta", "an enzyme's name has to be UTF-8\n"),
+        (
+            "pick enzymes.txt intended.fasta flipped.fasta",
+            "the resolution has to be a whole number of bases\n",
+        ),
+    ] {
+        assert_eq!(
+            outcome(ringcheck(args).arg(OsStr::from_bytes(b"5\xe9"))),
+            (2, "".into(), message.into())
+        );
     }
 }
