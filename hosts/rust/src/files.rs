@@ -1,13 +1,13 @@
 //! Reads the caller's files. The library itself takes only values.
-use std::{error::Error, fs};
+use std::{error::Error, ffi::OsStr, fs};
 use stet_restriction::{Catalog, Definition, Dna, Topology};
 
 pub type Result<T> = std::result::Result<T, Box<dyn Error>>;
 
 /// Reads a file with `parse`, and names the file in any error.
-pub fn load<T>(path: &str, parse: fn(&str) -> Result<T>) -> Result<T> {
+pub fn load<T>(path: &OsStr, parse: fn(&str) -> Result<T>) -> Result<T> {
     let read = || parse(&fs::read_to_string(path)?);
-    read().map_err(|error| format!("{path}: {error}").into())
+    read().map_err(|error| format!("{}: {error}", path.to_string_lossy()).into())
 }
 
 /// Each line has a name, a pattern and two offsets, unless it's blank or begins with #.

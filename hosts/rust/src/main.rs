@@ -2,14 +2,20 @@
 mod files;
 
 use files::{load, parse_catalog, parse_fasta, Result};
-use std::{cmp::Reverse, collections::HashSet, env, process::ExitCode};
+use std::{
+    cmp::Reverse,
+    collections::HashSet,
+    env,
+    ffi::{OsStr, OsString},
+    process::ExitCode,
+};
 use stet_restriction::{best_pair, digest, Fragment, Prediction};
 
 const USAGE: &str = "usage: ringcheck cut CATALOG FASTA ENZYME...
        ringcheck pick CATALOG FASTA FASTA RESOLUTION";
 
 fn main() -> ExitCode {
-    let args: Vec<String> = env::args().skip(1).collect();
+    let args: Vec<OsString> = env::args_os().skip(1).collect();
     let outcome = match &args[..] {
         [command, catalog, fasta, names @ ..] if command == "cut" => cut(catalog, fasta, names),
         [command, catalog, first, second, resolution] if command == "pick" => {
@@ -23,8 +29,11 @@ fn main() -> ExitCode {
     })
 }
 
-fn cut(catalog: &str, fasta: &str, names: &[String]) -> Result<ExitCode> {
-    let found = digest(&load(catalog, parse_catalog)?, &load(fasta, parse_fasta)?, names)?;
+fn cut(catalog: &OsStr, fasta: &OsStr, names: &[OsString]) -> Result<ExitCode> {
+    let names: Option<Vec<String>> =
+        names.iter().map(|name| name.to_str().map(String::from)).collect();
+    let names = names.ok_or("an enzyme's name has to be UTF-8")?;
+    let found = digest(&load(catalog, parse_catalog)?, &load(fasta, parse_fasta)?, &names)?;
     for entry in &found.enzymes {
         if entry.cuts.is_empty() {
             println!("{} doesn't cut", entry.enzyme);
@@ -40,9 +49,11 @@ fn cut(catalog: &str, fasta: &str, names: &[String]) -> Result<ExitCode> {
 }
 
 /// Exits with 1 if no pair tells the designs apart.
-fn pick(catalog: &str, first: &str, second: &str, resolution: &str) -> Result<ExitCode> {
-    let resolution =
-        resolution.parse().map_err(|_| "the resolution has to be a whole number of bases")?;
+fn pick(catalog: &OsStr, first: &OsStr, second: &OsStr, resolution: &OsStr) -> Result<ExitCode> {
+    let resolution = resolution
+        .to_str()
+        .and_then(|text| text.parse().ok())
+        .ok_or("the resolution has to be a whole number of bases")?;
     let catalog = load(catalog, parse_catalog)?;
     let designs = (load(first, parse_fasta)?, load(second, parse_fasta)?);
     let Some(choice) = best_pair(&catalog, &designs.0, &designs.1, resolution)? else {
@@ -50,8 +61,8 @@ fn pick(catalog: &str, first: &str, second: &str, resolution: &str) -> Result<Ex
         return Ok(ExitCode::from(1));
     };
     println!("{} + {}, with a gap of {} bp", choice.enzymes.0, choice.enzymes.1, choice.gap);
-    println!("{first}: {}", bands(&choice.first));
-    println!("{second}: {}", bands(&choice.second));
+    println!("{}: {}", first.to_string_lossy(), bands(&choice.first));
+    println!("{}: {}", second.to_string_lossy(), bands(&choice.second));
     if choice.leaves_ring_uncut {
         println!("warning: a ring stays uncut, so it won't run as its length suggests");
     }
