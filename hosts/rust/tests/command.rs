@@ -90,3 +90,18 @@ fn any_other_argument_that_is_not_unicode_is_refused() {
         );
     }
 }
+
+#[test]
+#[cfg(target_os = "linux")] // Other systems may have no /dev/full.
+fn an_answer_that_cannot_be_written_is_an_error() {
+    let full_disk = || fs::File::options().write(true).open("/dev/full").unwrap();
+    let message = "can't write the answer: No space left on device (os error 28)\n";
+    for args in [
+        "cut enzymes.txt intended.fasta BosI",
+        "pick enzymes.txt intended.fasta flipped.fasta 50",
+        "pick enzymes.txt intended.fasta flipped.fasta 500",
+    ] {
+        assert_eq!(outcome(ringcheck(args).stdout(full_disk())), (2, "".into(), message.into()));
+        assert_eq!(outcome(ringcheck(args).stdout(full_disk()).stderr(full_disk())).0, 2);
+    }
+}
