@@ -50,7 +50,7 @@ hosts/rust is a command that reads a catalog and FASTA files, whose headers end 
     intended.fasta: 824* 76*
     flipped.fasta: 482* 418*
 
-A star marks a distinguishable fragment. The exit code is 1 if no pair will do, and 2 for bad input. test/hosts.sh builds the crate and runs the caller's tests.
+A star marks a distinguishable fragment. The exit code is 1 if no pair will do, and 2 for bad input or an answer that can't be written. test/hosts.sh builds the crate and runs the caller's tests.
 
 The search tries every pair, so its time grows with the square of the catalog. It takes about 1.5 s for 300 enzymes on two rings of 20,000 bases. One enzyme cuts a ring of 5 million bases in under 0.2 s.
 

@@ -7,6 +7,7 @@ use std::{
     collections::HashSet,
     env,
     ffi::{OsStr, OsString},
+    io::{self, Write},
     process::ExitCode,
 };
 use stet_restriction::{best_pair, digest, Fragment, Prediction};
@@ -24,9 +25,16 @@ fn main() -> ExitCode {
         _ => Err(USAGE.into()),
     };
     outcome.unwrap_or_else(|error| {
-        eprintln!("{error}");
+        // If this can't be written either, the exit code still says that something went wrong.
+        let _ = writeln!(io::stderr(), "{error}");
         ExitCode::from(2)
     })
+}
+
+/// Prints a line, and fails where `println!` would panic, as on a full disk.
+fn say(line: &str) -> Result<()> {
+    writeln!(io::stdout(), "{line}")
+        .map_err(|error| format!("can't write the answer: {error}").into())
 }
 
 fn cut(catalog: &OsStr, fasta: &OsStr, names: &[OsString]) -> Result<ExitCode> {
@@ -36,14 +44,14 @@ fn cut(catalog: &OsStr, fasta: &OsStr, names: &[OsString]) -> Result<ExitCode> {
     let found = digest(&load(catalog, parse_catalog)?, &load(fasta, parse_fasta)?, &names)?;
     for entry in &found.enzymes {
         if entry.cuts.is_empty() {
-            println!("{} doesn't cut", entry.enzyme);
+            say(&format!("{} doesn't cut", entry.enzyme))?;
         }
         for cut in &entry.cuts {
-            println!("{} cuts at {} (bottom strand {})", entry.enzyme, cut.top, cut.bottom);
+            say(&format!("{} cuts at {} (bottom strand {})", entry.enzyme, cut.top, cut.bottom))?;
         }
     }
     for fragment in &found.fragments {
-        println!("{} bp from {}", fragment.length, fragment.start);
+        say(&format!("{} bp from {}", fragment.length, fragment.start))?;
     }
     Ok(ExitCode::SUCCESS)
 }
@@ -57,14 +65,14 @@ fn pick(catalog: &OsStr, first: &OsStr, second: &OsStr, resolution: &OsStr) -> R
     let catalog = load(catalog, parse_catalog)?;
     let designs = (load(first, parse_fasta)?, load(second, parse_fasta)?);
     let Some(choice) = best_pair(&catalog, &designs.0, &designs.1, resolution)? else {
-        println!("no pair tells them apart at {resolution} bp");
+        say(&format!("no pair tells them apart at {resolution} bp"))?;
         return Ok(ExitCode::from(1));
     };
-    println!("{} + {}, with a gap of {} bp", choice.enzymes.0, choice.enzymes.1, choice.gap);
-    println!("{}: {}", first.to_string_lossy(), bands(&choice.first));
-    println!("{}: {}", second.to_string_lossy(), bands(&choice.second));
+    say(&format!("{} + {}, with a gap of {} bp", choice.enzymes.0, choice.enzymes.1, choice.gap))?;
+    say(&format!("{}: {}", first.to_string_lossy(), bands(&choice.first)))?;
+    say(&format!("{}: {}", second.to_string_lossy(), bands(&choice.second)))?;
     if choice.leaves_ring_uncut {
-        println!("warning: a ring stays uncut, so it won't run as its length suggests");
+        say("warning: a ring stays uncut, so it won't run as its length suggests")?;
     }
     Ok(ExitCode::SUCCESS)
 }
