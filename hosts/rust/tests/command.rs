@@ -1,5 +1,11 @@
 //! Runs the built caller on the sample files.
-use std::{ffi::OsStr, fs, os::unix::ffi::OsStrExt, path::Path, process::Command};
+use std::{
+    ffi::OsStr,
+    fs,
+    os::unix::ffi::OsStrExt,
+    path::{Path, PathBuf},
+    process::Command,
+};
 
 const SAMPLES: &str = concat!(env!("CARGO_MANIFEST_DIR"), "/samples");
 const SCRATCH: &str = env!("CARGO_TARGET_TMPDIR");
@@ -19,6 +25,13 @@ fn outcome(command: &mut Command) -> (i32, String, String) {
 
 fn run(args: &str) -> (i32, String, String) {
     outcome(&mut ringcheck(args))
+}
+
+/// Writes a file for one test, and returns its path.
+fn save(name: &str, text: &str) -> PathBuf {
+    let path = Path::new(SCRATCH).join(name);
+    fs::write(&path, text).unwrap();
+    path
 }
 
 #[test]
@@ -104,4 +117,23 @@ fn an_answer_that_cannot_be_written_is_an_error() {
         assert_eq!(outcome(ringcheck(args).stdout(full_disk())), (2, "".into(), message.into()));
         assert_eq!(outcome(ringcheck(args).stdout(full_disk()).stderr(full_disk())).0, 2);
     }
+}
+
+#[test]
+fn a_byte_order_mark_is_not_part_of_an_enzyme_name() {
+    let catalog = save("marked.txt", "\u{feff}BosI GAATTC 1 5\n");
+    assert_eq!(
+        outcome(ringcheck("cut").arg(catalog).args(["intended.fasta", "BosI"])),
+        run("cut enzymes.txt intended.fasta BosI")
+    );
+}
+
+#[test]
+fn a_comment_ends_at_a_carriage_return() {
+    let text = "BosI GAATTC 1 5\nCamI GGATCC 1 5\n# From an old Mac\rKenI GGTCTC 7 11\r";
+    let catalog = save("joined.txt", text);
+    assert_eq!(
+        outcome(ringcheck("pick").arg(catalog).args(["intended.fasta", "flipped.fasta", "50"])),
+        run("pick enzymes.txt intended.fasta flipped.fasta 50")
+    );
 }
