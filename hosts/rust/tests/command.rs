@@ -137,3 +137,37 @@ fn a_comment_ends_at_a_carriage_return() {
         run("pick enzymes.txt intended.fasta flipped.fasta 50")
     );
 }
+
+/// Returns a sample as each kind of editor would save it. It's saved in two parts that are then
+/// joined, as by `cat`, so there may be a byte order mark or a change of line end on any line.
+fn savings(sample: &str) -> Vec<String> {
+    let text = fs::read_to_string(Path::new(SAMPLES).join(sample)).unwrap();
+    let lines: Vec<&str> = text.lines().collect();
+    let styles = ["", "\u{feff}"].map(|mark| ["\n", "\r\n", "\r"].map(|end| (mark, end))).concat();
+    let part = |lines: &[&str], (mark, end)| format!("{mark}{}{end}", lines.join(end));
+    let mut texts = Vec::new();
+    for at in 1..lines.len() {
+        for &head in &styles {
+            for &tail in &styles {
+                texts.push(part(&lines[..at], head) + &part(&lines[at..], tail));
+            }
+        }
+    }
+    texts
+}
+
+#[test]
+fn the_way_a_file_was_saved_changes_no_answer() {
+    let names = ["BosI", "CamI", "FenII", "KenI", "SomV"];
+    let cut =
+        |catalog: &Path, fasta: &Path| outcome(ringcheck("cut").args([catalog, fasta]).args(names));
+    let (catalog, fasta) = (Path::new("enzymes.txt"), Path::new("intended.fasta"));
+    let expected = cut(catalog, fasta);
+    assert_eq!(expected.0, 0);
+    for text in savings("enzymes.txt") {
+        assert_eq!(cut(&save("saved.txt", &text), fasta), expected, "{text:?}");
+    }
+    for text in savings("intended.fasta") {
+        assert_eq!(cut(catalog, &save("saved.fasta", &text)), expected, "{text:?}");
+    }
+}
