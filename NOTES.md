@@ -24,3 +24,4 @@
 - A pair is two different entries of the catalog, though one of them may cut nothing. A catalog of fewer than two is an error for `best_pair`, which is not the same as no pair being good enough.
 - An enzyme's name can't be blank or repeated, and is matched exactly, including its case.
 - An empty sequence or pattern is refused, and so is whitespace in either.
+- The caller's files are UTF-8. Their lines may end with LF, CR LF or CR, and a byte order mark is ignored.

@@ -6,8 +6,13 @@ pub type Result<T> = std::result::Result<T, Box<dyn Error>>;
 
 /// Reads a file with `parse`, and names the file in any error.
 pub fn load<T>(path: &OsStr, parse: fn(&str) -> Result<T>) -> Result<T> {
-    let read = || parse(&fs::read_to_string(path)?);
+    let read = || parse(&plain(&fs::read_to_string(path)?));
     read().map_err(|error| format!("{}: {error}", path.to_string_lossy()).into())
+}
+
+/// Ends every line with LF, and drops byte order marks. Joining files can leave one on any line.
+fn plain(text: &str) -> String {
+    text.replace('\u{feff}', "").replace("\r\n", "\n").replace('\r', "\n")
 }
 
 /// Each line has a name, a pattern and two offsets, unless it's blank or begins with #.
