@@ -1,10 +1,11 @@
 # Notes
 
 ## Open questions
+- **How short a fragment can the lab see?** SPEC.md doesn't say, so today any length counts, and the best pair may rest on a fragment that no gel shows. In tests/best_pair.tests, two enzymes whose sites overlap win with a "gap" of 4,998 for one piece of 2 bases, over a pair that gives 1,998 and 3,002 against 5,000. The lab would see the same band for both designs. The alternative is to ignore fragments below a stated length, which could be the resolution or a new argument.
 - **What makes one pair of enzymes "best"?** SPEC.md doesn't say. We take the pair that gives the widest gap between a fragment of one design and the nearest fragment of the other. Counting the fragments that differ would favor enzymes that cut everywhere.
 - **Is the resolution a number of bases or a percentage?** We take it as a number of bases. A real gel blurs long fragments more than short ones, so state the resolution for the longest that matter.
-- **May a pair leave a ring uncut?** An uncut ring doesn't run on a gel as its length suggests. We count it as one fragment, and pick such a pair only if no other tells the designs apart.
-- **Should the gap depend on which strand a file spells?** Today it can. A fragment is measured on its own top strand, and an overhang makes the two strands differ. So writing one of two different designs from its other strand can change the gap, and with it the pair, or whether any pair will do. A four-base overhang turns a gap of 10 into 6 in tests/best_pair.tests. Asking both of a fragment's strands to stand clear would be stricter, and would change today's answers.
+- **May a pair leave a ring uncut?** An uncut ring doesn't run on a gel as its length suggests. We count it as one fragment, and pick such a pair only if no other tells the designs apart. It's never told from a ring of the same length that's cut once, though a gel would tell them apart.
+- **Should the gap depend on which strand a file spells?** Today it can. A fragment is measured on its own top strand, and an overhang makes the two strands differ. So writing one of two different designs from its other strand can change the gap, and with it the pair, or whether any pair will do. The gap usually moves by a few bases, as from 10 to 6. But if two cuts meet on only one strand, the other has a sliver, which can turn "no pair will do" into a gap of 4,996. Both cases are in tests/best_pair.tests. The alternative is to measure each design on both strands and keep its smaller gap, which is stricter and would change today's answers.
 
 ## Rules that must always hold
 1. Fragment lengths add up exactly to the sequence's length, and no fragment is empty.
@@ -20,7 +21,7 @@
 - Every site cuts, even if it overlaps another site or another cut. Partial digests and methylation aren't modeled.
 - A palindrome whose offsets aren't symmetric cuts twice, once from each strand. An enzyme's identical cuts are listed once.
 - An uncut molecule is one fragment that starts at 0. A ring that's cut once is one fragment that starts at the cut.
-- Fragments of one length form one band, so a difference in their number tells nothing. No fragment is too short to be seen.
+- Fragments of one length form one band, so a difference in their number tells nothing.
 - A pair is two different entries of the catalog, though one of them may cut nothing. A catalog of fewer than two is an error for `best_pair`, which is not the same as no pair being good enough.
 - An enzyme's name can't be blank or repeated, and is matched exactly, including its case.
 - An empty sequence or pattern is refused, and so is whitespace in either.

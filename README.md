@@ -33,6 +33,7 @@ fn main() -> Result<(), Box<dyn std::error::Error>> {
 - **A position** is the number of bases before it on the top strand, which is the one that the sequence spells. Fragments are measured on that strand.
 - **A fragment is distinguishable** if its length differs by at least the resolution, in bases, from every fragment of the other design, on either of that design's strands.
 - **The best pair** is the two enzymes that, used together, give the widest such gap. A pair that leaves a ring uncut is a last resort, and is marked. Ties go to the enzymes that come first in the catalog.
+- **A fragment of any length counts,** even one that's too short to show on a gel. So look at the lengths of a choice's distinguishable fragments before you rely on it.
 
 NOTES.md has the open questions and the edge cases.
 
@@ -52,7 +53,7 @@ hosts/rust is a command that reads a catalog and FASTA files, whose headers end 
 
 A star marks a distinguishable fragment. The exit code is 1 if no pair will do, and 2 for bad input or an answer that can't be written. test/hosts.sh builds the crate and runs the caller's tests.
 
-The search tries every pair, so its time grows with the square of the catalog. It takes about 1.5 s for 300 enzymes on two rings of 20,000 bases. One enzyme cuts a ring of 5 million bases in under 0.2 s.
+The search tries every pair, so its time grows with the square of the catalog, and with the designs' length. It takes about 1.5 s for 300 enzymes on two rings of 20,000 bases, and 13 s at 200,000. One enzyme cuts a ring of 5 million bases in under 0.2 s.
 
 ## What's proved
 For every catalog and sequence:

@@ -72,6 +72,43 @@ test "with an overhang, the gap depends on which strand a design's file spells" 
   expect best_pair(enzymes, first.turned().dna(), second.dna(), 1)?.gap == 6
 }
 
+// Returns a ring of 5,000 bases that begins with these letters.
+fn plasmid(letters: Str) -> Design {
+  Design { letters: letters.pad_end(5_000, 'a'), topology: :circular }
+}
+
+// This is an open question in NOTES.md.
+test "a sliver that only one strand has can decide whether any pair will do" {
+  enzymes = Catalog.new([
+    Definition { name: "Sticky", pattern: "GGTCTC", top_offset: 10, bottom_offset: 14 },
+    Definition { name: "Blunt", pattern: "GATATC", top_offset: 3, bottom_offset: 3 },
+  ])
+
+  // The two enzymes break its top strand at the same place, and its bottom one four bases apart.
+  first = plasmid("ggtctcagatatc")
+  second = plasmid("ggtctcagaaatc")
+  expect best_pair(enzymes, first.dna(), second.dna(), 100) is none
+  expect best_pair(enzymes, first.turned().dna(), second.dna(), 100)?.gap == 4_996
+}
+
+// This is an open question in NOTES.md.
+test "a sliver between overlapping sites can outrank long fragments" {
+  enzymes = [
+    Definition { name: "Loose", pattern: "CYCGRG", top_offset: 1, bottom_offset: 5 },
+    Definition { name: "Strict", pattern: "CCCGGG", top_offset: 3, bottom_offset: 3 },
+    Definition { name: "Distant", pattern: "GAATTC", top_offset: 1, bottom_offset: 5 },
+  ]
+
+  first = plasmid("cccggg".pad_end(2_000, 'a') + "gaattc").dna()
+  second = plasmid("ctcggg".pad_end(2_000, 'a') + "gaattc").dna()
+  picked = best_pair(Catalog.new(enzymes), first, second, 100) else panic("no pair")
+  expect picked.enzymes == ("Loose", "Strict") and picked.gap == 4_998
+  expect lengths(picked.first.distinguishable + picked.second.distinguishable) == [2]
+
+  passed_over = best_pair(Catalog.new(enzymes[1..]), first, second, 100) else panic("no pair")
+  expect lengths(passed_over.first.distinguishable) == [1_998, 3_002]
+}
+
 test "a pair needs two enzymes" {
   expect best_pair(stock(["GATC"][..each(0, 1)]), ring([]), ring([]), 1) fails TooFewEnzymes {}
 }
