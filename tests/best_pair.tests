@@ -59,8 +59,15 @@ test "a pair that leaves a ring uncut is a last resort" {
   expect fallback.enzymes == ("GATC", "CATG") and fallback.gap == 50 and fallback.leaves_ring_uncut
 }
 
-// This is an open question in NOTES.md.
-test "with an overhang, the gap depends on which strand a design's file spells" {
+// Returns the two designs in each of the four ways that their files could spell them.
+fn spellings(first: Design, second: Design) -> List<(Dna, Dna)> {
+  [first, first.turned()].flat_map(one => [
+    (one.dna(), second.dna()),
+    (one.dna(), second.turned().dna()),
+  ])
+}
+
+test "an overhang narrows the gap, whichever strand a design's file spells" {
   enzymes = Catalog.new([
     Definition { name: "Sticky", pattern: "GATC", top_offset: 0, bottom_offset: 4 },
     Definition { name: "Idle", pattern: "CCCC", top_offset: 2, bottom_offset: 2 },
@@ -68,8 +75,38 @@ test "with an overhang, the gap depends on which strand a design's file spells" 
 
   first = Design { letters: "a".repeat(10) + "gatc" + "a".repeat(86), topology: :linear }
   second = Design { letters: "a".repeat(20) + "gatc" + "a".repeat(76), topology: :linear }
-  expect best_pair(enzymes, first.dna(), second.dna(), 1)?.gap == 10
-  expect best_pair(enzymes, first.turned().dna(), second.dna(), 1)?.gap == 6
+  for (one, other) in spellings(first, second) {
+    expect best_pair(enzymes, one, other, 1)?.gap == 6
+  }
+}
+
+fn opposite_overhangs() -> Catalog {
+  Catalog.new([
+    Definition { name: "BosI", pattern: "GAATTC", top_offset: 1, bottom_offset: 5 },
+    Definition { name: "PaxI", pattern: "CTGCAG", top_offset: 5, bottom_offset: 1 },
+  ])
+}
+
+// Returns a straight design whose middle fragment is 8 bases shorter on its bottom strand.
+fn insert(spacer: Size) -> Design {
+  letters = "a".repeat(20) + "gaattc" + "a".repeat(spacer) + "ctgcag" + "a".repeat(40)
+  Design { letters, topology: :linear }
+}
+
+test "a design's gap is the smaller of its two strands' gaps" {
+  for (first, second) in spellings(insert(30), insert(50)) {
+    choice = best_pair(opposite_overhangs(), first, second, 7) else panic("no pair")
+    expect choice.enzymes == ("BosI", "PaxI") and choice.gap == 7
+    expect best_pair(opposite_overhangs(), first, second, 8) is none
+  }
+}
+
+test "fragments are listed and told apart as they lie on the top strand" {
+  choice =
+    best_pair(opposite_overhangs(), insert(30).dna(), insert(50).dna(), 7) else panic("no pair")
+  expect choice.first.fragments.map(fragment => fragment.length) == [21, 40, 41]
+  expect choice.second.fragments.map(fragment => fragment.length) == [21, 60, 41]
+  expect choice.first.distinguishable == [] and lengths(choice.second.distinguishable) == [60]
 }
 
 // Returns a ring of 5,000 bases that begins with these letters.
@@ -77,8 +114,7 @@ fn plasmid(letters: Str) -> Design {
   Design { letters: letters.pad_end(5_000, 'a'), topology: :circular }
 }
 
-// This is an open question in NOTES.md.
-test "a sliver that only one strand has can decide whether any pair will do" {
+test "a sliver that only one strand has doesn't tell two designs apart" {
   enzymes = Catalog.new([
     Definition { name: "Sticky", pattern: "GGTCTC", top_offset: 10, bottom_offset: 14 },
     Definition { name: "Blunt", pattern: "GATATC", top_offset: 3, bottom_offset: 3 },
@@ -87,8 +123,9 @@ test "a sliver that only one strand has can decide whether any pair will do" {
   // The two enzymes break its top strand at the same place, and its bottom one four bases apart.
   first = plasmid("ggtctcagatatc")
   second = plasmid("ggtctcagaaatc")
-  expect best_pair(enzymes, first.dna(), second.dna(), 100) is none
-  expect best_pair(enzymes, first.turned().dna(), second.dna(), 100)?.gap == 4_996
+  for (one, other) in spellings(first, second) {
+    expect best_pair(enzymes, one, other, 100) is none
+  }
 }
 
 // This is an open question in NOTES.md.
