@@ -10,7 +10,7 @@ import ./src/gel { Resolution }
 import ./src/meaning { calls_for, cuts_as_defined }
 import ./src/ranking { Question, answers_agree, is_same_choice }
 import ./src/rotation { digests_agree, is_rewritten, is_rotation, rotation_looks_alike }
-import ./src/turning { is_turned, turning_swaps_strands }
+import ./src/turning { is_spelling, turning_swaps_strands }
 
 // The cuts that are listed under a name are exactly those that its definition's text calls for.
 pub proof fn cuts_follow_the_definitions(definitions: [Definition], dna: Dna, names: [Text]) {
@@ -100,6 +100,21 @@ pub proof fn rotation_changes_no_choice(
   }
 }
 
+// Nor does writing either design, or both, from the other strand change the pair, its gap, its
+// warning, or whether any pair will do.
+pub proof fn turning_changes_no_choice(
+  catalog: Catalog,
+  designs: (Dna, Dna),
+  spellings: (Dna, Dna),
+  resolution: Resolution,
+) {
+  require is_spelling(designs.0, spellings.0), is_spelling(designs.1, spellings.1)
+  claim if best_pair(catalog, designs.0, designs.1, resolution) returns before
+      and best_pair(catalog, spellings.0, spellings.1, resolution) returns after {
+    is_same_choice(before, after)
+  }
+}
+
 // No pair tells a design from itself, wherever its file starts and whichever strand it spells.
 pub proof fn no_design_is_told_from_itself(
   catalog: Catalog,
@@ -110,7 +125,7 @@ pub proof fn no_design_is_told_from_itself(
   resolution: Resolution,
 ) {
   require is_rewritten(design, rotated, shift)
-  require spelling == rotated or is_turned(rotated, spelling)
+  require is_spelling(rotated, spelling)
   claim if best_pair(catalog, design, spelling, resolution) returns found { found is none }
 
   prove every a in catalog.enzymes {

@@ -16,6 +16,11 @@ pub spec fn is_turned(dna: Dna, turned: Dna) -> Bool {
     and every at in 0..size { turned.bases[at] == partner(dna.bases[size - 1 - at]) }
 }
 
+// Says whether `spelling` is the same molecule, written from either strand.
+pub spec fn is_spelling(dna: Dna, spelling: Dna) -> Bool {
+  spelling == dna or is_turned(dna, spelling)
+}
+
 pub proof fn turning_swaps_strands(enzymes: [Enzyme], dna: Dna, turned: Dna) {
   require is_turned(dna, turned)
   claim every length: Size {

@@ -231,3 +231,31 @@ test "rotating either design changes neither the choice nor its bands" (
     expect best_pair(catalog, first.dna(), second.dna(), resolution).map(summary) == expected
   }
 }
+
+fn expect_same_from_any_strand(
+  enzymes: [Definition],
+  first: Design,
+  second: Design,
+  resolution: Int,
+) {
+  verdicts = spellings(first, second).map(((one, other)) => {
+    found = best_pair(Catalog.new(enzymes), one, other, resolution)
+    found.map(choice => (choice.enzymes, choice.gap, choice.leaves_ring_uncut))
+  })
+
+  for verdict in verdicts { expect verdict == verdicts[0] }
+}
+
+test "the strands that the files spell change neither the pair, its gap nor its warning" (
+  enzymes: [SampleEnzyme; 4],
+  first: SampleDna,
+  second: SampleDna,
+  resolution: SmallResolution,
+) {
+  expect_same_from_any_strand(definitions_of(enzymes), first.design(), second.design(), resolution)
+}
+
+test "a lab's designs get the same pick from any strand" (seed: u32, resolution: LabResolution) {
+  lab = Lab.new(seed)
+  expect_same_from_any_strand(lab.enzymes, lab.intended, lab.mistaken, resolution)
+}
