@@ -5,7 +5,6 @@
 - **What makes one pair of enzymes "best"?** SPEC.md doesn't say. We take the pair that gives the widest gap between a fragment of one design and the nearest fragment of the other. Counting the fragments that differ would favor enzymes that cut everywhere.
 - **Is the resolution a number of bases or a percentage?** We take it as a number of bases. A real gel blurs long fragments more than short ones, so state the resolution for the longest that matter.
 - **May a pair leave a ring uncut?** An uncut ring doesn't run on a gel as its length suggests. We count it as one fragment, and pick such a pair only if no other tells the designs apart. It's never told from a ring of the same length that's cut once, though a gel would tell them apart.
-- **Should the gap depend on which strand a file spells?** Today it can. A fragment is measured on its own top strand, and an overhang makes the two strands differ. So writing one of two different designs from its other strand can change the gap, and with it the pair, or whether any pair will do. The gap usually moves by a few bases, as from 10 to 6. But if two cuts meet on only one strand, the other has a sliver, which can turn "no pair will do" into a gap of 4,996. Both cases are in tests/best_pair.tests. The alternative is to measure each design on both strands and keep its smaller gap, which is stricter and would change today's answers.
 
 ## Rules that must always hold
 1. Fragment lengths add up exactly to the sequence's length, and no fragment is empty.
@@ -14,6 +13,7 @@
 4. Fragments closer in size than the resolution never count as distinguishable.
 5. No pair in the catalog is better than the one that's picked, and "no pair will do" is said only when it's true.
 6. A design is never told apart from itself, wherever its file starts and whichever strand it spells.
+7. Writing either design, or both, from the other strand never changes the pair, its gap, its warning, or whether any pair will do.
 
 ## Other rules
 - A straight molecule is cut only if both strands break inside it. A site whose cut would fall at or past an end, on either strand, cuts nothing.
@@ -22,6 +22,7 @@
 - A palindrome whose offsets aren't symmetric cuts twice, once from each strand. An enzyme's identical cuts are listed once.
 - An uncut molecule is one fragment that starts at 0. A ring that's cut once is one fragment that starts at the cut.
 - Fragments of one length form one band, so a difference in their number tells nothing.
+- Only the top strand's fragments are listed, and each is judged on its own. So their lengths, and which are distinguishable, can depend on the strand that a file spells, and a design whose gap is below the resolution can still have a distinguishable fragment.
 - A pair is two different entries of the catalog, though one of them may cut nothing. A catalog of fewer than two is an error for `best_pair`, which is not the same as no pair being good enough.
 - An enzyme's name can't be blank or repeated, and is matched exactly, including its case.
 - An empty sequence or pattern is refused, and so is whitespace in either.

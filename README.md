@@ -32,7 +32,8 @@ fn main() -> Result<(), Box<dyn std::error::Error>> {
 - **Both offsets** count from the pattern's first letter, and may be negative or past its end. G^AATTC is 1 and 5, and GGTCTC(1/5) is 7 and 11.
 - **A position** is the number of bases before it on the top strand, which is the one that the sequence spells. Fragments are measured on that strand.
 - **A fragment is distinguishable** if its length differs by at least the resolution, in bases, from every fragment of the other design, on either of that design's strands.
-- **The best pair** is the two enzymes that, used together, give the widest such gap. A pair that leaves a ring uncut is a last resort, and is marked. Ties go to the enzymes that come first in the catalog.
+- **A strand's gap** is the farthest that any of its pieces is from the nearest piece on either strand of the other design. A design's gap is the smaller of its two strands' gaps, and a pair's gap is the greater of the two designs'. A pair will do if its gap is at least the resolution.
+- **The best pair** is the two enzymes that, used together, give the widest gap. A pair that leaves a ring uncut is a last resort, and is marked. Ties go to the enzymes that come first in the catalog.
 - **A fragment of any length counts,** even one that's too short to show on a gel. So look at the lengths of a choice's distinguishable fragments before you rely on it.
 
 NOTES.md has the open questions and the edge cases.
@@ -63,12 +64,13 @@ For every catalog and sequence:
 - A chosen pair's fragments are those that the two named enzymes cut. A fragment is called distinguishable exactly when it's at least the resolution away from every piece of both strands of the other design, and a choice always has one. Its gap, and whether it leaves a ring uncut, are reported exactly.
 - No pair that would do ranks above the chosen one, by cutting every ring, then by gap, and then by the catalog's order. "No pair will do" is said exactly when it's true.
 - Rotating a ring changes no lengths, nor how many fragments have each. Rotating either of two designs, or both, leaves the chosen pair, its gap and its warning as they were.
+- Writing either design, or both, from the other strand changes neither the chosen pair, its gap, its warning, nor whether any pair will do.
 - A design is never told apart from itself, when it's rotated, written from its other strand, or both.
 - No index or sum in the library can panic, though a call can still run out of memory.
 
 The claims are on the exported functions, and those that span several calls are in proved.stet.
 
-**Where the proofs stop.** They show that the code agrees with a second statement of each rule, which a person has to read: `stands_for` in src/pattern.stet for the IUPAC codes, src/meaning.stet for sites and offsets, src/digestion.stet and src/fragments.stet for fragments, src/bands.stet for gaps, and src/ranking.stet for the best pair. They can't show that those match a real enzyme or gel. Writing one of two *different* designs from its other strand isn't covered, and can change the choice (NOTES.md).
+**Where the proofs stop.** They show that the code agrees with a second statement of each rule, which a person has to read: `stands_for` in src/pattern.stet for the IUPAC codes, src/meaning.stet for sites and offsets, src/digestion.stet and src/fragments.stet for fragments, src/bands.stet for gaps, and src/ranking.stet for the best pair. They can't show that those match a real enzyme or gel.
 
 ## What's only tested
 - Which mistake a refusal reports, and its position. Also `Dna::length`, and that a distinguishable fragment is listed only once.

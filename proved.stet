@@ -10,7 +10,7 @@ import ./src/gel { Resolution }
 import ./src/meaning { calls_for, cuts_as_defined }
 import ./src/ranking { Question, answers_agree, is_same_choice }
 import ./src/rotation { digests_agree, is_rewritten, is_rotation, rotation_looks_alike }
-import ./src/turning { is_spelling, turning_swaps_strands }
+import ./src/turning { is_spelling, spelling_looks_alike }
 
 // The cuts that are listed under a name are exactly those that its definition's text calls for.
 pub proof fn cuts_follow_the_definitions(definitions: [Definition], dna: Dna, names: [Text]) {
@@ -113,6 +113,32 @@ pub proof fn turning_changes_no_choice(
       and best_pair(catalog, spellings.0, spellings.1, resolution) returns after {
     is_same_choice(before, after)
   }
+
+  prove every a in catalog.enzymes {
+    every b in catalog.enzymes {
+      looks_alike([a, b], designs.0, spellings.0) and looks_alike([a, b], designs.1, spellings.1)
+    }
+  } by {
+    spelling_looks_alike([a, b], designs.0, spellings.0)
+    spelling_looks_alike([a, b], designs.1, spellings.1)
+  }
+
+  if best_pair(catalog, designs.0, designs.1, resolution) returns before
+      and best_pair(catalog, spellings.0, spellings.1, resolution) returns after {
+    question = Question {
+      enzymes: catalog.enzymes,
+      first: designs.0,
+      second: designs.1,
+      resolution,
+    }
+
+    answers_agree(
+      question,
+      Question { ..question, first: spellings.0, second: spellings.1 },
+      before,
+      after,
+    )
+  }
 }
 
 // No pair tells a design from itself, wherever its file starts and whichever strand it spells.
@@ -132,6 +158,6 @@ pub proof fn no_design_is_told_from_itself(
     every b in catalog.enzymes { not tells_apart([a, b], design, spelling, resolution) }
   } by {
     rotation_looks_alike([a, b], design, rotated, shift)
-    if spelling != rotated { turning_swaps_strands([a, b], rotated, spelling) }
+    spelling_looks_alike([a, b], rotated, spelling)
   }
 }

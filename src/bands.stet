@@ -5,17 +5,30 @@ import ./digestion { are_fragments, breaks_at, is_boundary, leaves_ring_uncut }
 import ./dna { Dna, Strand }
 import ./enzyme { Cut, Enzyme }
 import ./fragments { Fragment, lengths, starts_at, starts_rise, tiles }
-import ./gel { Lane, differ_by, stands_clear }
+import ./gel { Lane, any_clear, differ_by, stands_clear }
 
-// Says whether either design has a fragment that's at least `gap` away from all of the other's.
+// Says whether either design has, on each of its strands, a piece that's at least `gap` away from
+// all of the other's.
 pub spec fn tells_apart(enzymes: [Enzyme], first: Dna, second: Dna, gap: Int) -> Bool {
   opaque
-  has_own_band(enzymes, first, second, gap) or has_own_band(enzymes, second, first, gap)
+  stands_apart(enzymes, first, second, gap) or stands_apart(enzymes, second, first, gap)
 }
 
-pub spec fn has_own_band(enzymes: [Enzyme], ours: Dna, theirs: Dna, gap: Int) -> Bool {
+pub spec fn stands_apart(enzymes: [Enzyme], ours: Dna, theirs: Dna, gap: Int) -> Bool {
+  has_own_band(enzymes, ours, :top, theirs, gap)
+    and has_own_band(enzymes, ours, :bottom, theirs, gap)
+}
+
+pub spec fn has_own_band(
+  enzymes: [Enzyme],
+  ours: Dna,
+  strand: Strand,
+  theirs: Dna,
+  gap: Int,
+) -> Bool {
+  opaque
   any length: Size {
-    has_length(enzymes, ours, :top, length) and is_clear(length, enzymes, theirs, gap)
+    has_length(enzymes, ours, strand, length) and is_clear(length, enzymes, theirs, gap)
   }
 }
 
@@ -57,12 +70,18 @@ pub spec fn span(from: Int, to: Int, size: Int) -> Int {
   if to > from { to - from } else { to - from + size }
 }
 
-// Says whether the enzymes leave the same lengths of two molecules, strand for strand.
+// Says whether the enzymes leave the same lengths of two molecules, strand for strand, though the
+// top strand of one may be the bottom strand of the other.
 pub spec fn looks_alike(enzymes: [Enzyme], one: Dna, other: Dna) -> Bool {
-  leaves_ring_uncut(enzymes, one) == leaves_ring_uncut(enzymes, other) and every strand: Strand {
-    every length: Size {
-      has_length(enzymes, one, strand, length) == has_length(enzymes, other, strand, length)
-    }
+  leaves_ring_uncut(enzymes, one) == leaves_ring_uncut(enzymes, other)
+    and (matches(enzymes, one, other, :top, :bottom) or matches(enzymes, one, other, :bottom, :top))
+}
+
+// Says whether the top and bottom strands of `one` have the lengths of these strands of `other`.
+pub spec fn matches(enzymes: [Enzyme], one: Dna, other: Dna, top: Strand, bottom: Strand) -> Bool {
+  every length: Size {
+    has_length(enzymes, one, :top, length) == has_length(enzymes, other, top, length)
+      and has_length(enzymes, one, :bottom, length) == has_length(enzymes, other, bottom, length)
   }
 }
 
@@ -85,8 +104,27 @@ pub proof fn lanes_differ(ours: Lane, theirs: Lane, enzymes: [Enzyme], first: Dn
     differ_by(ours, theirs, gap) == tells_apart(enzymes, first, second, gap)
   }
 
-  lane_has_bands(ours, enzymes, first)
-  lane_has_bands(theirs, enzymes, second)
+  strand_differs(ours.fragments, :top, theirs, enzymes, first, second)
+  strand_differs(ours.bottom_fragments, :bottom, theirs, enzymes, first, second)
+  strand_differs(theirs.fragments, :top, ours, enzymes, second, first)
+  strand_differs(theirs.bottom_fragments, :bottom, ours, enzymes, second, first)
+}
+
+proof fn strand_differs(
+  pieces: [Fragment],
+  strand: Strand,
+  other: Lane,
+  enzymes: [Enzyme],
+  ours: Dna,
+  theirs: Dna,
+) {
+  require are_fragments(pieces, enzymes, ours, strand), other.shows(enzymes, theirs)
+  claim every gap: Int {
+    any_clear(pieces, other, gap) == has_own_band(enzymes, ours, strand, theirs, gap)
+  }
+
+  fragments_are_pieces(pieces, enzymes, ours, strand)
+  lane_has_bands(other, enzymes, theirs)
 }
 
 pub proof fn lane_has_bands(lane: Lane, enzymes: [Enzyme], dna: Dna) {

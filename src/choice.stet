@@ -19,7 +19,8 @@ pub data Prediction {
 pub data Choice {
   // The two names, in the catalog's order.
   enzymes: (Text, Text),
-  // The most that any fragment differs from the nearest one of the other design, in bases.
+  // The coarsest resolution, in bases, at which one design has a piece on each of its strands that
+  // can be told from all of the other design's.
   gap: Size,
   // True if neither enzyme cuts one of the rings, which then won't run as its length suggests.
   leaves_ring_uncut: Bool,

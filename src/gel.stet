@@ -13,7 +13,7 @@ pub type Resolution = Int where it >= 1, "the resolution has to be at least 1"
 // has both, or a molecule could be told apart from itself.
 pub type Lane {
   pub readonly fragments: List<Fragment>,
-  pub readonly bottom_fragments: ProofOnly<List<Fragment>>,
+  pub readonly bottom_fragments: List<Fragment>,
   pub readonly strand_lengths: List<Size>,
   pub readonly is_uncut_ring: Bool,
 }
@@ -34,7 +34,7 @@ pub fn Lane.new(dna: Dna, cuts: [Cut]) -> Lane {
   strand_lengths.sort()
   Lane {
     fragments: top,
-    bottom_fragments: proof_only(bottom),
+    bottom_fragments: bottom,
     strand_lengths,
     is_uncut_ring: dna.topology is :circular and cuts.is_empty(),
   }
@@ -71,10 +71,15 @@ pub spec fn stands_clear(length: Int, lane: Lane, gap: Int) -> Bool {
   every other in lane.strand_lengths { (length - other).abs() >= gap }
 }
 
-// Says whether either lane has a fragment that's at least `gap` away from everything in the other.
+// Says whether either lane has, on each of its strands, a piece that's at least `gap` away from
+// everything in the other.
 pub spec fn differ_by(first: Lane, second: Lane, gap: Int) -> Bool {
-  (any fragment in first.fragments { stands_clear(fragment.length, second, gap) })
-    or (any fragment in second.fragments { stands_clear(fragment.length, first, gap) })
+  (any_clear(first.fragments, second, gap) and any_clear(first.bottom_fragments, second, gap))
+    or (any_clear(second.fragments, first, gap) and any_clear(second.bottom_fragments, first, gap))
+}
+
+pub spec fn any_clear(pieces: [Fragment], lane: Lane, gap: Int) -> Bool {
+  any piece in pieces { stands_clear(piece.length, lane, gap) }
 }
 
 // Returns the fragments that can be told from everything in the other lane. How many fragments
@@ -97,14 +102,19 @@ pub fn widest_gap(first: Lane, second: Lane) -> Size {
     differ_by(first, second, resolution) == (resolution <= result)
   }
 
-  max(first.farthest_from(second), second.farthest_from(first))
+  max(first.gap_from(second), second.gap_from(first))
 }
 
-fn Lane.farthest_from(self, other: Lane) -> Size {
-  claim every fragment in @fragments { not stands_clear(fragment.length, other, result + 1) }
-  claim result == 0 or any fragment in @fragments { stands_clear(fragment.length, other, result) }
+// A design has only the gap that both its strands bear out, since either could be the top one.
+fn Lane.gap_from(self, other: Lane) -> Size {
+  min(strand_gap(@fragments, other), strand_gap(@bottom_fragments, other))
+}
+
+fn strand_gap(pieces: [Fragment], other: Lane) -> Size {
+  claim every piece in pieces { not stands_clear(piece.length, other, result + 1) }
+  claim result == 0 or any_clear(pieces, other, result)
 
   var farthest: Size = 0
-  for fragment in @fragments { farthest = max(farthest, other.distance(fragment.length)) }
+  for piece in pieces { farthest = max(farthest, other.distance(piece.length)) }
   farthest
 }

@@ -1,7 +1,7 @@
 // The proof that writing a molecule from its other strand only swaps its two strands' lengths. Its
 // sites change strands, so its cuts are mirrored, and so are its pieces. Nothing here is built.
 
-import ./bands { has_length, is_piece, span }
+import ./bands { has_length, is_piece, looks_alike, span }
 import ./digestion { is_boundary, is_cut }
 import ./dna { Dna, Strand }
 import ./enzyme { Cut, Enzyme }
@@ -21,7 +21,16 @@ pub spec fn is_spelling(dna: Dna, spelling: Dna) -> Bool {
   spelling == dna or is_turned(dna, spelling)
 }
 
-pub proof fn turning_swaps_strands(enzymes: [Enzyme], dna: Dna, turned: Dna) {
+pub proof fn spelling_looks_alike(enzymes: [Enzyme], dna: Dna, spelling: Dna) {
+  require is_spelling(dna, spelling)
+  claim looks_alike(enzymes, dna, spelling)
+
+  if spelling == dna { return }
+  turning_swaps_strands(enzymes, dna, spelling)
+  boundaries_turn(enzymes, dna, spelling, :top)
+}
+
+proof fn turning_swaps_strands(enzymes: [Enzyme], dna: Dna, turned: Dna) {
   require is_turned(dna, turned)
   claim every length: Size {
     has_length(enzymes, dna, :top, length) == has_length(enzymes, turned, :bottom, length)
@@ -78,6 +87,7 @@ proof fn length_turns(enzymes: [Enzyme], dna: Dna, turned: Dna, strand: Strand, 
 
 proof fn boundaries_turn(enzymes: [Enzyme], dna: Dna, turned: Dna, strand: Strand) {
   require is_turned(dna, turned)
+  claim is_cut(enzymes, dna) == is_cut(enzymes, turned)
   claim every position in 0..dna.bases.size {
     is_boundary(enzymes, dna, strand, position)
       == is_boundary(enzymes, turned, opposite(strand), mirrored(position, dna.bases.size))

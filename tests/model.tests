@@ -104,6 +104,14 @@ pub fn model_distances(pair: [Definition], ours: Design, theirs: Design) -> List
     .map(length => (length, others.map(other => (length - other).abs()).sorted()[0]))
 }
 
+// Returns the smaller of the gaps of a design's two strands.
+fn model_gap(pair: [Definition], ours: Design, theirs: Design) -> Int {
+  gaps = [ours, ours.turned()].map(
+    strand => model_distances(pair, strand, theirs).map(entry => entry.1).max() else 0
+  )
+  min(gaps[0], gaps[1])
+}
+
 // Lists every pair that would do, with the best one first, as (leaves a ring uncut, -gap, i, j).
 pub fn model_ranking(
   enzymes: [Definition],
@@ -115,8 +123,7 @@ pub fn model_ranking(
   for i in 0..enzymes.size {
     for j in i + 1..enzymes.size {
       pair = [enzymes[i], enzymes[j]]
-      distances = model_distances(pair, first, second) + model_distances(pair, second, first)
-      gap = distances.map(entry => entry.1).sorted()[distances.size - 1]
+      gap = max(model_gap(pair, first, second), model_gap(pair, second, first))
       is_uncut = [first, second].any(
         design => design.topology is :circular
           and pair.all(enzyme => model_cuts(enzyme, design).is_empty())
