@@ -107,7 +107,11 @@ pub fn widest_gap(first: Lane, second: Lane) -> Size {
 
 // A design has only the gap that both its strands bear out, since either could be the top one.
 fn Lane.gap_from(self, other: Lane) -> Size {
-  min(strand_gap(@fragments, other), strand_gap(@bottom_fragments, other))
+  top = strand_gap(@fragments, other)
+
+  // This is common for the pairs that cut most often, which are the slowest to measure.
+  if top == 0 { return 0 }
+  min(top, strand_gap(@bottom_fragments, other))
 }
 
 fn strand_gap(pieces: [Fragment], other: Lane) -> Size {
