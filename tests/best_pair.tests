@@ -128,22 +128,26 @@ test "a sliver that only one strand has doesn't tell two designs apart" {
   }
 }
 
-// This is an open question in NOTES.md.
-test "a sliver between overlapping sites can outrank long fragments" {
-  enzymes = [
+// Picks for two rings that differ in whether Strict cuts, two bases away from where Loose does.
+fn overlapping_pick() -> Choice? {
+  enzymes = Catalog.new([
     Definition { name: "Loose", pattern: "CYCGRG", top_offset: 1, bottom_offset: 5 },
     Definition { name: "Strict", pattern: "CCCGGG", top_offset: 3, bottom_offset: 3 },
     Definition { name: "Distant", pattern: "GAATTC", top_offset: 1, bottom_offset: 5 },
-  ]
+  ])
 
-  first = plasmid("cccggg".pad_end(2_000, 'a') + "gaattc").dna()
-  second = plasmid("ctcggg".pad_end(2_000, 'a') + "gaattc").dna()
-  picked = best_pair(Catalog.new(enzymes), first, second, 100) else panic("no pair")
-  expect picked.enzymes == ("Loose", "Strict") and picked.gap == 4_998
-  expect lengths(picked.first.distinguishable + picked.second.distinguishable) == [2]
+  first = plasmid("cccggg".pad_end(2_000, 'a') + "gaattc")
+  second = plasmid("ctcggg".pad_end(2_000, 'a') + "gaattc")
+  best_pair(enzymes, first.dna(), second.dna(), 100)
+}
 
-  passed_over = best_pair(Catalog.new(enzymes[1..]), first, second, 100) else panic("no pair")
-  expect lengths(passed_over.first.distinguishable) == [1_998, 3_002]
+test "a sliver that's too short to see doesn't outrank long fragments" {
+  choice = overlapping_pick() else panic("no pair")
+  expect choice.enzymes == ("Strict", "Distant") and choice.gap == 2_998
+  expect lengths(choice.first.fragments) == [1_998, 3_002]
+  expect lengths(choice.second.fragments) == [5_000]
+  expect choice.first.distinguishable == choice.first.fragments
+  expect choice.second.distinguishable == choice.second.fragments
 }
 
 test "a pair needs two enzymes" {
