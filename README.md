@@ -20,7 +20,7 @@ fn main() -> Result<(), Box<dyn std::error::Error>> {
     for fragment in digest(&catalog, &intended, &["BosI".into(), "FenI".into()])?.fragments {
         println!("{} from {}", fragment.length, fragment.start); // 16 from 6, then 8 from 22
     }
-    match best_pair(&catalog, &intended, &misplaced, 3)? {
+    match best_pair(&catalog, &intended, &misplaced, 3, 5)? {
         Some(choice) => println!("{:?}, gap {}", choice.enzymes, choice.gap), // ("BosI", "FenI"), gap 3
         None => println!("no pair tells them apart"),
     }

@@ -6,7 +6,7 @@ import ./src/catalog { Catalog, Definition }
 import ./src/dna { Dna }
 import ./src/enzyme { Cut }
 import ./src/fragments { lengths }
-import ./src/gel { Resolution }
+import ./src/gel { Resolution, VisibleLength }
 import ./src/meaning { calls_for, cuts_as_defined }
 import ./src/ranking { Question, answers_agree, is_same_choice }
 import ./src/rotation { digests_agree, is_rewritten, is_rotation, rotation_looks_alike }
@@ -64,10 +64,11 @@ pub proof fn rotation_changes_no_choice(
   rotated: (Dna, Dna),
   shifts: (Int, Int),
   resolution: Resolution,
+  shortest: VisibleLength,
 ) {
   require is_rewritten(designs.0, rotated.0, shifts.0), is_rewritten(designs.1, rotated.1, shifts.1)
-  claim if best_pair(catalog, designs.0, designs.1, resolution) returns before
-      and best_pair(catalog, rotated.0, rotated.1, resolution) returns after {
+  claim if best_pair(catalog, designs.0, designs.1, resolution, shortest) returns before
+      and best_pair(catalog, rotated.0, rotated.1, resolution, shortest) returns after {
     is_same_choice(before, after)
   }
 
@@ -82,8 +83,8 @@ pub proof fn rotation_changes_no_choice(
     rotation_looks_alike([a, b], designs.1, rotated.1, shifts.1)
   }
 
-  if best_pair(catalog, designs.0, designs.1, resolution) returns before
-      and best_pair(catalog, rotated.0, rotated.1, resolution) returns after {
+  if best_pair(catalog, designs.0, designs.1, resolution, shortest) returns before
+      and best_pair(catalog, rotated.0, rotated.1, resolution, shortest) returns after {
     question = Question {
       enzymes: catalog.enzymes,
       first: designs.0,
@@ -107,10 +108,11 @@ pub proof fn turning_changes_no_choice(
   designs: (Dna, Dna),
   spellings: (Dna, Dna),
   resolution: Resolution,
+  shortest: VisibleLength,
 ) {
   require is_spelling(designs.0, spellings.0), is_spelling(designs.1, spellings.1)
-  claim if best_pair(catalog, designs.0, designs.1, resolution) returns before
-      and best_pair(catalog, spellings.0, spellings.1, resolution) returns after {
+  claim if best_pair(catalog, designs.0, designs.1, resolution, shortest) returns before
+      and best_pair(catalog, spellings.0, spellings.1, resolution, shortest) returns after {
     is_same_choice(before, after)
   }
 
@@ -123,8 +125,8 @@ pub proof fn turning_changes_no_choice(
     spelling_looks_alike([a, b], designs.1, spellings.1)
   }
 
-  if best_pair(catalog, designs.0, designs.1, resolution) returns before
-      and best_pair(catalog, spellings.0, spellings.1, resolution) returns after {
+  if best_pair(catalog, designs.0, designs.1, resolution, shortest) returns before
+      and best_pair(catalog, spellings.0, spellings.1, resolution, shortest) returns after {
     question = Question {
       enzymes: catalog.enzymes,
       first: designs.0,
@@ -149,10 +151,13 @@ pub proof fn no_design_is_told_from_itself(
   shift: Int,
   spelling: Dna,
   resolution: Resolution,
+  shortest: VisibleLength,
 ) {
   require is_rewritten(design, rotated, shift)
   require is_spelling(rotated, spelling)
-  claim if best_pair(catalog, design, spelling, resolution) returns found { found is none }
+  claim if best_pair(catalog, design, spelling, resolution, shortest) returns found {
+    found is none
+  }
 
   prove every a in catalog.enzymes {
     every b in catalog.enzymes { not tells_apart([a, b], design, spelling, resolution) }

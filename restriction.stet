@@ -3,10 +3,10 @@
 must only panic explicitly
 
 import ./src/catalog { Catalog, UnknownEnzyme }
-import ./src/choice { Choice, TooFewEnzymes, choose, keeps_resolution }
+import ./src/choice { Choice, TooFewEnzymes, choose, is_visible, keeps_resolution }
 import ./src/digestion { Digest, is_digest }
 import ./src/dna { Dna }
-import ./src/gel { Resolution }
+import ./src/gel { Resolution, VisibleLength }
 import ./src/ranking { Question }
 
 // Cuts a molecule at every site of the named enzymes.
@@ -24,10 +24,16 @@ export fn digest(catalog: Catalog, dna: Dna, names: [Text]) -> Digest fails Unkn
 // Picks the two enzymes that, used together, best tell two designs apart. That's the pair with the
 // widest gap, except that one which leaves a ring uncut is a last resort. Ties go to the enzymes
 // that come first in the catalog. Returns none if no pair can tell them apart.
-export fn best_pair(catalog: Catalog, first: Dna, second: Dna, resolution: Resolution) -> Choice?
-    fails TooFewEnzymes {
+export fn best_pair(
+  catalog: Catalog,
+  first: Dna,
+  second: Dna,
+  resolution: Resolution,
+  shortest_visible: VisibleLength,
+) -> Choice? fails TooFewEnzymes {
   claim fails == (catalog.enzymes.size < 2)
   claim if succeeds and result is some(choice) { keeps_resolution(choice, resolution) }
+  claim if succeeds and result is some(choice) { is_visible(choice, shortest_visible) }
   claim if succeeds {
     Question { enzymes: catalog.enzymes, first, second, resolution }.has_answer(result)
   }

@@ -49,6 +49,12 @@ pub spec fn stands_out(ours: Prediction, theirs: Prediction, resolution: Int) ->
   }
 }
 
+// Says whether every fragment that a choice calls distinguishable is long enough to see.
+pub spec fn is_visible(choice: Choice, shortest: Int) -> Bool {
+  (every fragment in choice.first.distinguishable { fragment.length >= shortest })
+    and every fragment in choice.second.distinguishable { fragment.length >= shortest }
+}
+
 // Of two pairs that both tell the designs apart, the one with the greater merit is better.
 data Merit { cuts_every_ring: Bool, gap: Size }
 

@@ -8,6 +8,9 @@ import ./fragments { Fragment, is_split, lengths, split }
 // The smallest difference in length, in bases, that the lab can see.
 pub type Resolution = Int where it >= 1, "the resolution has to be at least 1"
 
+// The length, in bases, of the shortest piece that the lab can see.
+pub type VisibleLength = Int where it >= 1, "the shortest visible length has to be at least 1"
+
 // A cut molecule, as it's loaded on a gel. An overhang makes a fragment's two strands differ in
 // length, and which is the top one depends only on how the file was written. So `strand_lengths`
 // has both, or a molecule could be told apart from itself.

@@ -35,27 +35,28 @@ test "the pair with the widest gap is picked, down to the resolution" {
   enzymes = stock(["GATC", "CATG", "GTAC"])
   first = ring([("GATC", 10), ("CATG", 30), ("GTAC", 60)])
   second = ring([("GATC", 10), ("CATG", 35), ("GTAC", 50)])
-  choice = best_pair(enzymes, first, second, 15) else panic("no pair")
+  choice = best_pair(enzymes, first, second, 15, 1) else panic("no pair")
   expect choice.enzymes == ("CATG", "GTAC") and choice.gap == 15
   expect lengths(choice.first.distinguishable) == [30, 70]
   expect lengths(choice.second.distinguishable) == [15, 85]
-  expect best_pair(enzymes, first, second, 16) is none
+  expect best_pair(enzymes, first, second, 16, 1) is none
 }
 
 test "a tie goes to the enzymes that come first" {
   first = ring([("GATC", 10), ("GATC", 30)])
   second = ring([("GATC", 10), ("GATC", 50)])
-  expect best_pair(stock(["CATG", "GTAC", "GATC"]), first, second, 1)?.enzymes == ("CATG", "GATC")
+  expect best_pair(stock(["CATG", "GTAC", "GATC"]), first, second, 1, 1)?.enzymes
+    == ("CATG", "GATC")
 }
 
 test "a pair that leaves a ring uncut is a last resort" {
   enzymes = stock(["GATC", "CATG", "GTAC"])
   first = ring([("GTAC", 10), ("GTAC", 50)])
   second = ring([("GTAC", 10), ("GTAC", 50), ("GATC", 20), ("GATC", 70)])
-  cutting = best_pair(enzymes, first, second, 30) else panic("no pair")
+  cutting = best_pair(enzymes, first, second, 30, 1) else panic("no pair")
   expect cutting.enzymes == ("GATC", "GTAC") and cutting.gap == 30 and not cutting.leaves_ring_uncut
 
-  fallback = best_pair(enzymes, first, second, 31) else panic("no pair")
+  fallback = best_pair(enzymes, first, second, 31, 1) else panic("no pair")
   expect fallback.enzymes == ("GATC", "CATG") and fallback.gap == 50 and fallback.leaves_ring_uncut
 }
 
@@ -76,7 +77,7 @@ test "an overhang narrows the gap, whichever strand a design's file spells" {
   first = Design { letters: "a".repeat(10) + "gatc" + "a".repeat(86), topology: :linear }
   second = Design { letters: "a".repeat(20) + "gatc" + "a".repeat(76), topology: :linear }
   for (one, other) in spellings(first, second) {
-    expect best_pair(enzymes, one, other, 1)?.gap == 6
+    expect best_pair(enzymes, one, other, 1, 1)?.gap == 6
   }
 }
 
@@ -95,15 +96,15 @@ fn insert(spacer: Size) -> Design {
 
 test "a design's gap is the smaller of its two strands' gaps" {
   for (first, second) in spellings(insert(30), insert(50)) {
-    choice = best_pair(opposite_overhangs(), first, second, 7) else panic("no pair")
+    choice = best_pair(opposite_overhangs(), first, second, 7, 1) else panic("no pair")
     expect choice.enzymes == ("BosI", "PaxI") and choice.gap == 7
-    expect best_pair(opposite_overhangs(), first, second, 8) is none
+    expect best_pair(opposite_overhangs(), first, second, 8, 1) is none
   }
 }
 
 test "fragments are listed and told apart as they lie on the top strand" {
   choice =
-    best_pair(opposite_overhangs(), insert(30).dna(), insert(50).dna(), 7) else panic("no pair")
+    best_pair(opposite_overhangs(), insert(30).dna(), insert(50).dna(), 7, 1) else panic("no pair")
   expect choice.first.fragments.map(fragment => fragment.length) == [21, 40, 41]
   expect choice.second.fragments.map(fragment => fragment.length) == [21, 60, 41]
   expect choice.first.distinguishable == [] and lengths(choice.second.distinguishable) == [60]
@@ -124,12 +125,12 @@ test "a sliver that only one strand has doesn't tell two designs apart" {
   first = plasmid("ggtctcagatatc")
   second = plasmid("ggtctcagaaatc")
   for (one, other) in spellings(first, second) {
-    expect best_pair(enzymes, one, other, 100) is none
+    expect best_pair(enzymes, one, other, 100, 1) is none
   }
 }
 
 // Picks for two rings that differ in whether Strict cuts, two bases away from where Loose does.
-fn overlapping_pick() -> Choice? {
+fn overlapping_pick(shortest: Int) -> Choice? {
   enzymes = Catalog.new([
     Definition { name: "Loose", pattern: "CYCGRG", top_offset: 1, bottom_offset: 5 },
     Definition { name: "Strict", pattern: "CCCGGG", top_offset: 3, bottom_offset: 3 },
@@ -138,11 +139,11 @@ fn overlapping_pick() -> Choice? {
 
   first = plasmid("cccggg".pad_end(2_000, 'a') + "gaattc")
   second = plasmid("ctcggg".pad_end(2_000, 'a') + "gaattc")
-  best_pair(enzymes, first.dna(), second.dna(), 100)
+  best_pair(enzymes, first.dna(), second.dna(), 100, shortest)
 }
 
 test "a sliver that's too short to see doesn't outrank long fragments" {
-  choice = overlapping_pick() else panic("no pair")
+  choice = overlapping_pick(each(100, 3)) else panic("no pair")
   expect choice.enzymes == ("Strict", "Distant") and choice.gap == 2_998
   expect lengths(choice.first.fragments) == [1_998, 3_002]
   expect lengths(choice.second.fragments) == [5_000]
@@ -151,12 +152,12 @@ test "a sliver that's too short to see doesn't outrank long fragments" {
 }
 
 test "a pair needs two enzymes" {
-  expect best_pair(stock(["GATC"][..each(0, 1)]), ring([]), ring([]), 1) fails TooFewEnzymes {}
+  expect best_pair(stock(["GATC"][..each(0, 1)]), ring([]), ring([]), 1, 1) fails TooFewEnzymes {}
 }
 
 fn expect_model_choice(enzymes: [Definition], first: Design, second: Design, resolution: Int) {
   catalog = Catalog.new(enzymes)
-  found = best_pair(catalog, first.dna(), second.dna(), resolution)
+  found = best_pair(catalog, first.dna(), second.dna(), resolution, 1)
   (is_uncut, negated_gap, i, j) = model_ranking(enzymes, first, second, resolution).first() else {
     expect found is none
     return
@@ -179,7 +180,7 @@ fn expect_model_choice(enzymes: [Definition], first: Design, second: Design, res
 
 fn expect_same_as_itself(enzymes: [Definition], design: Design, turn: Size) {
   for spelling in [design.rotated(turn), design.rotated(turn).turned()] {
-    expect best_pair(Catalog.new(enzymes), design.dna(), spelling.dna(), 1) is none
+    expect best_pair(Catalog.new(enzymes), design.dna(), spelling.dna(), 1, 1) is none
   }
 }
 
@@ -230,9 +231,9 @@ test "rotating either design changes neither the choice nor its bands" (
 ) {
   Lab { enzymes, intended, mistaken } = Lab.new(seed)
   catalog = Catalog.new(enzymes)
-  expected = best_pair(catalog, intended.dna(), mistaken.dna(), resolution).map(summary)
+  expected = best_pair(catalog, intended.dna(), mistaken.dna(), resolution, 1).map(summary)
   for (first, second) in [(intended.rotated(turn), mistaken), (intended, mistaken.rotated(turn))] {
-    expect best_pair(catalog, first.dna(), second.dna(), resolution).map(summary) == expected
+    expect best_pair(catalog, first.dna(), second.dna(), resolution, 1).map(summary) == expected
   }
 }
 
@@ -243,7 +244,7 @@ fn expect_same_from_any_strand(
   resolution: Int,
 ) {
   verdicts = spellings(first, second).map(((one, other)) => {
-    found = best_pair(Catalog.new(enzymes), one, other, resolution)
+    found = best_pair(Catalog.new(enzymes), one, other, resolution, 1)
     found.map(choice => (choice.enzymes, choice.gap, choice.leaves_ring_uncut))
   })
 

@@ -64,7 +64,7 @@ fn pick(catalog: &OsStr, first: &OsStr, second: &OsStr, resolution: &OsStr) -> R
         .ok_or("the resolution has to be a whole number of bases")?;
     let catalog = load(catalog, parse_catalog)?;
     let designs = (load(first, parse_fasta)?, load(second, parse_fasta)?);
-    let Some(choice) = best_pair(&catalog, &designs.0, &designs.1, resolution)? else {
+    let Some(choice) = best_pair(&catalog, &designs.0, &designs.1, resolution, resolution)? else {
         say(&format!("no pair tells them apart at {resolution} bp"))?;
         return Ok(ExitCode::from(1));
     };

@@ -56,7 +56,7 @@ fn three_hundred_enzymes_find_a_deletion_in_a_large_plasmid() {
     let intended = letters(b"ACGT", 20_000, 2);
     let shortened = format!("{}{}", &intended[..7_000], &intended[7_600..]);
 
-    let choice = best_pair(&catalog, &ring(&intended), &ring(&shortened), 100).unwrap().unwrap();
+    let choice = best_pair(&catalog, &ring(&intended), &ring(&shortened), 100, 1).unwrap().unwrap();
     assert!(choice.gap >= 600 && !choice.leaves_ring_uncut);
     assert_eq!(sorted_lengths(&choice.first.fragments).iter().sum::<usize>(), 20_000);
     assert_eq!(sorted_lengths(&choice.second.fragments).iter().sum::<usize>(), 19_400);

@@ -51,9 +51,28 @@ fn a_resolution_below_one_is_rejected() {
         Catalog::new(&[define("BosI", "GAATTC", 1, 5), define("CamI", "GGATCC", 1, 5)]).unwrap();
     let ring = Dna::new("GAATTCGGATCC", Topology::Circular).unwrap();
     for resolution in [0, -1, i64::MIN] {
-        assert!(matches!(best_pair(&catalog, &ring, &ring, resolution), Err(stet::Error::Call(_))));
+        assert!(matches!(
+            best_pair(&catalog, &ring, &ring, resolution, 1),
+            Err(stet::Error::Call(_))
+        ));
     }
     for resolution in [1, i64::MAX] {
-        assert!(best_pair(&catalog, &ring, &ring, resolution).unwrap().is_none());
+        assert!(best_pair(&catalog, &ring, &ring, resolution, 1).unwrap().is_none());
+    }
+}
+
+#[test]
+fn a_shortest_visible_length_below_one_is_rejected() {
+    let catalog =
+        Catalog::new(&[define("BosI", "GAATTC", 1, 5), define("CamI", "GGATCC", 1, 5)]).unwrap();
+    let ring = Dna::new("GAATTCGGATCC", Topology::Circular).unwrap();
+    for shortest in [0, -1, i64::MIN] {
+        assert!(matches!(
+            best_pair(&catalog, &ring, &ring, 1, shortest),
+            Err(stet::Error::Call(_))
+        ));
+    }
+    for shortest in [1, i64::MAX] {
+        assert!(best_pair(&catalog, &ring, &ring, 1, shortest).unwrap().is_none());
     }
 }
