@@ -1,7 +1,6 @@
 # Notes
 
 ## Open questions
-- **How short a fragment can the lab see?** SPEC.md doesn't say, so today any length counts, and the best pair may rest on a fragment that no gel shows. In tests/best_pair.tests, two enzymes whose sites overlap win with a "gap" of 4,998 for one piece of 2 bases, over a pair that gives 1,998 and 3,002 against 5,000. The lab would see the same band for both designs. The alternative is to ignore fragments below a stated length, which could be the resolution or a new argument.
 - **What makes one pair of enzymes "best"?** SPEC.md doesn't say. We take the pair that gives the widest gap between a fragment of one design and the nearest fragment of the other. Counting the fragments that differ would favor enzymes that cut everywhere.
 - **Is the resolution a number of bases or a percentage?** We take it as a number of bases. A real gel blurs long fragments more than short ones, so state the resolution for the longest that matter.
 - **May a pair leave a ring uncut?** An uncut ring doesn't run on a gel as its length suggests. We count it as one fragment, and pick such a pair only if no other tells the designs apart. It's never told from a ring of the same length that's cut once, though a gel would tell them apart.
@@ -14,6 +13,7 @@
 5. No pair in the catalog is better than the one that's picked, and "no pair will do" is said only when it's true.
 6. A design is never told apart from itself, wherever its file starts and whichever strand it spells.
 7. Writing either design, or both, from the other strand never changes the pair, its gap, its warning, or whether any pair will do.
+8. A fragment that's too short to see is never called distinguishable, and every pick has a distinguishable fragment.
 
 ## Other rules
 - A straight molecule is cut only if both strands break inside it. A site whose cut would fall at or past an end, on either strand, cuts nothing.

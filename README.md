@@ -20,7 +20,8 @@ fn main() -> Result<(), Box<dyn std::error::Error>> {
     for fragment in digest(&catalog, &intended, &["BosI".into(), "FenI".into()])?.fragments {
         println!("{} from {}", fragment.length, fragment.start); // 16 from 6, then 8 from 22
     }
-    match best_pair(&catalog, &intended, &misplaced, 3, 5)? {
+    let (resolution, shortest_visible) = (3, 5);
+    match best_pair(&catalog, &intended, &misplaced, resolution, shortest_visible)? {
         Some(choice) => println!("{:?}, gap {}", choice.enzymes, choice.gap), // ("BosI", "FenI"), gap 3
         None => println!("no pair tells them apart"),
     }
@@ -31,10 +32,10 @@ fn main() -> Result<(), Box<dyn std::error::Error>> {
 - **A pattern** is written from its 5' end in IUPAC codes: ACGT and the wildcards RYSWKMBDHVN. **A sequence** has only ACGT. Either case will do.
 - **Both offsets** count from the pattern's first letter, and may be negative or past its end. G^AATTC is 1 and 5, and GGTCTC(1/5) is 7 and 11.
 - **A position** is the number of bases before it on the top strand, which is the one that the sequence spells. Fragments are measured on that strand.
-- **A fragment is distinguishable** if its length differs by at least the resolution, in bases, from every fragment of the other design, on either of that design's strands.
-- **A strand's gap** is the farthest that any of its pieces is from the nearest piece on either strand of the other design. A design's gap is the smaller of its two strands' gaps, and a pair's gap is the greater of the two designs'. A pair will do if its gap is at least the resolution.
+- **A piece is visible** if it's at least the shortest visible length. That length and the resolution are numbers of bases, and a call with either below 1 is refused. Shorter pieces are still listed among a design's fragments.
+- **A fragment is distinguishable** if it's visible, and its length differs by at least the resolution from every piece, visible or not, on either strand of the other design.
+- **A strand's gap** is the farthest that any of its visible pieces is from the nearest piece on either strand of the other design, or 0 if none is visible. A design's gap is the smaller of its two strands' gaps, and a pair's gap is the greater of the two designs'. A pair will do if its gap is at least the resolution.
 - **The best pair** is the two enzymes that, used together, give the widest gap. A pair that leaves a ring uncut is a last resort, and is marked. Ties go to the enzymes that come first in the catalog.
-- **A fragment of any length counts,** even one that's too short to show on a gel. So look at the lengths of a choice's distinguishable fragments before you rely on it.
 
 NOTES.md has the open questions and the edge cases.
 
@@ -61,7 +62,7 @@ For every catalog and sequence:
 - A catalog is accepted exactly when its names are distinct and not blank, and its patterns are one or more IUPAC codes. A sequence is accepted exactly when it's one or more of ACGT, and is read as it's written.
 - Every site is found, on both strands and across a ring's starting point. The cuts that are listed under a name are exactly those that its definition's pattern and offsets call for, in order and once each.
 - The top strand is split at those cuts and nowhere else. Fragment lengths add up exactly to the sequence's length. No fragment is empty, and each starts where the one before it ends.
-- A chosen pair's fragments are those that the two named enzymes cut. A fragment is called distinguishable exactly when it's at least the resolution away from every piece of both strands of the other design, and a choice always has one. Its gap, and whether it leaves a ring uncut, are reported exactly.
+- A chosen pair's fragments are those that the two named enzymes cut. A fragment is called distinguishable exactly when it's long enough to see and at least the resolution away from every piece, of any length, of both strands of the other design, and a choice always has one. Its gap, and whether it leaves a ring uncut, are reported exactly.
 - No pair that would do ranks above the chosen one, by cutting every ring, then by gap, and then by the catalog's order. "No pair will do" is said exactly when it's true.
 - Rotating a ring changes no lengths, nor how many fragments have each. Rotating either of two designs, or both, leaves the chosen pair, its gap and its warning as they were.
 - Writing either design, or both, from the other strand changes neither the chosen pair, its gap, its warning, nor whether any pair will do.
@@ -78,4 +79,4 @@ The claims are on the exported functions, and those that span several calls are 
 
 Cuts, lengths and choices are also compared with a slow model that shares no code with the library, as a check on the statements above. It's given short patterns with many sites, and assembled designs whose patterns have 4 to about 80 letters and cut as far as 2,000 bases away.
 
-That a resolution is at least 1 is checked on every call.
+That the resolution and the shortest visible length are at least 1 is checked on every call.

@@ -90,6 +90,7 @@ pub proof fn rotation_changes_no_choice(
       first: designs.0,
       second: designs.1,
       resolution,
+      shortest,
     }
 
     answers_agree(
@@ -132,6 +133,7 @@ pub proof fn turning_changes_no_choice(
       first: designs.0,
       second: designs.1,
       resolution,
+      shortest,
     }
 
     answers_agree(
@@ -160,7 +162,9 @@ pub proof fn no_design_is_told_from_itself(
   }
 
   prove every a in catalog.enzymes {
-    every b in catalog.enzymes { not tells_apart([a, b], design, spelling, resolution) }
+    every b in catalog.enzymes {
+      not tells_apart([a, b], design, spelling, resolution, shortest)
+    }
   } by {
     rotation_looks_alike([a, b], design, rotated, shift)
     spelling_looks_alike([a, b], rotated, spelling)

@@ -23,7 +23,8 @@ export fn digest(catalog: Catalog, dna: Dna, names: [Text]) -> Digest fails Unkn
 
 // Picks the two enzymes that, used together, best tell two designs apart. That's the pair with the
 // widest gap, except that one which leaves a ring uncut is a last resort. Ties go to the enzymes
-// that come first in the catalog. Returns none if no pair can tell them apart.
+// that come first in the catalog. A piece that's shorter than `shortest_visible` bases is never
+// distinguishable, and never sets a gap. Returns none if no pair can tell them apart.
 export fn best_pair(
   catalog: Catalog,
   first: Dna,
@@ -31,13 +32,19 @@ export fn best_pair(
   resolution: Resolution,
   shortest_visible: VisibleLength,
 ) -> Choice? fails TooFewEnzymes {
+  spec question = Question {
+    enzymes: catalog.enzymes,
+    first,
+    second,
+    resolution,
+    shortest: shortest_visible,
+  }
+
   claim fails == (catalog.enzymes.size < 2)
   claim if succeeds and result is some(choice) { keeps_resolution(choice, resolution) }
   claim if succeeds and result is some(choice) { is_visible(choice, shortest_visible) }
-  claim if succeeds {
-    Question { enzymes: catalog.enzymes, first, second, resolution }.has_answer(result)
-  }
+  claim if succeeds { question.has_answer(result) }
 
   if catalog.enzymes.size < 2 { fail TooFewEnzymes {} }
-  choose(catalog.enzymes, first, second, resolution)
+  choose(catalog.enzymes, first, second, resolution, shortest_visible)
 }

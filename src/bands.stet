@@ -5,18 +5,31 @@ import ./digestion { are_fragments, breaks_at, is_boundary, leaves_ring_uncut }
 import ./dna { Dna, Strand }
 import ./enzyme { Cut, Enzyme }
 import ./fragments { Fragment, lengths, starts_at, starts_rise, tiles }
-import ./gel { Lane, any_clear, differ_by, stands_clear }
+import ./gel { Lane, any_telling, differ_by, stands_clear }
 
-// Says whether either design has, on each of its strands, a piece that's at least `gap` away from
-// all of the other's.
-pub spec fn tells_apart(enzymes: [Enzyme], first: Dna, second: Dna, gap: Int) -> Bool {
+// Says whether either design has, on each of its strands, a piece of at least `shortest` bases
+// that's at least `gap` away from all of the other's.
+pub spec fn tells_apart(
+  enzymes: [Enzyme],
+  first: Dna,
+  second: Dna,
+  gap: Int,
+  shortest: Int,
+) -> Bool {
   opaque
-  stands_apart(enzymes, first, second, gap) or stands_apart(enzymes, second, first, gap)
+  stands_apart(enzymes, first, second, gap, shortest)
+    or stands_apart(enzymes, second, first, gap, shortest)
 }
 
-pub spec fn stands_apart(enzymes: [Enzyme], ours: Dna, theirs: Dna, gap: Int) -> Bool {
-  has_own_band(enzymes, ours, :top, theirs, gap)
-    and has_own_band(enzymes, ours, :bottom, theirs, gap)
+pub spec fn stands_apart(
+  enzymes: [Enzyme],
+  ours: Dna,
+  theirs: Dna,
+  gap: Int,
+  shortest: Int,
+) -> Bool {
+  has_own_band(enzymes, ours, :top, theirs, gap, shortest)
+    and has_own_band(enzymes, ours, :bottom, theirs, gap, shortest)
 }
 
 pub spec fn has_own_band(
@@ -25,10 +38,13 @@ pub spec fn has_own_band(
   strand: Strand,
   theirs: Dna,
   gap: Int,
+  shortest: Int,
 ) -> Bool {
   opaque
   any length: Size {
-    has_length(enzymes, ours, strand, length) and is_clear(length, enzymes, theirs, gap)
+    has_length(enzymes, ours, strand, length)
+      and length >= shortest
+      and is_clear(length, enzymes, theirs, gap)
   }
 }
 
@@ -98,16 +114,23 @@ pub proof fn lane_shows_pair(lane: Lane, cuts: [Cut], a: Enzyme, b: Enzyme, dna:
   }
 }
 
-pub proof fn lanes_differ(ours: Lane, theirs: Lane, enzymes: [Enzyme], first: Dna, second: Dna) {
+pub proof fn lanes_differ(
+  ours: Lane,
+  theirs: Lane,
+  enzymes: [Enzyme],
+  first: Dna,
+  second: Dna,
+  shortest: Int,
+) {
   require ours.shows(enzymes, first), theirs.shows(enzymes, second)
   claim every gap: Int {
-    differ_by(ours, theirs, gap) == tells_apart(enzymes, first, second, gap)
+    differ_by(ours, theirs, gap, shortest) == tells_apart(enzymes, first, second, gap, shortest)
   }
 
-  strand_differs(ours.fragments, :top, theirs, enzymes, first, second)
-  strand_differs(ours.bottom_fragments, :bottom, theirs, enzymes, first, second)
-  strand_differs(theirs.fragments, :top, ours, enzymes, second, first)
-  strand_differs(theirs.bottom_fragments, :bottom, ours, enzymes, second, first)
+  strand_differs(ours.fragments, :top, theirs, enzymes, first, second, shortest)
+  strand_differs(ours.bottom_fragments, :bottom, theirs, enzymes, first, second, shortest)
+  strand_differs(theirs.fragments, :top, ours, enzymes, second, first, shortest)
+  strand_differs(theirs.bottom_fragments, :bottom, ours, enzymes, second, first, shortest)
 }
 
 proof fn strand_differs(
@@ -117,10 +140,12 @@ proof fn strand_differs(
   enzymes: [Enzyme],
   ours: Dna,
   theirs: Dna,
+  shortest: Int,
 ) {
   require are_fragments(pieces, enzymes, ours, strand), other.shows(enzymes, theirs)
   claim every gap: Int {
-    any_clear(pieces, other, gap) == has_own_band(enzymes, ours, strand, theirs, gap)
+    any_telling(pieces, other, gap, shortest)
+      == has_own_band(enzymes, ours, strand, theirs, gap, shortest)
   }
 
   fragments_are_pieces(pieces, enzymes, ours, strand)

@@ -4,14 +4,15 @@ import ./bands { lane_has_bands, lane_shows_pair, lanes_differ }
 import ./dna { Dna }
 import ./enzyme { Cut, Enzyme }
 import ./fragments { Fragment }
-import ./gel { Lane, Resolution, differ_by, widest_gap }
+import ./gel { Lane, Resolution, VisibleLength, differ_by, widest_gap }
 import ./ranking { Question, Rank, predicts, scores }
 
 // What the chosen pair does to one design.
 pub data Prediction {
   // The pieces of the top strand, in order of position.
   fragments: List<Fragment>,
-  // Those that are at least the resolution away from every fragment of the other design.
+  // Those that are long enough to see, and at least the resolution away from every piece of the
+  // other design.
   distinguishable: List<Fragment>,
 }
 
@@ -19,8 +20,8 @@ pub data Prediction {
 pub data Choice {
   // The two names, in the catalog's order.
   enzymes: (Text, Text),
-  // The coarsest resolution, in bases, at which one design has a piece on each of its strands that
-  // can be told from all of the other design's.
+  // The coarsest resolution, in bases, at which one design has a visible piece on each of its
+  // strands that can be told from all of the other design's.
   gap: Size,
   // True if neither enzyme cuts one of the rings, which then won't run as its length suggests.
   leaves_ring_uncut: Bool,
@@ -60,52 +61,67 @@ data Merit { cuts_every_ring: Bool, gap: Size }
 
 Merit is Ordered
 
-fn Merit.of(first: Lane, second: Lane) -> Merit {
+fn Merit.of(first: Lane, second: Lane, shortest: VisibleLength) -> Merit {
   claim every resolution: Resolution {
-    differ_by(first, second, resolution) == (resolution <= result.gap)
+    differ_by(first, second, resolution, shortest) == (resolution <= result.gap)
   }
 
   Merit {
     cuts_every_ring: not (first.is_uncut_ring or second.is_uncut_ring),
-    gap: widest_gap(first, second),
+    gap: widest_gap(first, second, shortest),
   }
 }
 
-pub fn choose(enzymes: [Enzyme], first: Dna, second: Dna, resolution: Resolution) -> Choice? {
-  spec question = Question { enzymes, first, second, resolution }
+pub fn choose(
+  enzymes: [Enzyme],
+  first: Dna,
+  second: Dna,
+  resolution: Resolution,
+  shortest: VisibleLength,
+) -> Choice? {
+  spec question = Question { enzymes, first, second, resolution, shortest }
 
   claim if result is some(choice) { keeps_resolution(choice, resolution) }
+  claim if result is some(choice) { is_visible(choice, shortest) }
   claim question.has_answer(result)
 
-  (i, j) = try search(enzymes, first, second, resolution)
-  describe(enzymes[i], enzymes[j], first, second, resolution)
+  (i, j) = try search(enzymes, first, second, resolution, shortest)
+  describe(enzymes[i], enzymes[j], first, second, resolution, shortest)
 }
 
-fn describe(a: Enzyme, b: Enzyme, first: Dna, second: Dna, resolution: Resolution) -> Choice {
+fn describe(
+  a: Enzyme,
+  b: Enzyme,
+  first: Dna,
+  second: Dna,
+  resolution: Resolution,
+  shortest: VisibleLength,
+) -> Choice {
   claim result.enzymes == (a.name, b.name)
-  claim scores([a, b], first, second, result.leaves_ring_uncut, result.gap)
-  claim predicts(result.first, [a, b], first, second, resolution)
-  claim predicts(result.second, [a, b], second, first, resolution)
+  claim scores([a, b], first, second, shortest, result.leaves_ring_uncut, result.gap)
+  claim predicts(result.first, [a, b], first, second, resolution, shortest)
+  claim predicts(result.second, [a, b], second, first, resolution, shortest)
   claim if result.gap >= resolution { keeps_resolution(result, resolution) }
+  claim is_visible(result, shortest)
 
   ours = pair_lane(a, b, first)
   theirs = pair_lane(a, b, second)
-  merit = Merit.of(ours, theirs)
-  proof lanes_differ(ours, theirs, [a, b], first, second)
+  merit = Merit.of(ours, theirs, shortest)
+  proof lanes_differ(ours, theirs, [a, b], first, second, shortest)
   proof lane_has_bands(ours, [a, b], first)
   proof lane_has_bands(theirs, [a, b], second)
-  prove if merit.gap >= resolution { differ_by(ours, theirs, resolution) }
+  prove if merit.gap >= resolution { differ_by(ours, theirs, resolution, shortest) }
   Choice {
     enzymes: (a.name, b.name),
     gap: merit.gap,
     leaves_ring_uncut: not merit.cuts_every_ring,
     first: Prediction {
       fragments: ours.fragments,
-      distinguishable: ours.distinguishable_from(theirs, resolution),
+      distinguishable: ours.distinguishable_from(theirs, resolution, shortest),
     },
     second: Prediction {
       fragments: theirs.fragments,
-      distinguishable: theirs.distinguishable_from(ours, resolution),
+      distinguishable: theirs.distinguishable_from(ours, resolution, shortest),
     },
   }
 }
@@ -120,8 +136,14 @@ fn pair_lane(a: Enzyme, b: Enzyme, dna: Dna) -> Lane {
 }
 
 // Returns the indexes of the best pair. Each enzyme reads the designs only once.
-fn search(enzymes: [Enzyme], first: Dna, second: Dna, resolution: Resolution) -> (Size, Size)? {
-  spec question = Question { enzymes, first, second, resolution }
+fn search(
+  enzymes: [Enzyme],
+  first: Dna,
+  second: Dna,
+  resolution: Resolution,
+  shortest: VisibleLength,
+) -> (Size, Size)? {
+  spec question = Question { enzymes, first, second, resolution, shortest }
 
   claim if result is some((i, j)) {
     any merit: Merit {
@@ -142,17 +164,18 @@ fn search(enzymes: [Enzyme], first: Dna, second: Dna, resolution: Resolution) ->
 
       ours = Lane.new(first, first_cuts[i] + first_cuts[j])
       theirs = Lane.new(second, second_cuts[i] + second_cuts[j])
-      merit = Merit.of(ours, theirs)
+      merit = Merit.of(ours, theirs, shortest)
       prove scores(
         [enzymes[i], enzymes[j]],
         first,
         second,
+        shortest,
         not merit.cuts_every_ring,
         merit.gap,
       ) by {
         lane_shows_pair(ours, first_cuts[i] + first_cuts[j], enzymes[i], enzymes[j], first)
         lane_shows_pair(theirs, second_cuts[i] + second_cuts[j], enzymes[i], enzymes[j], second)
-        lanes_differ(ours, theirs, [enzymes[i], enzymes[j]], first, second)
+        lanes_differ(ours, theirs, [enzymes[i], enzymes[j]], first, second, shortest)
       }
 
       if merit.gap >= resolution and merit > best_merit { (best, best_merit) = ((i, j), merit) }

@@ -12,7 +12,7 @@ fn lane(lengths: [Size]) -> Lane {
 }
 
 fn telling(first: [Size], second: [Size], resolution: Resolution) -> List<Size> {
-  lane(first).distinguishable_from(lane(second), resolution).map(fragment => fragment.length)
+  lane(first).distinguishable_from(lane(second), resolution, 1).map(fragment => fragment.length)
 }
 
 test "a difference of exactly the resolution can be seen, and one base less can't" {
@@ -27,16 +27,16 @@ test "a fragment has to stand clear of its neighbors on both sides" {
 }
 
 test "two fragments of one length look like one" {
-  expect widest_gap(lane([100, 100, 50]), lane([50, 100])) == 0
+  expect widest_gap(lane([100, 100, 50]), lane([50, 100]), 1) == 0
 }
 
 test "the widest gap may be in either lane" {
-  expect widest_gap(lane([100, 500]), lane([110])) == 390
-  expect widest_gap(lane([110]), lane([100, 500])) == 390
+  expect widest_gap(lane([100, 500]), lane([110]), 1) == 390
+  expect widest_gap(lane([110]), lane([100, 500]), 1) == 390
 }
 
 test "an overhang doesn't tell a molecule from itself turned over" {
   written = Lane.new(straight(100), [Cut { top: 10, bottom: 14 }])
   turned = Lane.new(straight(100), [Cut { top: 86, bottom: 90 }])
-  expect widest_gap(written, turned) == 0
+  expect widest_gap(written, turned, 1) == 0
 }

@@ -10,7 +10,13 @@ import ./fragments { Fragment }
 import ./gel { Resolution }
 
 // What `best_pair` is asked.
-pub spec data Question { enzymes: List<Enzyme>, first: Dna, second: Dna, resolution: Int }
+pub spec data Question {
+  enzymes: List<Enzyme>,
+  first: Dna,
+  second: Dna,
+  resolution: Int,
+  shortest: Int,
+}
 
 // How well the enzymes at two indexes of the catalog tell the designs apart.
 pub spec data Rank { is_last_resort: Bool, gap: Int, i: Int, j: Int }
@@ -35,20 +41,35 @@ pub spec fn Question.is_won_by(self, choice: Choice, i: Int, j: Int) -> Bool {
   @is_earned(rank)
     and @is_unbeaten(rank)
     and choice.enzymes == (@enzymes[i].name, @enzymes[j].name)
-    and predicts(choice.first, [@enzymes[i], @enzymes[j]], @first, @second, @resolution)
-    and predicts(choice.second, [@enzymes[i], @enzymes[j]], @second, @first, @resolution)
+    and predicts(choice.first, [@enzymes[i], @enzymes[j]], @first, @second, @resolution, @shortest)
+    and predicts(choice.second, [@enzymes[i], @enzymes[j]], @second, @first, @resolution, @shortest)
 }
 
 // Says whether a pair will do, and has exactly this rank.
 pub spec fn Question.is_earned(self, rank: Rank) -> Bool {
   0 <= rank.i < rank.j < @enzymes.size
     and rank.gap >= @resolution
-    and scores([@enzymes[rank.i], @enzymes[rank.j]], @first, @second, rank.is_last_resort, rank.gap)
+    and scores(
+      [@enzymes[rank.i], @enzymes[rank.j]],
+      @first,
+      @second,
+      @shortest,
+      rank.is_last_resort,
+      rank.gap,
+    )
 }
 
-pub spec fn scores(pair: [Enzyme], first: Dna, second: Dna, is_last: Bool, widest: Int) -> Bool {
-  is_last == is_last_resort(pair, first, second)
-    and every gap: Resolution { tells_apart(pair, first, second, gap) == (gap <= widest) }
+pub spec fn scores(
+  pair: [Enzyme],
+  first: Dna,
+  second: Dna,
+  shortest: Int,
+  is_last: Bool,
+  widest: Int,
+) -> Bool {
+  is_last == is_last_resort(pair, first, second) and every gap: Resolution {
+    tells_apart(pair, first, second, gap, shortest) == (gap <= widest)
+  }
 }
 
 // With no best pair, this says that none will do.
@@ -61,7 +82,7 @@ pub spec fn Question.is_unbeaten(self, best: Rank?) -> Bool {
 pub spec fn Question.is_no_better(self, i: Int, j: Int, best: Rank?) -> Bool {
   pair = [@enzymes[i], @enzymes[j]]
   every gap: Resolution {
-    if gap >= @resolution and tells_apart(pair, @first, @second, gap) {
+    if gap >= @resolution and tells_apart(pair, @first, @second, gap, @shortest) {
       best is some(rank)
         and not Rank { is_last_resort: is_last_resort(pair, @first, @second), gap, i, j }.beats(
           rank
@@ -75,18 +96,21 @@ pub spec fn is_last_resort(pair: [Enzyme], first: Dna, second: Dna) -> Bool {
   leaves_ring_uncut(pair, first) or leaves_ring_uncut(pair, second)
 }
 
-// Says whether these are one design's fragments, with exactly those that the other has none near.
+// Says whether these are one design's fragments, and its distinguishable ones are exactly
+// those that are long enough to see and that the other design has none near.
 pub spec fn predicts(
   prediction: Prediction,
   pair: [Enzyme],
   ours: Dna,
   theirs: Dna,
   resolution: Int,
+  shortest: Int,
 ) -> Bool {
   opaque
   are_fragments(prediction.fragments, pair, ours, :top) and every fragment: Fragment {
     prediction.distinguishable.has(fragment)
       == (prediction.fragments.has(fragment)
+        and fragment.length >= shortest
         and is_clear(fragment.length, pair, theirs, resolution))
   }
 }
@@ -95,6 +119,7 @@ pub spec fn predicts(
 pub proof fn answers_agree(one: Question, other: Question, before: Choice?, after: Choice?) {
   require one.has_answer(before), other.has_answer(after)
   require one.enzymes == other.enzymes, one.resolution == other.resolution, 1 <= one.resolution
+  require one.shortest == other.shortest
   require every a in one.enzymes {
     every b in one.enzymes {
       looks_alike([a, b], one.first, other.first) and looks_alike([a, b], one.second, other.second)
@@ -121,12 +146,13 @@ pub spec fn is_same_choice(before: Choice?, after: Choice?) -> Bool {
 spec fn pairs_agree(one: Question, other: Question, pair: [Enzyme]) -> Bool {
   is_last_resort(pair, one.first, one.second) == is_last_resort(pair, other.first, other.second)
     and every gap: Int {
-      tells_apart(pair, one.first, one.second, gap)
-        == tells_apart(pair, other.first, other.second, gap)
+      tells_apart(pair, one.first, one.second, gap, one.shortest)
+        == tells_apart(pair, other.first, other.second, gap, other.shortest)
     }
 }
 
 proof fn alike_pairs_agree(one: Question, other: Question, pair: [Enzyme]) {
   require looks_alike(pair, one.first, other.first), looks_alike(pair, one.second, other.second)
+  require one.shortest == other.shortest
   claim pairs_agree(one, other, pair)
 }

@@ -151,14 +151,54 @@ test "a sliver that's too short to see doesn't outrank long fragments" {
   expect choice.second.distinguishable == choice.second.fragments
 }
 
+test "a piece of exactly the shortest visible length counts" {
+  choice = overlapping_pick(2) else panic("no pair")
+  expect choice.enzymes == ("Loose", "Strict") and choice.gap == 4_998
+  expect lengths(choice.first.distinguishable + choice.second.distinguishable) == [2]
+}
+
+test "no pair will do if nothing is long enough to see" { expect overlapping_pick(5_001) is none }
+
+test "a design has no gap if one of its strands has nothing long enough to see" {
+  for (first, second) in spellings(insert(30), insert(50)) {
+    choice = best_pair(opposite_overhangs(), first, second, 7, 52) else panic("no pair")
+    expect choice.enzymes == ("BosI", "PaxI") and choice.gap == 7
+    expect best_pair(opposite_overhangs(), first, second, 7, 53) is none
+  }
+}
+
+test "a piece that's too short to see is still listed, and still hides a fragment near it" {
+  enzymes = Catalog.new([
+    Definition { name: "Blunt", pattern: "GATATC", top_offset: 3, bottom_offset: 3 },
+    Definition { name: "BosI", pattern: "GAATTC", top_offset: 1, bottom_offset: 5 },
+  ])
+
+  first = Dna.new("A".repeat(117) + "GATATC" + "A".repeat(877), :linear)
+  second = Dna.new("A".repeat(87) + "GATATC" + "A".repeat(907), :linear)
+  expect best_pair(enzymes, first, second, 31, 100) is none
+
+  choice = best_pair(enzymes, first, second, 30, 100) else panic("no pair")
+  expect choice.enzymes == ("Blunt", "BosI") and choice.gap == 30
+  expect lengths(choice.first.distinguishable) == [120, 880]
+  expect lengths(choice.second.distinguishable) == [910]
+  expect lengths(choice.second.fragments) == [90, 910]
+}
+
 test "a pair needs two enzymes" {
   expect best_pair(stock(["GATC"][..each(0, 1)]), ring([]), ring([]), 1, 1) fails TooFewEnzymes {}
 }
 
-fn expect_model_choice(enzymes: [Definition], first: Design, second: Design, resolution: Int) {
+fn expect_model_choice(
+  enzymes: [Definition],
+  first: Design,
+  second: Design,
+  resolution: Int,
+  shortest: Int,
+) {
   catalog = Catalog.new(enzymes)
-  found = best_pair(catalog, first.dna(), second.dna(), resolution, 1)
-  (is_uncut, negated_gap, i, j) = model_ranking(enzymes, first, second, resolution).first() else {
+  found = best_pair(catalog, first.dna(), second.dna(), resolution, shortest)
+  ranking = model_ranking(enzymes, first, second, resolution, shortest)
+  (is_uncut, negated_gap, i, j) = ranking.first() else {
     expect found is none
     return
   }
@@ -171,8 +211,8 @@ fn expect_model_choice(enzymes: [Definition], first: Design, second: Design, res
     (choice.first, first, second),
     (choice.second, second, first),
   ] {
-    clear =
-      model_distances([enzymes[i], enzymes[j]], ours, theirs).filter(entry => entry.1 >= resolution)
+    clear = model_distances([enzymes[i], enzymes[j]], ours, theirs, shortest)
+      .filter(entry => entry.1 >= resolution)
     expect lengths(prediction.distinguishable) == clear.map(entry => entry.0)
     expect prediction.fragments == digest(catalog, ours.dna(), names).fragments
   }
@@ -185,14 +225,22 @@ fn expect_same_as_itself(enzymes: [Definition], design: Design, turn: Size) {
 }
 
 type SmallResolution = Int where 1 <= it <= 6
+type SmallShortest = Int where 1 <= it <= 8
 
 test "the choice agrees with the model" (
   enzymes: [SampleEnzyme; 4],
   first: SampleDna,
   second: SampleDna,
   resolution: SmallResolution,
+  shortest: SmallShortest,
 ) {
-  expect_model_choice(definitions_of(enzymes), first.design(), second.design(), resolution)
+  expect_model_choice(
+    definitions_of(enzymes),
+    first.design(),
+    second.design(),
+    resolution,
+    shortest,
+  )
 }
 
 test "a design is never told from itself, from any start or strand" (
@@ -204,10 +252,15 @@ test "a design is never told from itself, from any start or strand" (
 }
 
 type LabResolution = Int where 1 <= it <= 60
+type LabShortest = Int where 1 <= it <= 120
 
-test "the choice for a lab's designs agrees with the model" (seed: u32, resolution: LabResolution) {
+test "the choice for a lab's designs agrees with the model" (
+  seed: u32,
+  resolution: LabResolution,
+  shortest: LabShortest,
+) {
   lab = Lab.new(seed)
-  expect_model_choice(lab.enzymes, lab.intended, lab.mistaken, resolution)
+  expect_model_choice(lab.enzymes, lab.intended, lab.mistaken, resolution, shortest)
 }
 
 test "a lab's design is never told from itself" (seed: u32, turn: u16) {
@@ -228,12 +281,14 @@ test "rotating either design changes neither the choice nor its bands" (
   seed: u32,
   turn: u16,
   resolution: LabResolution,
+  shortest: LabShortest,
 ) {
   Lab { enzymes, intended, mistaken } = Lab.new(seed)
   catalog = Catalog.new(enzymes)
-  expected = best_pair(catalog, intended.dna(), mistaken.dna(), resolution, 1).map(summary)
+  expected = best_pair(catalog, intended.dna(), mistaken.dna(), resolution, shortest).map(summary)
   for (first, second) in [(intended.rotated(turn), mistaken), (intended, mistaken.rotated(turn))] {
-    expect best_pair(catalog, first.dna(), second.dna(), resolution, 1).map(summary) == expected
+    expect best_pair(catalog, first.dna(), second.dna(), resolution, shortest).map(summary)
+      == expected
   }
 }
 
@@ -242,9 +297,10 @@ fn expect_same_from_any_strand(
   first: Design,
   second: Design,
   resolution: Int,
+  shortest: Int,
 ) {
   verdicts = spellings(first, second).map(((one, other)) => {
-    found = best_pair(Catalog.new(enzymes), one, other, resolution, 1)
+    found = best_pair(Catalog.new(enzymes), one, other, resolution, shortest)
     found.map(choice => (choice.enzymes, choice.gap, choice.leaves_ring_uncut))
   })
 
@@ -256,11 +312,22 @@ test "the strands that the files spell change neither the pair, its gap nor its 
   first: SampleDna,
   second: SampleDna,
   resolution: SmallResolution,
+  shortest: SmallShortest,
 ) {
-  expect_same_from_any_strand(definitions_of(enzymes), first.design(), second.design(), resolution)
+  expect_same_from_any_strand(
+    definitions_of(enzymes),
+    first.design(),
+    second.design(),
+    resolution,
+    shortest,
+  )
 }
 
-test "a lab's designs get the same pick from any strand" (seed: u32, resolution: LabResolution) {
+test "a lab's designs get the same pick from any strand" (
+  seed: u32,
+  resolution: LabResolution,
+  shortest: LabShortest,
+) {
   lab = Lab.new(seed)
-  expect_same_from_any_strand(lab.enzymes, lab.intended, lab.mistaken, resolution)
+  expect_same_from_any_strand(lab.enzymes, lab.intended, lab.mistaken, resolution, shortest)
 }

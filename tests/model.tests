@@ -96,18 +96,24 @@ pub fn model_lengths(enzymes: [Definition], design: Design) -> List<Int> {
   lengths.sorted()
 }
 
-// Returns each length in a design, and how far it is from the nearest in either strand of the
-// other.
-pub fn model_distances(pair: [Definition], ours: Design, theirs: Design) -> List<(Int, Int)> {
+// Returns each length in a design that's long enough to see, and how far it is from the nearest, of
+// any length, in either strand of the other.
+pub fn model_distances(
+  pair: [Definition],
+  ours: Design,
+  theirs: Design,
+  shortest: Int,
+) -> List<(Int, Int)> {
   others = model_lengths(pair, theirs) + model_lengths(pair, theirs.turned())
   model_lengths(pair, ours)
+    .filter(length => length >= shortest)
     .map(length => (length, others.map(other => (length - other).abs()).sorted()[0]))
 }
 
 // Returns the smaller of the gaps of a design's two strands.
-fn model_gap(pair: [Definition], ours: Design, theirs: Design) -> Int {
+fn model_gap(pair: [Definition], ours: Design, theirs: Design, shortest: Int) -> Int {
   gaps = [ours, ours.turned()].map(
-    strand => model_distances(pair, strand, theirs).map(entry => entry.1).max() else 0
+    strand => model_distances(pair, strand, theirs, shortest).map(entry => entry.1).max() else 0
   )
   min(gaps[0], gaps[1])
 }
@@ -118,12 +124,13 @@ pub fn model_ranking(
   first: Design,
   second: Design,
   resolution: Int,
+  shortest: Int,
 ) -> List<(Bool, Int, Int, Int)> {
   var ranking = List<(Bool, Int, Int, Int)>()
   for i in 0..enzymes.size {
     for j in i + 1..enzymes.size {
       pair = [enzymes[i], enzymes[j]]
-      gap = max(model_gap(pair, first, second), model_gap(pair, second, first))
+      gap = max(model_gap(pair, first, second, shortest), model_gap(pair, second, first, shortest))
       is_uncut = [first, second].any(
         design => design.topology is :circular
           and pair.all(enzyme => model_cuts(enzyme, design).is_empty())
