@@ -52,8 +52,12 @@ hosts/rust is a command that reads a catalog and FASTA files, whose headers end 
     CamI + KenI, with a gap of 342 bp
     intended.fasta: 824* 76*
     flipped.fasta: 482* 418*
+    $ cargo run -q -- pick enzymes.txt intended.fasta flipped.fasta 50 100
+    CamI + KenI, with a gap of 342 bp
+    intended.fasta: 824* 76
+    flipped.fasta: 482* 418*
 
-A star marks a distinguishable fragment. The exit code is 1 if no pair will do, and 2 for bad input or an answer that can't be written. test/hosts.sh builds the crate and runs the caller's tests.
+`pick` takes the resolution, and then the shortest visible length, which is the resolution if it's left out. A star marks a distinguishable fragment. The exit code is 1 if no pair will do, and 2 for bad input or an answer that can't be written. test/hosts.sh builds the crate and runs the caller's tests.
 
 The search tries every pair, so its time grows with the square of the catalog, and with the designs' length. It takes about 1.5 s for 300 enzymes on two rings of 20,000 bases, and 13 s at 200,000. One enzyme cuts a ring of 5 million bases in under 0.2 s.
 

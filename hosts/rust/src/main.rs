@@ -13,14 +13,17 @@ use std::{
 use stet_restriction::{best_pair, digest, Fragment, Prediction};
 
 const USAGE: &str = "usage: ringcheck cut CATALOG FASTA ENZYME...
-       ringcheck pick CATALOG FASTA FASTA RESOLUTION";
+       ringcheck pick CATALOG FASTA FASTA RESOLUTION [SHORTEST_VISIBLE]";
 
 fn main() -> ExitCode {
     let args: Vec<OsString> = env::args_os().skip(1).collect();
     let outcome = match &args[..] {
         [command, catalog, fasta, names @ ..] if command == "cut" => cut(catalog, fasta, names),
         [command, catalog, first, second, resolution] if command == "pick" => {
-            pick(catalog, first, second, resolution)
+            pick(catalog, first, second, resolution, resolution)
+        }
+        [command, catalog, first, second, resolution, shortest] if command == "pick" => {
+            pick(catalog, first, second, resolution, shortest)
         }
         _ => Err(USAGE.into()),
     };
@@ -56,15 +59,25 @@ fn cut(catalog: &OsStr, fasta: &OsStr, names: &[OsString]) -> Result<ExitCode> {
     Ok(ExitCode::SUCCESS)
 }
 
+/// Reads an argument that's a number of bases. It's the library that refuses one below 1.
+fn bases(argument: &OsStr, name: &str) -> Result<i64> {
+    let number = argument.to_str().and_then(|text| text.parse().ok());
+    number.ok_or_else(|| format!("the {name} has to be a whole number of bases").into())
+}
+
 /// Exits with 1 if no pair tells the designs apart.
-fn pick(catalog: &OsStr, first: &OsStr, second: &OsStr, resolution: &OsStr) -> Result<ExitCode> {
-    let resolution = resolution
-        .to_str()
-        .and_then(|text| text.parse().ok())
-        .ok_or("the resolution has to be a whole number of bases")?;
+fn pick(
+    catalog: &OsStr,
+    first: &OsStr,
+    second: &OsStr,
+    resolution: &OsStr,
+    shortest: &OsStr,
+) -> Result<ExitCode> {
+    let resolution = bases(resolution, "resolution")?;
+    let shortest = bases(shortest, "shortest visible length")?;
     let catalog = load(catalog, parse_catalog)?;
     let designs = (load(first, parse_fasta)?, load(second, parse_fasta)?);
-    let Some(choice) = best_pair(&catalog, &designs.0, &designs.1, resolution, resolution)? else {
+    let Some(choice) = best_pair(&catalog, &designs.0, &designs.1, resolution, shortest)? else {
         say(&format!("no pair tells them apart at {resolution} bp"))?;
         return Ok(ExitCode::from(1));
     };

@@ -55,6 +55,40 @@ fn pick_shows_which_way_an_insert_went_in() {
 }
 
 #[test]
+fn pick_stars_only_what_can_be_seen_which_by_default_is_the_resolution() {
+    for (numbers, bands) in [("50 100", "824* 76"), ("100", "824* 76"), ("100 1", "824* 76*")] {
+        let expected = format!(
+            "CamI + KenI, with a gap of 342 bp\n\
+             intended.fasta: {bands}\n\
+             flipped.fasta: 482* 418*\n"
+        );
+        assert_eq!(
+            run(&format!("pick enzymes.txt intended.fasta flipped.fasta {numbers}")),
+            (0, expected, "".into())
+        );
+    }
+}
+
+#[test]
+fn pick_says_which_number_is_wrong() {
+    for (numbers, ending) in [
+        ("50 0", "the shortest visible length has to be at least 1\n"),
+        ("50 -1", "the shortest visible length has to be at least 1\n"),
+        ("50 short", "the shortest visible length has to be a whole number of bases\n"),
+        ("50 1.5", "the shortest visible length has to be a whole number of bases\n"),
+        ("0", "the resolution has to be at least 1\n"),
+        ("0 50", "the resolution has to be at least 1\n"),
+        ("fine 50", "the resolution has to be a whole number of bases\n"),
+        ("50 50 50", "RESOLUTION [SHORTEST_VISIBLE]\n"),
+    ] {
+        let (code, output, error) =
+            run(&format!("pick enzymes.txt intended.fasta flipped.fasta {numbers}"));
+        assert_eq!((code, output.as_str()), (2, ""));
+        assert!(error.ends_with(ending), "{numbers}: {error}");
+    }
+}
+
+#[test]
 fn pick_says_when_no_pair_will_do() {
     let expected = "no pair tells them apart at 500 bp\n";
     assert_eq!(
@@ -95,6 +129,10 @@ fn any_other_argument_that_is_not_unicode_is_refused() {
         (
             "pick enzymes.txt intended.fasta flipped.fasta",
             "the resolution has to be a whole number of bases\n",
+        ),
+        (
+            "pick enzymes.txt intended.fasta flipped.fasta 50",
+            "the shortest visible length has to be a whole number of bases\n",
         ),
     ] {
         assert_eq!(
