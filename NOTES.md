@@ -1,9 +1,7 @@
 # Notes
 
 ## Open questions
-- **What makes one pair of enzymes "best"?** SPEC.md doesn't say. We take the pair that gives the widest gap between a fragment of one design and the nearest fragment of the other. Counting the fragments that differ would favor enzymes that cut everywhere.
-- **Is the resolution a number of bases or a percentage?** We take it as a number of bases. A real gel blurs long fragments more than short ones, so state the resolution for the longest that matter.
-- **May a pair leave a ring uncut?** An uncut ring doesn't run on a gel as its length suggests. We count it as one fragment, and pick such a pair only if no other tells the designs apart. It's never told from a ring of the same length that's cut once, though a gel would tell them apart.
+None.
 
 ## Rules that must always hold
 1. Fragment lengths add up exactly to the sequence's length, and no fragment is empty.
@@ -16,6 +14,9 @@
 8. A fragment that's too short to see is never called distinguishable, and every pick has a distinguishable fragment.
 
 ## Other rules
+- The best pair is the one with the widest gap, however many fragments differ. Ties go to the catalog's order.
+- The resolution is a number of bases, and not a percentage. A real gel blurs long fragments more than short ones, so state it for the longest that matter.
+- A pair that leaves a ring uncut is picked only if no other will do, and is marked, since an uncut ring doesn't run as its length suggests. Such a ring isn't told from one of the same length that's cut once.
 - A straight molecule is cut only if both strands break inside it. A site whose cut would fall at or past an end, on either strand, cuts nothing.
 - On a ring, an offset wraps around as often as it needs to. A ring that's shorter than a pattern has no site for it.
 - Every site cuts, even if it overlaps another site or another cut. Partial digests and methylation aren't modeled.

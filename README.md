@@ -37,7 +37,7 @@ fn main() -> Result<(), Box<dyn std::error::Error>> {
 - **A strand's gap** is the farthest that any of its visible pieces is from the nearest piece on either strand of the other design, or 0 if none is visible. A design's gap is the smaller of its two strands' gaps, and a pair's gap is the greater of the two designs'. A pair will do if its gap is at least the resolution.
 - **The best pair** is the two enzymes that, used together, give the widest gap. A pair that leaves a ring uncut is a last resort, and is marked. Ties go to the enzymes that come first in the catalog.
 
-NOTES.md has the open questions and the edge cases.
+NOTES.md has the rules that must always hold, and the edge cases.
 
 ## The small caller
 hosts/rust is a command that reads a catalog and FASTA files, whose headers end with `circular` or `linear`. Once the crate is built:
