@@ -123,6 +123,8 @@ pub proof fn turning_changes_no_choice(
     }
   } by {
     spelling_looks_alike([a, b], designs.0, spellings.0)
+
+    // The second design is turned, or not, on its own.
     spelling_looks_alike([a, b], designs.1, spellings.1)
   }
 

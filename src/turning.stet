@@ -42,6 +42,8 @@ proof fn turning_swaps_strands(enzymes: [Enzyme], dna: Dna, turned: Dna) {
 
     // Turning the molecule back shows that no length appears from nowhere.
     length_turns(enzymes, turned, dna, :top, length)
+
+    // The same goes for its other strand.
     length_turns(enzymes, turned, dna, :bottom, length)
   }
 }
@@ -95,7 +97,6 @@ proof fn boundaries_turn(enzymes: [Enzyme], dna: Dna, turned: Dna, strand: Stran
 
   cuts_turn(enzymes, dna, turned)
   cuts_turn(enzymes, turned, dna)
-  prove is_cut(enzymes, dna) == is_cut(enzymes, turned)
 }
 
 proof fn cuts_turn(enzymes: [Enzyme], dna: Dna, turned: Dna) {
