@@ -20,9 +20,9 @@ fn main() -> Result<(), Box<dyn std::error::Error>> {
     for fragment in digest(&catalog, &intended, &["BosI".into(), "FenI".into()])?.fragments {
         println!("{} from {}", fragment.length, fragment.start); // 16 from 6, then 8 from 22
     }
-    let (resolution, shortest_visible) = (3, 5);
+    let (resolution, shortest_visible) = (2, 5);
     match best_pair(&catalog, &intended, &misplaced, resolution, shortest_visible)? {
-        Some(choice) => println!("{:?}, gap {}", choice.enzymes, choice.gap), // ("BosI", "FenI"), gap 3
+        Some(choice) => println!("{:?}, gap {}", choice.enzymes, choice.gap), // ("BosI", "FenI"), gap 2
         None => println!("no pair tells them apart"),
     }
     Ok(())
