@@ -57,7 +57,7 @@ pub spec fn Lane.shows(self, enzymes: [Enzyme], dna: Dna) -> Bool {
 }
 
 // Returns how far a length is from the nearest one in this lane.
-fn Lane.distance(self, length: Size) -> Size {
+pub fn Lane.distance(self, length: Size) -> Size {
   claim every other in @strand_lengths { result <= (length - other).abs() }
   claim any other in @strand_lengths { result == (length - other).abs() }
 

@@ -1,0 +1,70 @@
+// Judges how well a real gel, which blurs long fragments more than short ones, tells a mistake from
+// the intended design.
+
+import ./fragments { Fragment }
+import ./gel { Lane, Resolution, VisibleLength }
+
+// The smallest difference between two lengths that the lab can see, as a percentage of the longer.
+pub type Percentage = Int where 1 <= it <= 99, "the percentage has to be from 1 to 99"
+
+// What a gel can show. Two bands have to differ by both the resolution and the percentage, and a
+// piece is visible if its length is from `shortest` to `longest` bases, inclusive.
+pub data Gel {
+  resolution: Resolution,
+  percentage: Percentage,
+  shortest: VisibleLength,
+  longest: Int,
+} where longest >= shortest, "the longest visible length can't be less than the shortest"
+
+// Returns a mistake's margin, as a percentage, or 0 if it's missed.
+pub fn Gel.margin(self, intended: Lane, mistake: Lane) -> Size {
+  max(@design_margin(intended, mistake), @design_margin(mistake, intended))
+}
+
+// Returns the top strand's fragments that stand clear of everything in the other lane.
+pub fn Gel.clear_fragments(self, ours: Lane, theirs: Lane) -> List<Fragment> {
+  ours.fragments.filter(fragment => @piece_margin(fragment.length, theirs) > 0)
+}
+
+// A design has only the margin that both its strands bear out, since either could be the top one.
+fn Gel.design_margin(self, ours: Lane, theirs: Lane) -> Size {
+  top = @strand_margin(ours.fragments, theirs)
+
+  // This is common for the digests that cut most often, which are the slowest to measure.
+  if top == 0 { return 0 }
+  min(top, @strand_margin(ours.bottom_fragments, theirs))
+}
+
+fn Gel.strand_margin(self, pieces: [Fragment], other: Lane) -> Size {
+  var widest: Size = 0
+  for piece in pieces { widest = max(widest, @piece_margin(piece.length, other)) }
+  widest
+}
+
+// Returns a piece's smallest spread from the other lane's if it stands clear, and otherwise 0.
+fn Gel.piece_margin(self, length: Size, other: Lane) -> Size {
+  if not (@shortest <= length <= @longest) or other.distance(length) < @resolution { return 0 }
+
+  smallest = smallest_spread(length, other)
+  if smallest >= @percentage { smallest } else { 0 }
+}
+
+// The neighbor that's nearer in bases may have the wider spread, so both are measured.
+fn smallest_spread(length: Size, lane: Lane) -> Size {
+  require length > 0
+
+  others = lane.strand_lengths
+  above = others.partition_point(other => other < length)
+  if above == 0 { return spread(length, others[0]) }
+
+  to_shorter = spread(others[above - 1], length)
+  if above == others.size { return to_shorter }
+  min(to_shorter, spread(length, others[above]))
+}
+
+// Returns two lengths' difference as a percentage of the longer, rounded down.
+fn spread(shorter: Size, longer: Size) -> Size {
+  require shorter <= longer, longer > 0
+
+  (longer - shorter) * 100 / longer
+}
