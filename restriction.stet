@@ -7,7 +7,9 @@ import ./src/choice { Choice, TooFewEnzymes, choose, is_visible, keeps_resolutio
 import ./src/digestion { Digest, is_digest }
 import ./src/dna { Dna }
 import ./src/gel { Resolution, VisibleLength }
+import ./src/margin { Gel }
 import ./src/ranking { Question }
+import ./src/screening { NoMistakes, Suggestion, SuggestionCount, suggest }
 
 // Cuts a molecule at every site of the named enzymes.
 export fn digest(catalog: Catalog, dna: Dna, names: [Text]) -> Digest fails UnknownEnzyme {
@@ -47,4 +49,19 @@ export fn best_pair(
 
   if catalog.enzymes.size < 2 { fail TooFewEnzymes {} }
   choose(catalog.enzymes, first, second, resolution, shortest_visible)
+}
+
+// Suggests up to `count` digests, each by one enzyme or two, that tell the intended design from its
+// likely mistakes on this gel. They're ranked by catching more mistakes, then by leaving no ring
+// uncut, the wider margin, one enzyme before two, and the catalog's order. A digest that catches
+// nothing is never suggested, and nor is an enzyme that cuts none of the designs.
+export fn screen(
+  catalog: Catalog,
+  intended: Dna,
+  mistakes: [Dna],
+  gel: Gel,
+  count: SuggestionCount,
+) -> List<Suggestion> fails NoMistakes {
+  if mistakes.is_empty() { fail NoMistakes {} }
+  suggest(catalog.enzymes, intended, mistakes, gel, count)
 }

@@ -1,0 +1,177 @@
+import /restriction { screen }
+import /src/catalog { Catalog, Definition }
+import /src/dna { Dna, Topology }
+import /src/fragments { Fragment }
+import /src/margin { Gel }
+import /src/screening { NoMistakes, Suggestion }
+import ./model { Design }
+
+const usual = Gel { resolution: 50, percentage: 10, shortest: 200, longest: 10_000 }
+
+// Each of these cuts bluntly in the middle of its palindrome.
+table Cutter | label: Str | pattern: Str {
+  idle       | "Idle"     | "ggcgcc"
+  far        | "Far"      | "gatatc"
+  near       | "Near"     | "cccggg"
+  inner      | "Inner"    | "cagctg"
+}
+
+fn stock(cutters: [Cutter] = Cutter.all) -> Catalog {
+  Catalog.new(cutters.map(cutter => Definition {
+    name: cutter.label,
+    pattern: cutter.pattern,
+    top_offset: 3,
+    bottom_offset: 3,
+  }))
+}
+
+// Returns a design that's all A's, but for sites that cut at these positions.
+fn with_sites(topology: Topology, length: Size, sites: [(Cutter, Size)]) -> Design {
+  var letters = "a".repeat(length)
+  for (cutter, position) in sites {
+    letters = letters[..position - 3] + cutter.pattern + letters[position + 3..]
+  }
+
+  Design { letters, topology }
+}
+
+fn ring(length: Size, sites: [(Cutter, Size)]) -> Dna { with_sites(:circular, length, sites).dna() }
+
+fn straight(length: Size, far: Size) -> Dna { with_sites(:linear, length, [(:far, far)]).dna() }
+
+fn plasmid(inner: Size) -> Design {
+  with_sites(:circular, 5_000, [(:far, 1_000), (:near, 3_500), (:inner, inner)])
+}
+
+fn empty_ring() -> Dna { ring(4_000, [(:far, 1_000), (:near, 3_500)]) }
+
+fn lengths(fragments: [Fragment]) -> List<Int> {
+  fragments.map(fragment => Int(fragment.length)).sorted()
+}
+
+// Writes each suggestion as its enzymes, each mistake's margin, its own margin and any warning.
+fn rows(suggestions: [Suggestion]) -> List<Text> {
+  suggestions.map(suggestion => {
+    names = suggestion.enzymes.join(" + ")
+    margins = suggestion.verdicts.map(verdict => verdict.margin)
+    warning = if suggestion.leaves_ring_uncut { " uncut" } else { "" }
+    "{names} {margins} {suggestion.margin}{warning}"
+  })
+}
+
+test "digests rank by what they catch, then by cutting every ring, margin and catalog order" {
+  found = screen(stock(), plasmid(4_200).dna(), [plasmid(4_800).dna(), empty_ring()], usual, 10)
+  expect rows(found) == [
+    "Near + Inner [46, 82] 46",
+    "Far + Inner [33, 55] 33",
+    "Far + Near [0, 40] 40",
+    "Far [0, 20] 20",
+    "Near [0, 20] 20",
+    "Inner [0, 20] 20 uncut",
+  ]
+
+  (flipped, empty) = (found[0].verdicts[0], found[0].verdicts[1])
+  expect lengths(found[0].fragments) == [700, 4_300]
+  expect lengths(flipped.fragments) == [1_300, 3_700]
+  expect flipped.distinguishable == flipped.fragments
+  expect flipped.intended_distinguishable == found[0].fragments
+  expect lengths(empty.fragments) == [4_000] and empty.distinguishable == []
+  expect lengths(empty.intended_distinguishable) == [700]
+}
+
+test "only as many are suggested as are wanted, with the mistakes in the order given" {
+  (intended, flipped) = (plasmid(4_200).dna(), plasmid(4_800).dna())
+  expect rows(screen(stock(), intended, [flipped, empty_ring()], usual, 2))
+    == ["Near + Inner [46, 82] 46", "Far + Inner [33, 55] 33"]
+  expect rows(screen(stock(), intended, [empty_ring(), flipped], usual, 2))
+    == ["Near + Inner [82, 46] 46", "Far + Inner [55, 33] 33"]
+}
+
+test "a mistake that's the intended design is always missed" {
+  (intended, same) = (plasmid(4_200).dna(), plasmid(4_200).rotated(1_001).turned().dna())
+  expect rows(screen(stock(), intended, [same, plasmid(4_800).dna()], usual, 10))
+    == ["Near + Inner [0, 46] 46", "Far + Inner [0, 33] 33"]
+  expect screen(stock(), intended, [same], usual, 10) == []
+}
+
+test "catching more mistakes outranks cutting every ring" {
+  intended = ring(5_000, [(:far, 1_000), (:far, 3_500), (:inner, 1_100), (:inner, 3_400)])
+  mistakes = [5_000, 4_000].map(length => ring(length, [(:far, 1_000), (:far, 3_500)]))
+  expect rows(screen(stock(), intended, mistakes, usual, 10))
+    == ["Inner [54, 42] 42 uncut", "Far [0, 40] 40", "Far + Inner [0, 34] 34"]
+}
+
+test "exactly the resolution and the percentage are enough, even with a catalog of one" {
+  enzymes = if each(true, false) { stock() } else { stock([:far]) }
+  (intended, mistakes) = (straight(4_000, 1_000), [straight(3_900, 900), straight(3_901, 901)])
+  expect rows(screen(enzymes, intended, mistakes, Gel { ..usual, resolution: each(50, 100) }, 10))
+    == ["Far [10, 0] 10"]
+  expect screen(enzymes, intended, mistakes, Gel { ..usual, resolution: 101 }, 10) == []
+  expect rows(screen(enzymes, intended, mistakes, Gel { ..usual, percentage: 9 }, 10))
+    == ["Far [10, 9] 9"]
+}
+
+test "a piece that's too long to see is listed, and hides one near it, but tells nothing" {
+  intended = straight(11_000, 1_000)
+  mistakes = [straight(21_000, 1_000), straight(11_500, 1_000)]
+  found = screen(stock(), intended, mistakes, usual, 10)
+  expect rows(found) == ["Far [50, 0] 50"]
+
+  caught = found[0].verdicts[0]
+  expect lengths(caught.intended_distinguishable) == [10_000]
+  expect lengths(caught.fragments) == [1_000, 20_000] and caught.distinguishable == []
+  expect screen(stock(), intended, mistakes, Gel { ..usual, longest: 9_999 }, 10) == []
+}
+
+fn opposite_overhangs() -> Catalog {
+  Catalog.new([
+    Definition { name: "BosI", pattern: "GAATTC", top_offset: 1, bottom_offset: 5 },
+    Definition { name: "PaxI", pattern: "CTGCAG", top_offset: 5, bottom_offset: 1 },
+  ])
+}
+
+// Returns a straight design whose middle fragment is 8 bases shorter on its bottom strand.
+fn insert(spacer: Size, is_turned: Bool = false) -> Dna {
+  letters = "a".repeat(20) + "gaattc" + "a".repeat(spacer) + "ctgcag" + "a".repeat(40)
+  design = Design { letters, topology: :linear }
+  if is_turned { design.turned().dna() } else { design.dna() }
+}
+
+const fine = Gel { resolution: 7, percentage: 10, shortest: 1, longest: 1_000 }
+
+test "overhangs give the same margins, whichever strand each design is written from" {
+  intended = insert(30, each(false, true))
+  mistakes = [insert(50, each(false, true)), insert(200, each(false, true))]
+  expect rows(screen(opposite_overhangs(), intended, mistakes, fine, 10))
+    == ["PaxI [20, 73] 20", "BosI [16, 67] 16", "BosI + PaxI [13, 77] 13"]
+  expect rows(screen(opposite_overhangs(), intended, mistakes, Gel { ..fine, resolution: 8 }, 10))
+    == ["PaxI [20, 73] 20", "BosI [16, 67] 16", "BosI + PaxI [0, 77] 77"]
+}
+
+test "a missed mistake has no distinguishable fragment, even if its top strand has a clear one" {
+  mistakes = [insert(50), insert(200)]
+  caught = screen(opposite_overhangs(), insert(30), mistakes, fine, 10)[2].verdicts[0]
+  expect lengths(caught.distinguishable) == [60]
+
+  coarser = Gel { ..fine, resolution: 8 }
+  missed = screen(opposite_overhangs(), insert(30), mistakes, coarser, 10)[2].verdicts[0]
+  expect lengths(missed.fragments) == [21, 41, 60]
+  expect missed.distinguishable == [] and missed.intended_distinguishable == []
+}
+
+test "one enzyme comes before two that do no better, wherever it is in the catalog" {
+  intended = ring(5_000, [(:far, 1_000), (:inner, 1_006)])
+  shorter = ring(2_500, [(:far, 1_000), (:inner, 1_006)])
+  expect rows(screen(stock([:far, :inner]), intended, [shorter], usual, 10))
+    == ["Far [50] 50", "Inner [50] 50", "Far + Inner [50] 50"]
+}
+
+test "an enzyme that cuts only a mistake is tried, and one that cuts nothing isn't" {
+  (intended, mistakes) = (ring(5_000, []), [ring(4_000, [(:near, 100)])])
+  expect rows(screen(stock(), intended, mistakes, usual, 10)) == ["Near [20] 20 uncut"]
+  expect screen(stock(Cutter.all[..each(0, 1, 2)]), intended, mistakes, usual, 10) == []
+}
+
+test "a screen needs a mistake" {
+  expect screen(stock(), empty_ring(), [], usual, 10) fails NoMistakes {}
+}
