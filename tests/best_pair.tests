@@ -283,7 +283,7 @@ test "rotating either design changes neither the choice nor its bands" (
   resolution: LabResolution,
   shortest: LabShortest,
 ) {
-  Lab { enzymes, intended, mistaken } = Lab.new(seed)
+  Lab { enzymes, intended, mistaken, .. } = Lab.new(seed)
   catalog = Catalog.new(enzymes)
   expected = best_pair(catalog, intended.dna(), mistaken.dna(), resolution, shortest).map(summary)
   for (first, second) in [(intended.rotated(turn), mistaken), (intended, mistaken.rotated(turn))] {

@@ -6,15 +6,34 @@ import /src/catalog { Definition }
 import /src/dna { Topology }
 import ./model { Design, codes_for, model_cuts, other_strand }
 
-// A catalog, a design, and the same parts assembled wrongly.
-pub data Lab { enzymes: List<Definition>, intended: Design, mistaken: Design }
+// A catalog, a design, and the same parts assembled wrongly: once, and then up to three more times.
+pub data Lab { enzymes: List<Definition>, intended: Design, mistaken: Design, others: List<Design> }
 
 pub fn Lab.new(seed: u32) -> Lab {
   var rng = random.new(seed)
   enzymes = List.filled_by(4, at => draw_enzyme(edit rng, "E{at}"))
-  topology = if rng.chance(0.6) { Topology.circular } else { Topology.linear }
-  var parts = List.filled_by(3 + rng.below(6), _ => draw_part(edit rng, enzymes))
+  topology = draw_topology(edit rng)
+  parts = List.filled_by(3 + rng.below(6), _ => draw_part(edit rng, enzymes))
   intended = assemble(edit rng, parts, topology)
+  mistaken = misassemble(edit rng, parts, topology)
+  others = List.filled_by(rng.below(4), _ => {
+    shape = draw_topology(edit rng)
+
+    // Losing several parts is what leaves a ring with no site.
+    kept = 2 + rng.below(parts.size - 1)
+    misassemble(edit rng, parts[..kept], shape)
+  })
+
+  Lab { enzymes, intended, mistaken, others }
+}
+
+pub fn Lab.mistakes(self) -> List<Design> { [@mistaken] + @others }
+
+fn draw_topology(edit rng: Rng) -> Topology {
+  if rng.chance(0.6) { :circular } else { :linear }
+}
+
+fn misassemble(edit rng: Rng, take parts: List<Text>, topology: Topology) -> Design {
   at = rng.below(parts.size - 1)
   match rng.below(3) {
     0 => _ = parts.remove(at)
@@ -22,7 +41,7 @@ pub fn Lab.new(seed: u32) -> Lab {
     else => parts.swap(at, at + 1)
   }
 
-  Lab { enzymes, intended, mistaken: assemble(edit rng, parts, topology) }
+  assemble(edit rng, parts, topology)
 }
 
 fn draw_letters(edit rng: Rng, alphabet: Str, count: Size) -> Text {

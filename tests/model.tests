@@ -3,6 +3,7 @@
 
 import /src/catalog { Definition }
 import /src/dna { Dna, Topology }
+import /src/margin { Gel }
 
 // The letters are in lower case.
 pub data Design { letters: Text, topology: Topology }
@@ -140,4 +141,59 @@ pub fn model_ranking(
   }
 
   ranking.sorted()
+}
+
+// Returns each length on a design's top strand that stands clear of the other design, and its
+// margin.
+pub fn model_clear(mix: [Definition], ours: Design, theirs: Design, gel: Gel) -> List<(Int, Int)> {
+  others = model_lengths(mix, theirs) + model_lengths(mix, theirs.turned())
+  model_lengths(mix, ours).filter_map(length => {
+    spreads = others.map(other => (length - other).abs() * 100 / max(length, other))
+    is_clear = gel.shortest <= length <= gel.longest
+      and others.all(other => (length - other).abs() >= gel.resolution)
+      and spreads.all(spread => spread >= gel.percentage)
+    if is_clear { (length, spreads.sorted()[0]) } else { none }
+  })
+}
+
+fn model_margin(mix: [Definition], intended: Design, mistake: Design, gel: Gel) -> Int {
+  designs = [(intended, mistake), (mistake, intended)].map(((ours, theirs)) => {
+    strands = [ours, ours.turned()].map(
+      strand => model_clear(mix, strand, theirs, gel).map(entry => entry.1).max() else 0
+    )
+    min(strands[0], strands[1])
+  })
+
+  max(designs[0], designs[1])
+}
+
+pub data ModelDigest { mix: List<Definition>, margins: List<Int>, margin: Int, is_uncut: Bool }
+
+// Lists every digest that catches anything, with the best one first.
+pub fn model_screen(
+  enzymes: [Definition],
+  intended: Design,
+  mistakes: [Design],
+  gel: Gel,
+) -> List<ModelDigest> {
+  designs = mistakes + [intended]
+  cutting = enzymes.filter(enzyme => designs.any(design => model_cuts(enzyme, design).size > 0))
+  var mixes: List<List<Definition>> = cutting.map(enzyme => [enzyme])
+  for at, first in cutting {
+    for second in cutting[at + 1..] { mixes.push([first, second]) }
+  }
+
+  digests = mixes.filter_map(mix => {
+    margins = mistakes.map(mistake => model_margin(mix, intended, mistake, gel))
+    is_uncut = designs.any(
+      design => design.topology is :circular
+        and mix.all(enzyme => model_cuts(enzyme, design).is_empty())
+    )
+    ModelDigest { mix, margins, margin: try margins.filter(margin => margin > 0).min(), is_uncut }
+  })
+
+  // The sort is stable, so ties keep one enzyme before two, and then the catalog's order.
+  digests.sorted_by(
+    each => (-each.margins.count(margin => margin > 0), each.is_uncut, -each.margin)
+  )
 }

@@ -1,0 +1,161 @@
+// Screens generated designs, and compares the answers with the slow model's and with each other.
+
+import random
+import /restriction { digest, screen }
+import /src/catalog { Catalog, Definition }
+import /src/fragments { Fragment }
+import /src/margin { Gel }
+import /src/screening { Suggestion }
+import ./lab { Lab }
+import ./model { Design, model_clear, model_screen }
+import ./samples { SampleDna, SampleEnzyme, definitions_of }
+
+// A screen's catalog, designs and gel.
+data Request { enzymes: List<Definition>, intended: Design, mistakes: List<Design>, gel: Gel }
+
+fn Request.answer(self, count: Int) -> List<Suggestion> {
+  screen(Catalog.new(@enzymes), @intended.dna(), @mistakes.map(each => each.dna()), @gel, count)
+}
+
+// Returns a gel for designs of about `scale` bases. A coarse one seldom catches anything, so each
+// number is usually near its finest.
+fn draw_gel(seed: u32, scale: Int) -> Gel {
+  var rng = random.new(seed)
+  resolution = 1 + draw_small(edit rng, scale / 4)
+  percentage = 1 + draw_small(edit rng, 99)
+  shortest = 1 + draw_small(edit rng, scale)
+  Gel {
+    resolution,
+    percentage,
+    shortest,
+    longest: shortest + 2 * scale - draw_small(edit rng, 2 * scale + 1),
+  }
+}
+
+fn draw_small(edit rng: random.Rng, limit: Int) -> Int {
+  is_any = rng.chance(0.2)
+  rng.below(if is_any { limit } else { 1 + limit / 10 })
+}
+
+fn lab_request(seed: u32) -> Request {
+  lab = Lab.new(seed)
+
+  // Only two or three of a lab's enzymes tend to cut, so two with short patterns join them.
+  common = [
+    Definition { name: "Four", pattern: "gatc", top_offset: 0, bottom_offset: 4 },
+    Definition { name: "Three", pattern: "cag", top_offset: 5, bottom_offset: 3 },
+  ]
+
+  Request {
+    enzymes: lab.enzymes + common,
+    intended: lab.intended,
+    mistakes: lab.mistakes(),
+    gel: draw_gel(seed, 200),
+  }
+}
+
+data SampleRequest { enzymes: [SampleEnzyme; 4], designs: [SampleDna; 4], gel_seed: u32 }
+
+fn SampleRequest.request(self) -> Request {
+  Request {
+    enzymes: definitions_of(@enzymes),
+    intended: @designs[0].design(),
+    mistakes: @designs[1..].map(sample => sample.design()),
+    gel: draw_gel(@gel_seed, 30),
+  }
+}
+
+fn lengths(fragments: [Fragment]) -> List<Int> {
+  fragments.map(fragment => Int(fragment.length)).sorted()
+}
+
+// Six enzymes make 21 digests.
+type SmallCount = Int where 1 <= it <= 22
+
+fn expect_model_answer(request: Request, count: Int) {
+  Request { enzymes, intended, mistakes, gel } = request
+  catalog = Catalog.new(enzymes)
+  found = request.answer(count)
+  ranking = model_screen(enzymes, intended, mistakes, gel)
+  expect found.size == min(count, ranking.size)
+  for place, suggestion in found {
+    expected = ranking[place]
+    expect suggestion.enzymes == expected.mix.map(enzyme => enzyme.name)
+    expect suggestion.margin == expected.margin
+    expect suggestion.leaves_ring_uncut == expected.is_uncut
+    expect suggestion.fragments == digest(catalog, intended.dna(), suggestion.enzymes).fragments
+    expect suggestion.verdicts.map(verdict => Int(verdict.margin)) == expected.margins
+    for at, verdict in suggestion.verdicts {
+      expect verdict.fragments == digest(catalog, mistakes[at].dna(), suggestion.enzymes).fragments
+      for (listed, ours, theirs) in [
+        (verdict.distinguishable, mistakes[at], intended),
+        (verdict.intended_distinguishable, intended, mistakes[at]),
+      ] {
+        clear = model_clear(expected.mix, ours, theirs, gel).map(entry => entry.0)
+        expect lengths(listed) == if verdict.margin > 0 { clear } else { [] }
+      }
+    }
+  }
+}
+
+test "the screen agrees with the model" (sample: SampleRequest, count: SmallCount) {
+  expect_model_answer(sample.request(), count)
+}
+
+test "the screen of a lab's designs agrees with the model" (seed: u32, count: SmallCount) {
+  expect_model_answer(lab_request(seed), count)
+}
+
+test "a lab's screens have long lists, warnings, and mistakes that are caught and missed" {
+  var long = 0, warned = 0, partial = 0, several = 0
+  for seed in 0..50 {
+    found = lab_request(u32(seed)).answer(21)
+    if found.size >= 5 { long += 1 }
+    if found.any(each => each.leaves_ring_uncut) { warned += 1 }
+    if found.any(each => each.verdicts.any(verdict => verdict.margin == 0)) { partial += 1 }
+    if found.any(each => each.verdicts.count(verdict => verdict.margin > 0) > 1) { several += 1 }
+  }
+
+  expect long >= 15 and warned >= 10 and partial >= 15 and several >= 15
+}
+
+// Returns the same molecule, from any start and either strand.
+fn respelled(edit rng: random.Rng, design: Design) -> Design {
+  rotated = design.rotated(rng.below(1_000))
+  if rng.chance(0.5) { rotated.turned() } else { rotated }
+}
+
+fn expect_same_however_written(request: Request, seed: u32) {
+  var rng = random.new(seed), order = List.filled_by(request.mistakes.size, at => at)
+  rng.shuffle(edit order)
+  intended = respelled(edit rng, request.intended)
+  mistakes = order.map(at => respelled(edit rng, request.mistakes[at]))
+  (before, after) = (request.answer(21), Request { ..request, intended, mistakes }.answer(21))
+  expect after.size == before.size
+  for place, one in before {
+    other = after[place]
+    expect other.enzymes == one.enzymes and other.margin == one.margin
+    expect other.leaves_ring_uncut == one.leaves_ring_uncut
+    expect other.verdicts.map(verdict => verdict.margin) == order.map(at => one.verdicts[at].margin)
+  }
+}
+
+test "the mistakes' order, and each design's start and strand, change no suggestion" (
+  sample: SampleRequest,
+  seed: u32,
+) {
+  expect_same_however_written(sample.request(), seed)
+  expect_same_however_written(lab_request(seed), sample.gel_seed)
+}
+
+test "no digest tells a design from itself, even on the finest gel" (
+  sample: SampleRequest,
+  seed: u32,
+) {
+  var rng = random.new(seed)
+  gel = Gel { resolution: 1, percentage: 1, shortest: 1, longest: Int.max_value() }
+  for request in [sample.request(), lab_request(seed)] {
+    expect Request { ..request, mistakes: [respelled(edit rng, request.intended)], gel }.answer(21)
+      == []
+  }
+}
