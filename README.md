@@ -1,5 +1,5 @@
 # restriction
-A library for a Rust program that checks DNA assemblies. It compiles a catalog of cutting enzymes, predicts the cuts and fragments of circular or straight DNA, and picks the pair of enzymes that best tells two designs apart. It reads no files.
+A library for a Rust program that checks DNA assemblies. It compiles a catalog of cutting enzymes, predicts the cuts and fragments of circular or straight DNA, and picks the pair of enzymes that best tells two designs apart. It also screens a design against all its likely mistakes at once. It reads no files.
 
 ## Using it
 Build the crate, and add `stet_restriction = { path = "dist/rust" }` to your dependencies.
@@ -37,6 +37,23 @@ fn main() -> Result<(), Box<dyn std::error::Error>> {
 - **A strand's gap** is the farthest that any of its visible pieces is from the nearest piece on either strand of the other design, or 0 if none is visible. A design's gap is the smaller of its two strands' gaps, and a pair's gap is the greater of the two designs'. A pair will do if its gap is at least the resolution.
 - **The best pair** is the two enzymes that, used together, give the widest gap. A pair that leaves a ring uncut is a last resort, and is marked. Ties go to the enzymes that come first in the catalog.
 
+### Screening
+`screen` suggests digests, each by one enzyme or two, that tell the intended design from one or more mistakes on a real gel.
+
+```rust
+let gel = Gel { resolution: 2, percentage: 10, shortest: 5, longest: 1_000 };
+for suggestion in screen(&catalog, &intended, &[&misplaced], &gel, 3)? {
+    println!("{:?}, margin {}%", suggestion.enzymes, suggestion.margin); // ["BosI", "FenI"], margin 20%
+}
+```
+
+- **A gel** has a resolution in bases of at least 1, a percentage from 1 to 99, a shortest visible length of at least 1, and a longest that's no less than the shortest. Anything else is refused, and so is a count of suggestions below 1, or a screen with no mistakes.
+- **Two lengths' spread** is their difference as a percentage of the longer, rounded down.
+- **A piece stands clear** if its length is from the shortest to the longest, and it differs by at least the resolution, and by a spread of at least the percentage, from every piece, visible or not, on either strand of the other design. Its margin is then its smallest spread from those pieces, and otherwise 0. Each mistake is compared with the intended design alone.
+- **A mistake's margin** is combined as a gap is: the greatest on a strand, the smaller of a design's two strands, and the greater of the two designs. The mistake is caught if that's above 0. A digest's margin is the smallest among the mistakes that it catches.
+- **Digests rank** by catching more mistakes, then by leaving no ring uncut, the wider margin, one enzyme before two, and the catalog's order. One that catches nothing is never suggested, and nor is an enzyme that cuts none of the designs. A catalog of fewer than two is fine.
+- **A suggestion** has the intended design's fragments, and a verdict for each mistake, in the order given. That has the mistake's margin and fragments, and the distinguishable fragments of both designs. Those are the top-strand fragments that stand clear, but a missed mistake has none on either side.
+
 NOTES.md has the rules that must always hold, and the edge cases.
 
 ## The small caller
@@ -56,8 +73,13 @@ hosts/rust is a command that reads a catalog and FASTA files, whose headers end 
     CamI + KenI, with a gap of 342 bp
     intended.fasta: 824* 76
     flipped.fasta: 482* 418*
+    $ cargo run -q -- screen enzymes.txt 50 10 100 10000 2 intended.fasta flipped.fasta
+    1. CamI + KenI catches 1 of 1, with a margin of 49%
+    flipped.fasta, 49%: 482* 418* against 824* 76
+    2. CamI + SomV catches 1 of 1, with a margin of 46%
+    flipped.fasta, 46%: 728* 172* against 570* 330*
 
-`pick` takes the resolution, and then the shortest visible length, which is the resolution if it's left out. A star marks a distinguishable fragment. The exit code is 1 if no pair will do, and 2 for bad input or an answer that can't be written. test/hosts.sh builds the crate and runs the caller's tests.
+`pick` takes the resolution, and then the shortest visible length, which is the resolution if it's left out. `screen` takes the gel's resolution, percentage, shortest and longest, the count of suggestions, the intended design and the mistakes, and prints each mistake's lengths against the intended design's. A star marks a distinguishable fragment. The exit code is 1 if no pair will do, or if no suggestion catches every mistake, and 2 for bad input or an answer that can't be written. test/hosts.sh builds the crate and runs the caller's tests.
 
 The search tries every pair, so its time grows with the square of the catalog, and with the designs' length. It takes about 1.5 s for 300 enzymes on two rings of 20,000 bases, and 13 s at 200,000. One enzyme cuts a ring of 5 million bases in under 0.2 s.
 

@@ -10,10 +10,13 @@ use std::{
     io::{self, Write},
     process::ExitCode,
 };
-use stet_restriction::{best_pair, digest, Fragment, Prediction};
+use stet_restriction::{best_pair, digest, Dna, Fragment, Gel, Suggestion};
 
 const USAGE: &str = "usage: ringcheck cut CATALOG FASTA ENZYME...
+       ringcheck screen CATALOG RESOLUTION PERCENTAGE SHORTEST LONGEST COUNT INTENDED MISTAKE...
        ringcheck pick CATALOG FASTA FASTA RESOLUTION [SHORTEST_VISIBLE]";
+
+const UNCUT_WARNING: &str = "warning: a ring stays uncut, so it won't run as its length suggests";
 
 fn main() -> ExitCode {
     let args: Vec<OsString> = env::args_os().skip(1).collect();
@@ -24,6 +27,12 @@ fn main() -> ExitCode {
         }
         [command, catalog, first, second, resolution, shortest] if command == "pick" => {
             pick(catalog, first, second, resolution, shortest)
+        }
+        [command, catalog, resolution, percentage, shortest, longest, count, intended, mistakes @ ..]
+            if command == "screen" =>
+        {
+            parse_gel(resolution, percentage, shortest, longest)
+                .and_then(|gel| screen(catalog, &gel, count, intended, mistakes))
         }
         _ => Err(USAGE.into()),
     };
@@ -59,10 +68,13 @@ fn cut(catalog: &OsStr, fasta: &OsStr, names: &[OsString]) -> Result<ExitCode> {
     Ok(ExitCode::SUCCESS)
 }
 
-/// Reads an argument that's a number of bases. It's the library that refuses one below 1.
+/// Reads an argument that's a whole number. It's the library that refuses one that's out of range.
+fn number(argument: &OsStr) -> Option<i64> {
+    argument.to_str()?.parse().ok()
+}
+
 fn bases(argument: &OsStr, name: &str) -> Result<i64> {
-    let number = argument.to_str().and_then(|text| text.parse().ok());
-    number.ok_or_else(|| format!("the {name} has to be a whole number of bases").into())
+    number(argument).ok_or_else(|| format!("the {name} has to be a whole number of bases").into())
 }
 
 /// Exits with 1 if no pair tells the designs apart.
@@ -82,20 +94,89 @@ fn pick(
         return Ok(ExitCode::from(1));
     };
     say(&format!("{} + {}, with a gap of {} bp", choice.enzymes.0, choice.enzymes.1, choice.gap))?;
-    say(&format!("{}: {}", first.to_string_lossy(), bands(&choice.first)))?;
-    say(&format!("{}: {}", second.to_string_lossy(), bands(&choice.second)))?;
+    for (path, design) in [(first, &choice.first), (second, &choice.second)] {
+        let lengths = bands(&design.fragments, &design.distinguishable);
+        say(&format!("{}: {lengths}", path.to_string_lossy()))?;
+    }
     if choice.leaves_ring_uncut {
-        say("warning: a ring stays uncut, so it won't run as its length suggests")?;
+        say(UNCUT_WARNING)?;
     }
     Ok(ExitCode::SUCCESS)
 }
 
+fn parse_gel(
+    resolution: &OsStr,
+    percentage: &OsStr,
+    shortest: &OsStr,
+    longest: &OsStr,
+) -> Result<Gel> {
+    Ok(Gel {
+        resolution: bases(resolution, "resolution")?,
+        percentage: number(percentage).ok_or("the percentage has to be a whole number")?,
+        shortest: bases(shortest, "shortest visible length")?,
+        longest: bases(longest, "longest visible length")?,
+    })
+}
+
+/// Exits with 1 unless the first suggestion catches every mistake.
+fn screen(
+    catalog: &OsStr,
+    gel: &Gel,
+    count: &OsStr,
+    intended: &OsStr,
+    paths: &[OsString],
+) -> Result<ExitCode> {
+    let count = number(count).ok_or("the count of suggestions has to be a whole number")?;
+    let catalog = load(catalog, parse_catalog)?;
+    let intended = load(intended, parse_fasta)?;
+    let mistakes = paths.iter().map(|path| load(path, parse_fasta)).collect::<Result<Vec<_>>>()?;
+    let mistakes: Vec<&Dna> = mistakes.iter().collect();
+    let suggestions = stet_restriction::screen(&catalog, &intended, &mistakes, gel, count)?;
+    let Some(best) = suggestions.first() else {
+        say("no digest catches any mistake")?;
+        return Ok(ExitCode::from(1));
+    };
+    for (index, suggestion) in suggestions.iter().enumerate() {
+        say_suggestion(index + 1, suggestion, paths)?;
+    }
+    Ok(if caught(best) == paths.len() { ExitCode::SUCCESS } else { ExitCode::from(1) })
+}
+
+fn caught(suggestion: &Suggestion) -> usize {
+    suggestion.verdicts.iter().filter(|verdict| verdict.margin > 0).count()
+}
+
+fn say_suggestion(place: usize, suggestion: &Suggestion, paths: &[OsString]) -> Result<()> {
+    say(&format!(
+        "{place}. {} catches {} of {}, with a margin of {}%",
+        suggestion.enzymes.join(" + "),
+        caught(suggestion),
+        paths.len(),
+        suggestion.margin
+    ))?;
+    for (path, verdict) in paths.iter().zip(&suggestion.verdicts) {
+        let margin = match verdict.margin {
+            0 => "missed".into(),
+            percent => format!("{percent}%"),
+        };
+        say(&format!(
+            "{}, {margin}: {} against {}",
+            path.to_string_lossy(),
+            bands(&verdict.fragments, &verdict.distinguishable),
+            bands(&suggestion.fragments, &verdict.intended_distinguishable)
+        ))?;
+    }
+    if suggestion.leaves_ring_uncut {
+        say(UNCUT_WARNING)?;
+    }
+    Ok(())
+}
+
 /// Lists the lengths from the longest down, with a star on those that tell the designs apart.
-fn bands(prediction: &Prediction) -> String {
-    let mut fragments: Vec<&Fragment> = prediction.fragments.iter().collect();
+fn bands(fragments: &[Fragment], distinguishable: &[Fragment]) -> String {
+    let mut fragments: Vec<&Fragment> = fragments.iter().collect();
     fragments.sort_by_key(|fragment| Reverse(fragment.length));
-    let telling: HashSet<usize> =
-        prediction.distinguishable.iter().map(|fragment| fragment.length).collect();
+    let telling: HashSet<usize> = distinguishable.iter().map(|fragment| fragment.length).collect();
     let star = |length| if telling.contains(&length) { "*" } else { "" };
     let labels: Vec<String> = fragments
         .iter()

@@ -98,6 +98,88 @@ fn pick_says_when_no_pair_will_do() {
 }
 
 #[test]
+fn screen_lists_what_each_digest_catches_and_misses() {
+    let expected = "1. CamI + KenI catches 1 of 2, with a margin of 49%\n\
+                    flipped.fasta, 49%: 482* 418* against 824* 76\n\
+                    intended.fasta, missed: 824 76 against 824 76\n\
+                    2. CamI + SomV catches 1 of 2, with a margin of 46%\n\
+                    flipped.fasta, 46%: 728* 172* against 570* 330*\n\
+                    intended.fasta, missed: 570 330 against 570 330\n";
+    assert_eq!(
+        run("screen enzymes.txt 50 10 100 10000 2 intended.fasta flipped.fasta intended.fasta"),
+        (1, expected.into(), "".into())
+    );
+}
+
+#[test]
+fn screen_succeeds_if_the_first_suggestion_catches_every_mistake() {
+    let expected = "1. CamI + KenI catches 1 of 1, with a margin of 49%\n\
+                    flipped.fasta, 49%: 482* 418* against 824* 76\n\
+                    2. CamI + SomV catches 1 of 1, with a margin of 46%\n\
+                    flipped.fasta, 46%: 728* 172* against 570* 330*\n";
+    assert_eq!(
+        run("screen enzymes.txt 50 10 100 10000 2 intended.fasta flipped.fasta"),
+        (0, expected.into(), "".into())
+    );
+}
+
+#[test]
+fn screen_says_when_nothing_is_caught() {
+    // A shortest and a longest that are equal are accepted.
+    for gel in ["50 99 100 10000", "50 10 200 200"] {
+        assert_eq!(
+            run(&format!("screen enzymes.txt {gel} 2 intended.fasta flipped.fasta intended.fasta")),
+            (1, "no digest catches any mistake\n".into(), "".into())
+        );
+    }
+}
+
+#[test]
+fn screen_warns_under_each_suggestion_that_leaves_a_ring_uncut() {
+    let ring = |sites: &str, length| format!(">made up, circular\n{sites:A<length$}\n");
+    save("two.txt", "Far GATATC 3 3\nNear CCCGGG 3 3\n");
+    save("both.fasta", &ring(&format!("{:A<500}CCCGGG", "GATATC"), 1_000));
+    save("far.fasta", &ring("GATATC", 1_000));
+    save("short.fasta", &ring("GATATC", 800));
+    let expected = "1. Far + Near catches 2 of 2, with a margin of 37%\n\
+                    far.fasta, 50%: 1000* against 500* 500*\n\
+                    short.fasta, 37%: 800* against 500* 500*\n\
+                    2. Far catches 1 of 2, with a margin of 20%\n\
+                    far.fasta, missed: 1000 against 1000\n\
+                    short.fasta, 20%: 800* against 1000*\n\
+                    3. Near catches 1 of 2, with a margin of 20%\n\
+                    far.fasta, missed: 1000 against 1000\n\
+                    short.fasta, 20%: 800* against 1000*\n\
+                    warning: a ring stays uncut, so it won't run as its length suggests\n";
+    let args =
+        format!("screen two.txt 50 10 200 {0} {0} both.fasta far.fasta short.fasta", i64::MAX);
+    assert_eq!(outcome(ringcheck(&args).current_dir(SCRATCH)), (0, expected.into(), "".into()));
+}
+
+#[test]
+fn screen_says_which_number_is_wrong() {
+    for (numbers, ending) in [
+        ("0 10 200 10000 2", "the resolution has to be at least 1\n"),
+        ("50 0 200 10000 2", "the percentage has to be from 1 to 99\n"),
+        ("50 100 200 10000 2", "the percentage has to be from 1 to 99\n"),
+        ("50 10 0 10000 2", "the shortest visible length has to be at least 1\n"),
+        ("50 10 200 199 2", "the longest visible length can't be less than the shortest\n"),
+        ("50 10 200 10000 0", "the count of suggestions has to be at least 1\n"),
+        ("50 10 200 10000 -1", "the count of suggestions has to be at least 1\n"),
+        ("fine 10 200 10000 2", "the resolution has to be a whole number of bases\n"),
+        ("50 10% 200 10000 2", "the percentage has to be a whole number\n"),
+        ("50 10 1.5 10000 2", "the shortest visible length has to be a whole number of bases\n"),
+        ("50 10 200 10kb 2", "the longest visible length has to be a whole number of bases\n"),
+        ("50 10 200 10000 all", "the count of suggestions has to be a whole number\n"),
+    ] {
+        let (code, output, error) =
+            run(&format!("screen enzymes.txt {numbers} intended.fasta flipped.fasta"));
+        assert_eq!((code, output.as_str()), (2, ""));
+        assert!(error.ends_with(ending), "{numbers}: {error}");
+    }
+}
+
+#[test]
 fn a_mistake_is_explained() {
     for (args, message) in [
         ("cut enzymes.txt intended.fasta Bos", "the catalog has no enzyme named Bos\n"),
@@ -105,6 +187,14 @@ fn a_mistake_is_explained() {
         (
             "cut flipped.fasta intended.fasta",
             "flipped.fasta: line 1 isn't a name, a pattern and two offsets\n",
+        ),
+        (
+            "screen enzymes.txt 50 10 200 10000 2 intended.fasta",
+            "a screen needs at least one mistake\n",
+        ),
+        (
+            "screen enzymes.txt 50 10 200 10000 2 intended.fasta flipped.fasta enzymes.txt",
+            "enzymes.txt: the first line has to begin with >\n",
         ),
     ] {
         assert_eq!(run(args), (2, "".into(), message.into()));
@@ -151,6 +241,8 @@ fn an_answer_that_cannot_be_written_is_an_error() {
         "cut enzymes.txt intended.fasta BosI",
         "pick enzymes.txt intended.fasta flipped.fasta 50",
         "pick enzymes.txt intended.fasta flipped.fasta 500",
+        "screen enzymes.txt 50 10 100 10000 2 intended.fasta flipped.fasta",
+        "screen enzymes.txt 50 99 100 10000 2 intended.fasta flipped.fasta",
     ] {
         assert_eq!(outcome(ringcheck(args).stdout(full_disk())), (2, "".into(), message.into()));
         assert_eq!(outcome(ringcheck(args).stdout(full_disk()).stderr(full_disk())).0, 2);
