@@ -42,8 +42,7 @@ fn a_ring_of_five_million_bases_has_the_same_lengths_from_inside_a_site() {
     assert_eq!(sorted_lengths(&rotated.fragments), sorted_lengths(&found.fragments));
 }
 
-#[test]
-fn three_hundred_enzymes_find_a_deletion_in_a_large_plasmid() {
+fn three_hundred_enzymes() -> Catalog {
     let definitions: Vec<Definition> = (0..300)
         .map(|index| Definition {
             name: format!("E{index}"),
@@ -52,7 +51,12 @@ fn three_hundred_enzymes_find_a_deletion_in_a_large_plasmid() {
             bottom_offset: 5,
         })
         .collect();
-    let catalog = Catalog::new(&definitions).unwrap();
+    Catalog::new(&definitions).unwrap()
+}
+
+#[test]
+fn three_hundred_enzymes_find_a_deletion_in_a_large_plasmid() {
+    let catalog = three_hundred_enzymes();
     let intended = letters(b"ACGT", 20_000, 2);
     let shortened = format!("{}{}", &intended[..7_000], &intended[7_600..]);
 
@@ -60,4 +64,28 @@ fn three_hundred_enzymes_find_a_deletion_in_a_large_plasmid() {
     assert!(choice.gap >= 600 && !choice.leaves_ring_uncut);
     assert_eq!(sorted_lengths(&choice.first.fragments).iter().sum::<usize>(), 20_000);
     assert_eq!(sorted_lengths(&choice.second.fragments).iter().sum::<usize>(), 19_400);
+}
+
+#[test]
+fn three_hundred_enzymes_screen_six_rings_of_ten_thousand_bases() {
+    let parts = [3, 4, 5, 6, 7].map(|seed| letters(b"ACGT", 2_000, seed));
+    let assemble = |order: [usize; 5]| ring(&order.map(|at| parts[at].as_str()).concat());
+    let intended = assemble([0, 1, 2, 3, 4]);
+    let mistakes =
+        [[1, 0, 2, 3, 4], [0, 2, 1, 3, 4], [0, 1, 3, 2, 4], [0, 1, 1, 3, 4], [0, 1, 2, 3, 3]]
+            .map(assemble);
+    let gel = Gel { resolution: 50, percentage: 10, shortest: 200, longest: 10_000 };
+
+    let found =
+        screen(&three_hundred_enzymes(), &intended, &mistakes.each_ref(), &gel, 10).unwrap();
+    assert_eq!(found.len(), 10);
+    assert!(found.windows(2).all(|pair| pair[0].margin >= pair[1].margin));
+    for suggestion in &found {
+        assert!(!suggestion.leaves_ring_uncut && suggestion.verdicts.len() == 5);
+        assert_eq!(sorted_lengths(&suggestion.fragments).iter().sum::<usize>(), 10_000);
+        for verdict in &suggestion.verdicts {
+            assert!(verdict.margin >= 10);
+            assert_eq!(sorted_lengths(&verdict.fragments).iter().sum::<usize>(), 10_000);
+        }
+    }
 }
