@@ -171,7 +171,12 @@ pub proof fn lane_has_bands(lane: Lane, enzymes: [Enzyme], dna: Dna) {
   }
 }
 
-proof fn fragments_are_pieces(fragments: [Fragment], enzymes: [Enzyme], dna: Dna, strand: Strand) {
+pub proof fn fragments_are_pieces(
+  fragments: [Fragment],
+  enzymes: [Enzyme],
+  dna: Dna,
+  strand: Strand,
+) {
   require are_fragments(fragments, enzymes, dna, strand)
   claim every length: Size {
     lengths(fragments).has(length) == has_length(enzymes, dna, strand, length)

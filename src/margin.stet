@@ -1,6 +1,7 @@
 // Judges how well a real gel, which blurs long fragments more than short ones, tells a mistake from
 // the intended design.
 
+import ./catching { is_spread }
 import ./fragments { Fragment }
 import ./gel { Lane, Resolution, VisibleLength }
 
@@ -16,13 +17,43 @@ pub data Gel {
   longest: Int,
 } where longest >= shortest, "the longest visible length can't be less than the shortest"
 
+// Says whether a length is visible, and is at least the resolution and this percentage away from
+// everything in a lane.
+pub spec fn clears_lane(length: Int, lane: Lane, gel: Gel, percent: Int) -> Bool {
+  gel.shortest <= length <= gel.longest and every other in lane.strand_lengths {
+    (length - other).abs() >= gel.resolution and is_spread(length, other, percent)
+  }
+}
+
+pub spec fn any_clear(pieces: [Fragment], lane: Lane, gel: Gel, percent: Int) -> Bool {
+  any piece in pieces { clears_lane(piece.length, lane, gel, percent) }
+}
+
+// Says whether either lane has, on each of its strands, a piece that clears the other.
+pub spec fn lanes_catch(first: Lane, second: Lane, gel: Gel, percent: Int) -> Bool {
+  (any_clear(first.fragments, second, gel, percent)
+      and any_clear(first.bottom_fragments, second, gel, percent))
+    or (any_clear(second.fragments, first, gel, percent)
+      and any_clear(second.bottom_fragments, first, gel, percent))
+}
+
 // Returns a mistake's margin, as a percentage, or 0 if it's missed.
 pub fn Gel.margin(self, intended: Lane, mistake: Lane) -> Size {
+  claim result == 0 or @percentage <= result <= 100
+  claim every percent in @percentage..=100 {
+    lanes_catch(intended, mistake, self, percent) == (percent <= result)
+  }
+
   max(@design_margin(intended, mistake), @design_margin(mistake, intended))
 }
 
 // Returns the top strand's fragments that stand clear of everything in the other lane.
 pub fn Gel.clear_fragments(self, ours: Lane, theirs: Lane) -> List<Fragment> {
+  claim every fragment: Fragment {
+    result.has(fragment)
+      == (ours.fragments.has(fragment) and clears_lane(fragment.length, theirs, self, @percentage))
+  }
+
   ours.fragments.filter(fragment => @piece_margin(fragment.length, theirs) > 0)
 }
 
@@ -36,6 +67,11 @@ fn Gel.design_margin(self, ours: Lane, theirs: Lane) -> Size {
 }
 
 fn Gel.strand_margin(self, pieces: [Fragment], other: Lane) -> Size {
+  claim result == 0 or @percentage <= result <= 100
+  claim every percent in @percentage..=100 {
+    any_clear(pieces, other, self, percent) == (percent <= result)
+  }
+
   var widest: Size = 0
   for piece in pieces { widest = max(widest, @piece_margin(piece.length, other)) }
   widest
@@ -43,6 +79,11 @@ fn Gel.strand_margin(self, pieces: [Fragment], other: Lane) -> Size {
 
 // Returns a piece's smallest spread from the other lane's if it stands clear, and otherwise 0.
 fn Gel.piece_margin(self, length: Size, other: Lane) -> Size {
+  claim result == 0 or @percentage <= result <= 100
+  claim every percent in @percentage..=100 {
+    clears_lane(length, other, self, percent) == (percent <= result)
+  }
+
   if not (@shortest <= length <= @longest) or other.distance(length) < @resolution { return 0 }
 
   smallest = smallest_spread(length, other)
@@ -52,6 +93,11 @@ fn Gel.piece_margin(self, length: Size, other: Lane) -> Size {
 // The neighbor that's nearer in bases may have the wider spread, so both are measured.
 fn smallest_spread(length: Size, lane: Lane) -> Size {
   require length > 0
+  claim result <= 100
+  claim every percent in 0..=100 {
+    (every other in lane.strand_lengths { is_spread(length, other, percent) })
+      == (percent <= result)
+  }
 
   others = lane.strand_lengths
   above = others.partition_point(other => other < length)
@@ -65,6 +111,11 @@ fn smallest_spread(length: Size, lane: Lane) -> Size {
 // Returns two lengths' difference as a percentage of the longer, rounded down.
 fn spread(shorter: Size, longer: Size) -> Size {
   require shorter <= longer, longer > 0
+  claim result <= 100
+  claim every percent in 0..=100 {
+    is_spread(shorter, longer, percent) == (percent <= result)
+      and is_spread(longer, shorter, percent) == (percent <= result)
+  }
 
   (longer - shorter) * 100 / longer
 }

@@ -1,5 +1,7 @@
 // Ranks every enzyme and every pair by how well it tells a design from all its likely mistakes.
 
+import ./bands { lane_shows_pair }
+import ./catching { lanes_have_margin, margin_of }
 import ./dna { Dna }
 import ./enzyme { Cut, Enzyme }
 import ./fragments { Fragment }
@@ -53,15 +55,19 @@ pub fn suggest(
 ) -> List<Suggestion> {
   surveys = enzymes.map(enzyme => Survey.of(enzyme, intended, mistakes))
   var standings = standings_of(surveys, intended, mistakes, gel)
-  standings.sort()
+  standings.sort_by(standing => standing.key())
 
   // Keeping every digest's lanes would take far more memory than running the best ones again.
   standings.first_items(count).map(standing => {
     (a, b) = (surveys[standing.i], surveys[standing.j])
     run = Run.of(a, b, intended, mistakes, gel)
     Suggestion {
-      enzymes: if standing.is_pair { [a.name, b.name] } else { [a.name] },
-      margin: -standing.negated_margin,
+      enzymes: if standing.i == standing.j {
+        [a.enzyme.name]
+      } else {
+        [a.enzyme.name, b.enzyme.name]
+      },
+      margin: standing.margin,
       leaves_ring_uncut: standing.leaves_ring_uncut,
       fragments: run.intended.fragments,
       verdicts: List.filled_by(mistakes.size, at => run.verdict(at, gel)),
@@ -71,6 +77,9 @@ pub fn suggest(
 
 // Lists the digests that catch anything, in the catalog's order.
 fn standings_of(surveys: [Survey], intended: Dna, mistakes: [Dna], gel: Gel) -> List<Standing> {
+  proved require every survey in surveys { survey.covers(intended, mistakes) }
+  claim every standing in result { standing.i <= standing.j < surveys.size }
+
   var standings = List<Standing>()
   for i in 0..surveys.size {
     for j in i..surveys.size {
@@ -85,42 +94,77 @@ fn standings_of(surveys: [Survey], intended: Dna, mistakes: [Dna], gel: Gel) -> 
 }
 
 // One enzyme's cuts in each design, so that it reads the designs only once.
-data Survey { name: Text, intended: List<Cut>, mistakes: List<List<Cut>> }
+data Survey { enzyme: Enzyme, intended: List<Cut>, mistakes: List<List<Cut>> }
 
 fn Survey.of(enzyme: Enzyme, intended: Dna, mistakes: [Dna]) -> Survey {
+  claim result.enzyme == enzyme and result.covers(intended, mistakes)
+
   Survey {
-    name: enzyme.name,
+    enzyme,
     intended: enzyme.cuts(intended),
     mistakes: mistakes.map(mistake => enzyme.cuts(mistake)),
   }
+}
+
+spec fn Survey.covers(self, intended: Dna, mistakes: [Dna]) -> Bool {
+  are_cuts(@intended, @enzyme, intended)
+    and @mistakes.size == mistakes.size
+    and every at in 0..mistakes.size { are_cuts(@mistakes[at], @enzyme, mistakes[at]) }
+}
+
+spec fn are_cuts(cuts: [Cut], enzyme: Enzyme, dna: Dna) -> Bool {
+  every cut: Cut { cuts.has(cut) == enzyme.makes(dna, cut) }
 }
 
 fn Survey.is_idle(self) -> Bool {
   @intended.is_empty() and @mistakes.all(cuts => cuts.is_empty())
 }
 
-// Where the digest by the enzymes at `i` and `j` ranks. The fields are compared in order, and less
-// is better. An enzyme alone is paired with itself, since a repeated cut changes no fragment.
-data Standing {
-  missed: Size,
-  leaves_ring_uncut: Bool,
-  negated_margin: Int,
-  is_pair: Bool,
-  i: Size,
-  j: Size,
-}
+// How well the enzymes at `i` and `j` do. An enzyme alone is paired with itself, since a repeated
+// cut changes no fragment.
+data Standing { missed: Size, leaves_ring_uncut: Bool, margin: Size, i: Size, j: Size }
 
-Standing is Ordered
+// The best digest has the least key.
+fn Standing.key(self) -> (Int, Bool, Int, Bool, Int, Int) {
+  (@missed, @leaves_ring_uncut, -@margin, @i != @j, @i, @j)
+}
 
 // One digest of all the designs on the gel, with each mistake's margin.
 data Run { intended: Lane, mistakes: List<Lane>, margins: List<Size> }
 
 fn Run.of(a: Survey, b: Survey, intended: Dna, mistakes: [Dna], gel: Gel) -> Run {
+  proved require a.covers(intended, mistakes), b.covers(intended, mistakes)
+  spec pair = [a.enzyme, b.enzyme]
+  claim result.shows(pair, intended, mistakes, gel)
+
   ours = Lane.new(intended, a.intended + b.intended)
-  lanes =
-    List.filled_by(mistakes.size, at => Lane.new(mistakes[at], a.mistakes[at] + b.mistakes[at]))
-  margins = lanes.map(lane => gel.margin(ours, lane))
+  proof lane_shows_pair(ours, a.intended + b.intended, a.enzyme, b.enzyme, intended)
+  var lanes = List<Lane>(), margins = List<Size>()
+  for at, mistake in mistakes {
+    invariant lanes.size == at and margins.size == at
+    invariant every done in 0..at {
+      lanes[done].shows(pair, mistakes[done])
+        and margins[done] == margin_of(pair, intended, mistakes[done], gel)
+    }
+
+    lane = Lane.new(mistake, a.mistakes[at] + b.mistakes[at])
+    proof lane_shows_pair(lane, a.mistakes[at] + b.mistakes[at], a.enzyme, b.enzyme, mistake)
+    proof lanes_have_margin(ours, lane, pair, intended, mistake, gel)
+    margins.push(gel.margin(ours, lane))
+    lanes.push(lane)
+  }
+
   Run { intended: ours, mistakes: lanes, margins }
+}
+
+spec fn Run.shows(self, pair: [Enzyme], intended: Dna, mistakes: [Dna], gel: Gel) -> Bool {
+  @intended.shows(pair, intended)
+    and @mistakes.size == mistakes.size
+    and @margins.size == mistakes.size
+    and every at in 0..mistakes.size {
+      @mistakes[at].shows(pair, mistakes[at])
+        and @margins[at] == margin_of(pair, intended, mistakes[at], gel)
+    }
 }
 
 // Returns none if every mistake is missed.
@@ -129,14 +173,15 @@ fn Run.standing(self, i: Size, j: Size) -> Standing? {
   Standing {
     missed: @margins.count(margin => margin == 0),
     leaves_ring_uncut: @intended.is_uncut_ring or @mistakes.any(lane => lane.is_uncut_ring),
-    negated_margin: -narrowest,
-    is_pair: i != j,
+    margin: narrowest,
     i,
     j,
   }
 }
 
 fn Run.verdict(self, at: Size, gel: Gel) -> Verdict {
+  require at < @mistakes.size, at < @margins.size
+
   (lane, margin) = (@mistakes[at], @margins[at])
 
   // A missed mistake may still have a top-strand piece that stands clear.
