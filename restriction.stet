@@ -10,6 +10,7 @@ import ./src/gel { Resolution, VisibleLength }
 import ./src/margin { Gel }
 import ./src/ranking { Question }
 import ./src/screening { NoMistakes, Suggestion, SuggestionCount, suggest }
+import ./src/shortlist { Screen }
 
 // Cuts a molecule at every site of the named enzymes.
 export fn digest(catalog: Catalog, dna: Dna, names: [Text]) -> Digest fails UnknownEnzyme {
@@ -62,6 +63,11 @@ export fn screen(
   gel: Gel,
   count: SuggestionCount,
 ) -> List<Suggestion> fails NoMistakes {
+  spec question = Screen { enzymes: catalog.enzymes, intended, mistakes, gel }
+
+  claim fails == mistakes.is_empty()
+  claim if succeeds { question.has_answer(result, count) }
+
   if mistakes.is_empty() { fail NoMistakes {} }
   suggest(catalog.enzymes, intended, mistakes, gel, count)
 }

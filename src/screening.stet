@@ -1,12 +1,14 @@
 // Ranks every enzyme and every pair by how well it tells a design from all its likely mistakes.
 
 import ./bands { lane_shows_pair }
-import ./catching { lanes_have_margin, margin_of }
+import ./catching { lane_clears, lanes_have_margin, margin_of }
+import ./digestion { is_cut }
 import ./dna { Dna }
 import ./enzyme { Cut, Enzyme }
 import ./fragments { Fragment }
 import ./gel { Lane }
 import ./margin { Gel }
+import ./shortlist { Place, Screen, best_are_first, narrowest, shows_bands }
 
 // The most suggestions that a screen should return.
 pub type SuggestionCount = Int where it >= 1, "the count of suggestions has to be at least 1"
@@ -53,44 +55,160 @@ pub fn suggest(
   gel: Gel,
   count: SuggestionCount,
 ) -> List<Suggestion> {
+  spec question = Screen { enzymes, intended, mistakes, gel }
+
+  claim question.has_answer(result, count)
+
   surveys = enzymes.map(enzyme => Survey.of(enzyme, intended, mistakes))
+  prove asked(surveys, intended, mistakes, gel) == question
   var standings = standings_of(surveys, intended, mistakes, gel)
+  spec unsorted = standings
   standings.sort_by(standing => standing.key())
+  proof sorted_are_ranked(question, unsorted, standings)
 
   // Keeping every digest's lanes would take far more memory than running the best ones again.
-  standings.first_items(count).map(standing => {
-    (a, b) = (surveys[standing.i], surveys[standing.j])
-    run = Run.of(a, b, intended, mistakes, gel)
-    Suggestion {
-      enzymes: if standing.i == standing.j {
-        [a.enzyme.name]
-      } else {
-        [a.enzyme.name, b.enzyme.name]
-      },
-      margin: standing.margin,
-      leaves_ring_uncut: standing.leaves_ring_uncut,
-      fragments: run.intended.fragments,
-      verdicts: List.filled_by(mistakes.size, at => run.verdict(at, gel)),
-    }
-  })
+  found = standings.first_items(count)
+    .map(standing => describe(standing, surveys, intended, mistakes, gel))
+  proof best_are_first(question, places(standings), found, count)
+  found
+}
+
+spec fn asked(surveys: [Survey], intended: Dna, mistakes: [Dna], gel: Gel) -> Screen {
+  Screen { enzymes: surveys.map(survey => survey.enzyme), intended, mistakes, gel }
 }
 
 // Lists the digests that catch anything, in the catalog's order.
 fn standings_of(surveys: [Survey], intended: Dna, mistakes: [Dna], gel: Gel) -> List<Standing> {
   proved require every survey in surveys { survey.covers(intended, mistakes) }
-  claim every standing in result { standing.i <= standing.j < surveys.size }
+  spec question = asked(surveys, intended, mistakes, gel)
+  claim are_all_before(question, result, surveys.size, 0)
 
   var standings = List<Standing>()
   for i in 0..surveys.size {
-    for j in i..surveys.size {
-      if surveys[i].is_idle() or surveys[j].is_idle() { continue }
+    invariant are_all_before(question, standings, i, i)
 
-      run = Run.of(surveys[i], surveys[j], intended, mistakes, gel)
-      if run.standing(i, j) is some(standing) { standings.push(standing) }
+    for j in i..surveys.size {
+      invariant are_all_before(question, standings, i, j)
+
+      if standing_of(i, j, surveys, intended, mistakes, gel) is some(standing) {
+        standings.push(standing)
+      }
     }
   }
 
   standings
+}
+
+// Says whether these are just the eligible digests that come before the one at `i` and `j`, once
+// each.
+spec fn are_all_before(question: Screen, standings: [Standing], i: Int, j: Int) -> Bool {
+  (every standing in standings {
+    question.is_earned(standing.place()) and (standing.i, standing.j) < (i, j)
+  })
+    and are_distinct(standings)
+    and every a in 0..question.enzymes.size {
+      every b in a..question.enzymes.size {
+        if (a, b) < (i, j) and question.is_eligible(a, b) {
+          any standing in standings { standing.i == a and standing.j == b }
+        }
+      }
+    }
+}
+
+spec fn are_distinct(standings: [Standing]) -> Bool {
+  every later in 0..standings.size {
+    every earlier in 0..later {
+      (standings[earlier].i, standings[earlier].j) != (standings[later].i, standings[later].j)
+    }
+  }
+}
+
+proof fn sorted_are_ranked(question: Screen, unsorted: [Standing], standings: [Standing]) {
+  require are_all_before(question, unsorted, question.enzymes.size, 0)
+  require is_permutation(standings, unsorted)
+  require every later in 0..standings.size {
+    every earlier in 0..later { standings[earlier].key() <= standings[later].key() }
+  }
+
+  claim question.is_ranking(places(standings))
+  claim every standing in standings { question.is_earned(standing.place()) }
+
+  prove are_distinct(standings)
+  prove are_all_before(question, standings, question.enzymes.size, 0)
+}
+
+// Returns none if the digest isn't tried, or catches nothing.
+fn standing_of(
+  i: Size,
+  j: Size,
+  surveys: [Survey],
+  intended: Dna,
+  mistakes: [Dna],
+  gel: Gel,
+) -> Standing? {
+  require i <= j < surveys.size
+  proved require every survey in surveys { survey.covers(intended, mistakes) }
+  spec question = asked(surveys, intended, mistakes, gel)
+  claim (result is not none) == question.is_eligible(i, j)
+  claim if result is some(standing) { standing.place() == question.place_of(i, j) }
+
+  (a, b) = (surveys[i], surveys[j])
+  proof idle_cuts_nothing(a, question)
+  proof idle_cuts_nothing(b, question)
+  if a.is_idle() or b.is_idle() { return none }
+
+  run = Run.of(a, b, intended, mistakes, gel)
+  prove question.pair(i, j) == [a.enzyme, b.enzyme]
+  prove question.margins([a.enzyme, b.enzyme]) == run.margins
+  prove question.leaves_any_uncut([a.enzyme, b.enzyme]) == run.leaves_ring_uncut()
+  caught = run.margins.filter(margin => margin > 0)
+  prove caught.size == run.margins.count(margin => margin > 0)
+  prove caught.size == question.margins([a.enzyme, b.enzyme]).count(margin => margin > 0)
+  margin = try caught.min()
+  prove margin == narrowest(question.margins([a.enzyme, b.enzyme]))
+  Standing { caught: caught.size, leaves_ring_uncut: run.leaves_ring_uncut(), margin, i, j }
+}
+
+fn describe(
+  standing: Standing,
+  surveys: [Survey],
+  intended: Dna,
+  mistakes: [Dna],
+  gel: Gel,
+) -> Suggestion {
+  require standing.i <= standing.j < surveys.size
+  proved require every survey in surveys { survey.covers(intended, mistakes) }
+  claim asked(surveys, intended, mistakes, gel).describes(result, standing.place())
+
+  (a, b) = (surveys[standing.i], surveys[standing.j])
+  run = Run.of(a, b, intended, mistakes, gel)
+  verdicts = List.filled_by(mistakes.size, at => run.verdict(at, gel))
+  prove every at in 0..mistakes.size {
+    shows_bands(
+      verdicts[at],
+      run.intended.fragments,
+      [a.enzyme, b.enzyme],
+      intended,
+      mistakes[at],
+      gel,
+    )
+  } by {
+    lane_clears(run.intended, [a.enzyme, b.enzyme], intended, gel, gel.percentage)
+    lane_clears(run.mistakes[at], [a.enzyme, b.enzyme], mistakes[at], gel, gel.percentage)
+  }
+
+  prove asked(surveys, intended, mistakes, gel).pair(standing.i, standing.j) == [a.enzyme, b.enzyme]
+  Suggestion {
+    enzymes: if standing.i == standing.j {
+      [a.enzyme.name]
+    } else {
+      [a.enzyme.name, b.enzyme.name]
+    },
+    margin: standing.margin,
+    leaves_ring_uncut: standing.leaves_ring_uncut,
+    fragments: run.intended.fragments,
+    verdicts,
+  }
 }
 
 // One enzyme's cuts in each design, so that it reads the designs only once.
@@ -120,14 +238,31 @@ fn Survey.is_idle(self) -> Bool {
   @intended.is_empty() and @mistakes.all(cuts => cuts.is_empty())
 }
 
+proof fn idle_cuts_nothing(survey: Survey, question: Screen) {
+  require survey.covers(question.intended, question.mistakes)
+  claim survey.is_idle() == not question.cuts_any([survey.enzyme, survey.enzyme])
+
+  prove survey.intended.is_empty() == not is_cut([survey.enzyme, survey.enzyme], question.intended)
+  prove every at in 0..survey.mistakes.size {
+    survey.mistakes[at].is_empty()
+      == not is_cut([survey.enzyme, survey.enzyme], question.mistakes[at])
+  }
+}
+
 // How well the enzymes at `i` and `j` do. An enzyme alone is paired with itself, since a repeated
 // cut changes no fragment.
-data Standing { missed: Size, leaves_ring_uncut: Bool, margin: Size, i: Size, j: Size }
+data Standing { caught: Size, leaves_ring_uncut: Bool, margin: Size, i: Size, j: Size }
 
 // The best digest has the least key.
 fn Standing.key(self) -> (Int, Bool, Int, Bool, Int, Int) {
-  (@missed, @leaves_ring_uncut, -@margin, @i != @j, @i, @j)
+  (-@caught, @leaves_ring_uncut, -@margin, @i != @j, @i, @j)
 }
+
+spec fn Standing.place(self) -> Place {
+  Place { caught: @caught, leaves_ring_uncut: @leaves_ring_uncut, margin: @margin, i: @i, j: @j }
+}
+
+spec fn places(standings: [Standing]) -> List<Place> { standings.map(standing => standing.place()) }
 
 // One digest of all the designs on the gel, with each mistake's margin.
 data Run { intended: Lane, mistakes: List<Lane>, margins: List<Size> }
@@ -167,16 +302,8 @@ spec fn Run.shows(self, pair: [Enzyme], intended: Dna, mistakes: [Dna], gel: Gel
     }
 }
 
-// Returns none if every mistake is missed.
-fn Run.standing(self, i: Size, j: Size) -> Standing? {
-  narrowest = try @margins.filter(margin => margin > 0).min()
-  Standing {
-    missed: @margins.count(margin => margin == 0),
-    leaves_ring_uncut: @intended.is_uncut_ring or @mistakes.any(lane => lane.is_uncut_ring),
-    margin: narrowest,
-    i,
-    j,
-  }
+fn Run.leaves_ring_uncut(self) -> Bool {
+  @intended.is_uncut_ring or @mistakes.any(lane => lane.is_uncut_ring)
 }
 
 fn Run.verdict(self, at: Size, gel: Gel) -> Verdict {
