@@ -1,15 +1,22 @@
 // Rules that span several calls of the library.
 
-import ./restriction { best_pair, digest }
+import ./restriction { best_pair, digest, screen }
 import ./src/bands { looks_alike, tells_apart }
 import ./src/catalog { Catalog, Definition }
+import ./src/catching { margin_of }
 import ./src/dna { Dna }
 import ./src/enzyme { Cut }
 import ./src/fragments { lengths }
 import ./src/gel { Resolution, VisibleLength }
+import ./src/margin { Gel }
 import ./src/meaning { calls_for, cuts_as_defined }
 import ./src/ranking { Question, answers_agree, is_same_choice }
+import ./src/rewriting {
+  is_same_molecule, is_same_suggestion, same_molecule_is_missed, screens_agree,
+}
 import ./src/rotation { digests_agree, is_rewritten, is_rotation, rotation_looks_alike }
+import ./src/screening { SuggestionCount }
+import ./src/shortlist { Screen }
 import ./src/turning { is_spelling, spelling_looks_alike }
 
 // The cuts that are listed under a name are exactly those that its definition's text calls for.
@@ -170,5 +177,55 @@ pub proof fn no_design_is_told_from_itself(
   } by {
     rotation_looks_alike([a, b], design, rotated, shift)
     spelling_looks_alike([a, b], rotated, spelling)
+  }
+}
+
+// Reordering the mistakes, rotating any ring, or writing any design from its other strand changes
+// neither the digests that a screen suggests, their order, their warnings, nor any margin.
+pub proof fn rewriting_changes_no_suggestion(
+  catalog: Catalog,
+  intended: (Dna, Dna),
+  mistakes: [Dna],
+  reordered: [Dna],
+  rewritten: [Dna],
+  gel: Gel,
+  count: SuggestionCount,
+) {
+  require is_same_molecule(intended.0, intended.1), is_permutation(mistakes, reordered)
+  require rewritten.size == reordered.size
+  require every at in 0..reordered.size { is_same_molecule(reordered[at], rewritten[at]) }
+  claim if screen(catalog, intended.0, mistakes, gel, count) returns before
+      and screen(catalog, intended.1, rewritten, gel, count) returns after {
+    before.size == after.size and every at in 0..before.size {
+      is_same_suggestion(before[at], after[at], mistakes, rewritten)
+    }
+  }
+
+  if screen(catalog, intended.0, mistakes, gel, count) returns before
+      and screen(catalog, intended.1, rewritten, gel, count) returns after {
+    one = Screen { enzymes: catalog.enzymes, intended: intended.0, mistakes, gel }
+    other = Screen { ..one, intended: intended.1, mistakes: rewritten }
+    screens_agree(one, other, reordered, before, after, count)
+  }
+}
+
+// No screen tells a design from itself, wherever its file starts and whichever strand it spells.
+pub proof fn no_screen_tells_a_design_from_itself(
+  catalog: Catalog,
+  intended: Dna,
+  mistakes: [Dna],
+  at: Int,
+  gel: Gel,
+  count: SuggestionCount,
+) {
+  require 0 <= at < mistakes.size, is_same_molecule(intended, mistakes[at])
+  claim if screen(catalog, intended, mistakes, gel, count) returns found {
+    every suggestion in found { suggestion.verdicts[at].margin == 0 }
+  }
+
+  prove every a in catalog.enzymes {
+    every b in catalog.enzymes { margin_of([a, b], intended, mistakes[at], gel) == 0 }
+  } by {
+    same_molecule_is_missed([a, b], intended, mistakes[at], gel)
   }
 }

@@ -24,7 +24,7 @@ pub spec fn is_clear_by(length: Int, enzymes: [Enzyme], dna: Dna, gel: Gel, perc
   }
 }
 
-spec fn has_clear_piece(
+pub spec fn has_clear_piece(
   enzymes: [Enzyme],
   ours: Dna,
   strand: Strand,

@@ -52,6 +52,7 @@ pub proof fn digests_agree(
 pub proof fn rotation_looks_alike(enzymes: [Enzyme], ring: Dna, rotated: Dna, shift: Int) {
   require is_rewritten(ring, rotated, shift)
   claim looks_alike(enzymes, ring, rotated)
+  claim is_cut(enzymes, ring) == is_cut(enzymes, rotated)
 
   if rotated == ring { return }
   breaks_move(enzymes, ring, rotated, shift, :top)

@@ -67,8 +67,11 @@ pub fn suggest(
   proof sorted_are_ranked(question, unsorted, standings)
 
   // Keeping every digest's lanes would take far more memory than running the best ones again.
-  found = standings.first_items(count)
-    .map(standing => describe(standing, surveys, intended, mistakes, gel))
+  var found = List<Suggestion>()
+  for standing in standings.first_items(count) {
+    found.push(describe(standing, surveys, intended, mistakes, gel))
+  }
+
   proof best_are_first(question, places(standings), found, count)
   found
 }

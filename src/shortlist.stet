@@ -27,6 +27,7 @@ pub spec data Shortlist { places: List<Place> }
 
 // Says whether these are the best digests in order, with a true account of each.
 pub spec fn Screen.has_answer(self, found: [Suggestion], count: Int) -> Bool {
+  opaque
   any list: Shortlist {
     @is_best(list.places, count) and @describes_all(found, list.places)
   }

@@ -24,6 +24,7 @@ pub spec fn is_spelling(dna: Dna, spelling: Dna) -> Bool {
 pub proof fn spelling_looks_alike(enzymes: [Enzyme], dna: Dna, spelling: Dna) {
   require is_spelling(dna, spelling)
   claim looks_alike(enzymes, dna, spelling)
+  claim is_cut(enzymes, dna) == is_cut(enzymes, spelling)
 
   if spelling == dna { return }
   turning_swaps_strands(enzymes, dna, spelling)
