@@ -11,6 +11,7 @@ import ./src/gel { Resolution, VisibleLength }
 import ./src/margin { Gel }
 import ./src/meaning { calls_for, cuts_as_defined }
 import ./src/ranking { Question, answers_agree, is_same_choice }
+import ./src/reading { answer_is_readable, has_no_repeats, is_readable }
 import ./src/rewriting {
   is_same_molecule, is_same_suggestion, same_molecule_is_missed, screens_agree,
 }
@@ -177,6 +178,24 @@ pub proof fn no_design_is_told_from_itself(
   } by {
     rotation_looks_alike([a, b], design, rotated, shift)
     spelling_looks_alike([a, b], rotated, spelling)
+  }
+}
+
+// No digest is suggested twice, and nobody is sent to look for a band that the gel can't show.
+pub proof fn suggestions_can_be_read(
+  catalog: Catalog,
+  intended: Dna,
+  mistakes: [Dna],
+  gel: Gel,
+  count: SuggestionCount,
+) {
+  claim if screen(catalog, intended, mistakes, gel, count) returns found {
+    has_no_repeats(found)
+      and every suggestion in found { is_readable(suggestion, intended, mistakes, gel) }
+  }
+
+  if screen(catalog, intended, mistakes, gel, count) returns found {
+    answer_is_readable(Screen { enzymes: catalog.enzymes, intended, mistakes, gel }, found, count)
   }
 }
 

@@ -1,0 +1,187 @@
+// What someone who reads the gel relies on, stated from a suggestion's own lists and not from the
+// rule for margins, and the proof that a true account of a digest gives it. Nothing here is built.
+
+import ./bands { fragments_are_pieces, has_band }
+import ./catching { has_clear_piece, is_clear_by, is_spread, margin_of }
+import ./digestion { are_fragments }
+import ./dna { Dna }
+import ./enzyme { Enzyme }
+import ./fragments { Fragment, end_of, tiles }
+import ./margin { Gel }
+import ./screening { Suggestion, Verdict }
+import ./shortlist { Place, Screen, Shortlist, shows_bands }
+
+// Says whether every design's fragments add up, some mistake is caught, and each verdict is borne
+// out.
+pub spec fn is_readable(suggestion: Suggestion, intended: Dna, mistakes: [Dna], gel: Gel) -> Bool {
+  adds_up(suggestion.fragments, intended)
+    and suggestion.verdicts.size == mistakes.size
+    and (any verdict in suggestion.verdicts { verdict.margin > 0 })
+    and every at in 0..mistakes.size {
+      adds_up(suggestion.verdicts[at].fragments, mistakes[at])
+        and is_borne_out(suggestion.verdicts[at], suggestion.fragments, gel)
+    }
+}
+
+pub spec fn adds_up(fragments: [Fragment], dna: Dna) -> Bool {
+  fragments.sum(fragment => fragment.length) == dna.bases.size
+    and every fragment in fragments { fragment.length > 0 }
+}
+
+// A mistake is called caught exactly when there's a band to look for, and each such band can be
+// seen.
+pub spec fn is_borne_out(verdict: Verdict, intended: [Fragment], gel: Gel) -> Bool {
+  (verdict.margin > 0) == (verdict.distinguishable.size + verdict.intended_distinguishable.size > 0)
+    and can_be_seen(verdict.distinguishable, verdict.fragments, intended, gel)
+    and can_be_seen(verdict.intended_distinguishable, intended, verdict.fragments, gel)
+}
+
+pub spec fn can_be_seen(
+  marked: [Fragment],
+  ours: [Fragment],
+  theirs: [Fragment],
+  gel: Gel,
+) -> Bool {
+  every fragment in marked {
+    ours.has(fragment)
+      and gel.shortest <= fragment.length <= gel.longest
+      and every other in theirs {
+        (fragment.length - other.length).abs() >= gel.resolution
+          and is_spread(fragment.length, other.length, gel.percentage)
+      }
+  }
+}
+
+pub spec fn has_no_repeats(found: [Suggestion]) -> Bool {
+  every later in 0..found.size {
+    every earlier in 0..later { found[earlier].enzymes != found[later].enzymes }
+  }
+}
+
+pub proof fn answer_is_readable(question: Screen, found: [Suggestion], count: Int) {
+  require question.has_answer(found, count)
+  require every j in 0..question.enzymes.size {
+    every i in 0..j { question.enzymes[i].name != question.enzymes[j].name }
+  }
+
+  claim has_no_repeats(found)
+  claim every suggestion in found {
+    is_readable(suggestion, question.intended, question.mistakes, question.gel)
+  }
+
+  prove every list: Shortlist {
+    if question.is_best(list.places, count) and question.describes_all(found, list.places) {
+      has_no_repeats(found) and every at in 0..found.size {
+        is_readable(found[at], question.intended, question.mistakes, question.gel)
+      }
+    }
+  } by {
+    prove every at in 0..found.size {
+      is_readable(found[at], question.intended, question.mistakes, question.gel)
+    } by {
+      suggestion_is_readable(question, found[at], list.places[at])
+    }
+
+    prove every later in 0..found.size {
+      every earlier in 0..later { found[earlier].enzymes != found[later].enzymes }
+    } by {
+      prove (list.places[earlier].i, list.places[earlier].j)
+        != (list.places[later].i, list.places[later].j)
+    }
+  }
+}
+
+proof fn suggestion_is_readable(question: Screen, suggestion: Suggestion, place: Place) {
+  require question.is_earned(place), question.describes(suggestion, place)
+  claim is_readable(suggestion, question.intended, question.mistakes, question.gel)
+
+  pair = question.pair(place.i, place.j)
+  tiles_add_up(suggestion.fragments, question.intended)
+  prove any margin in question.margins(pair) { margin > 0 }
+  prove every at in 0..question.mistakes.size {
+    suggestion.verdicts[at].margin == question.margins(pair)[at]
+  }
+
+  prove every at in 0..question.mistakes.size {
+    adds_up(suggestion.verdicts[at].fragments, question.mistakes[at])
+      and is_borne_out(suggestion.verdicts[at], suggestion.fragments, question.gel)
+  } by {
+    tiles_add_up(suggestion.verdicts[at].fragments, question.mistakes[at])
+    verdict_is_borne_out(
+      suggestion.verdicts[at],
+      suggestion.fragments,
+      pair,
+      question.intended,
+      question.mistakes[at],
+      question.gel,
+    )
+  }
+}
+
+proof fn verdict_is_borne_out(
+  verdict: Verdict,
+  fragments: [Fragment],
+  pair: [Enzyme],
+  intended: Dna,
+  mistake: Dna,
+  gel: Gel,
+) {
+  require verdict.margin == margin_of(pair, intended, mistake, gel),
+    are_fragments(fragments, pair, intended, :top)
+  require shows_bands(verdict, fragments, pair, intended, mistake, gel)
+  claim is_borne_out(verdict, fragments, gel)
+
+  fragments_are_pieces(fragments, pair, intended, :top)
+  fragments_are_pieces(verdict.fragments, pair, mistake, :top)
+  prove every other in fragments { has_band(pair, intended, other.length) }
+  prove every other in verdict.fragments { has_band(pair, mistake, other.length) }
+  prove can_be_seen(verdict.distinguishable, verdict.fragments, fragments, gel)
+  prove can_be_seen(verdict.intended_distinguishable, fragments, verdict.fragments, gel)
+  if verdict.margin > 0 {
+    has_clear_fragment(fragments, pair, intended, mistake, gel, verdict.margin)
+    has_clear_fragment(verdict.fragments, pair, mistake, intended, gel, verdict.margin)
+    prove verdict.distinguishable.size + verdict.intended_distinguishable.size > 0
+  } else {
+    prove if verdict.distinguishable.size > 0 {
+      verdict.distinguishable.has(verdict.distinguishable[0])
+    }
+
+    prove if verdict.intended_distinguishable.size > 0 {
+      verdict.intended_distinguishable.has(verdict.intended_distinguishable[0])
+    }
+  }
+}
+
+// A piece that's clear by a mistake's margin is also clear by the gel's own percentage.
+proof fn has_clear_fragment(
+  fragments: [Fragment],
+  pair: [Enzyme],
+  ours: Dna,
+  theirs: Dna,
+  gel: Gel,
+  margin: Int,
+) {
+  require are_fragments(fragments, pair, ours, :top), margin >= gel.percentage
+  claim if has_clear_piece(pair, ours, :top, theirs, gel, margin) {
+    any fragment in fragments {
+      is_clear_by(fragment.length, pair, theirs, gel, gel.percentage)
+    }
+  }
+
+  fragments_are_pieces(fragments, pair, ours, :top)
+  prove every length: Size {
+    every other: Size {
+      if is_spread(length, other, margin) { is_spread(length, other, gel.percentage) }
+    }
+  }
+}
+
+proof fn tiles_add_up(fragments: [Fragment], dna: Dna) {
+  require tiles(fragments, dna.bases.size)
+  claim adds_up(fragments, dna)
+
+  prove every count in 1..=fragments.size {
+    fragments[..count].sum(fragment => fragment.length)
+      == end_of(fragments[count - 1]) - fragments[0].start
+  }
+}
