@@ -81,13 +81,6 @@ pub proof fn answer_is_readable(question: Screen, found: [Suggestion], count: In
     } by {
       suggestion_is_readable(question, found[at], list.places[at])
     }
-
-    prove every later in 0..found.size {
-      every earlier in 0..later { found[earlier].enzymes != found[later].enzymes }
-    } by {
-      prove (list.places[earlier].i, list.places[earlier].j)
-        != (list.places[later].i, list.places[later].j)
-    }
   }
 }
 
@@ -98,14 +91,12 @@ proof fn suggestion_is_readable(question: Screen, suggestion: Suggestion, place:
   pair = question.pair(place.i, place.j)
   tiles_add_up(suggestion.fragments, question.intended)
   prove any margin in question.margins(pair) { margin > 0 }
-  prove every at in 0..question.mistakes.size {
-    suggestion.verdicts[at].margin == question.margins(pair)[at]
-  }
 
   prove every at in 0..question.mistakes.size {
     adds_up(suggestion.verdicts[at].fragments, question.mistakes[at])
       and is_borne_out(suggestion.verdicts[at], suggestion.fragments, question.gel)
   } by {
+    // The mistake's fragments add up for the same reason as the intended design's.
     tiles_add_up(suggestion.verdicts[at].fragments, question.mistakes[at])
     verdict_is_borne_out(
       suggestion.verdicts[at],

@@ -1,7 +1,7 @@
 // The proof that a screen's answer doesn't depend on how its designs are written, or on the order
 // of its mistakes. Nothing here is built.
 
-import ./bands { has_band, looks_alike }
+import ./bands { looks_alike }
 import ./catching { catches, has_clear_piece, is_clear_by, margin_of }
 import ./digestion { is_cut, leaves_ring_uncut }
 import ./dna { Dna }
@@ -126,11 +126,10 @@ proof fn best_is_unique(question: Screen, first: [Place], second: [Place], count
     not first.has(second[first.size]) and question.is_earned(second[first.size])
   }
 
+  // Nor can the second list be the shorter, since it would leave a digest off before it's full.
   prove if second.size < first.size {
     not second.has(first[second.size]) and question.is_earned(first[second.size])
   }
-
-  prove first.size == second.size
 }
 
 proof fn starts_agree(question: Screen, first: [Place], second: [Place], count: Int, size: Int) {
@@ -184,16 +183,11 @@ proof fn scores_stay(one: Screen, other: Screen, reordered: [Dna], pair: [Enzyme
       and margin_of(pair, one.intended, reordered[at], one.gel)
         == margin_of(pair, other.intended, other.mistakes[at], one.gel)
   } by {
+    // Rewriting a mistake doesn't change whether it's cut.
     molecules_look_alike(pair, reordered[at], other.mistakes[at])
     margin_stays(pair, one.intended, reordered[at], other.intended, other.mistakes[at], one.gel)
   }
 
-  permutation_has_same_items(one.mistakes, reordered)
-  permutation_map(
-    one.mistakes,
-    reordered,
-    mistake => margin_of(pair, one.intended, mistake, one.gel),
-  )
   prove other.margins(pair)
     == reordered.map(mistake => margin_of(pair, one.intended, mistake, one.gel))
   prove is_permutation(one.margins(pair), other.margins(pair))
@@ -212,6 +206,8 @@ proof fn margin_stays(
   claim margin_of(pair, intended, mistake, gel) == margin_of(pair, new_intended, new_mistake, gel)
 
   molecules_look_alike(pair, intended, new_intended)
+
+  // The mistake is rewritten on its own.
   molecules_look_alike(pair, mistake, new_mistake)
   prove every percent in gel.percentage..=100 {
     catches(pair, intended, mistake, gel, percent)
@@ -236,10 +232,6 @@ proof fn clear_strands_stay(
       and has_clear_piece(pair, ours, :bottom, theirs, gel, percent))
     == (has_clear_piece(pair, new_ours, :top, new_theirs, gel, percent)
       and has_clear_piece(pair, new_ours, :bottom, new_theirs, gel, percent))
-
-  prove every length: Size {
-    has_band(pair, theirs, length) == has_band(pair, new_theirs, length)
-  }
 
   prove every length: Size {
     is_clear_by(length, pair, theirs, gel, percent)

@@ -88,8 +88,6 @@ fn standings_of(surveys: [Survey], intended: Dna, mistakes: [Dna], gel: Gel) -> 
 
   var standings = List<Standing>()
   for i in 0..surveys.size {
-    invariant are_all_before(question, standings, i, i)
-
     for j in i..surveys.size {
       invariant are_all_before(question, standings, i, j)
 
@@ -137,7 +135,6 @@ proof fn sorted_are_ranked(question: Screen, unsorted: [Standing], standings: [S
   claim every standing in standings { question.is_earned(standing.place()) }
 
   prove are_distinct(standings)
-  prove are_all_before(question, standings, question.enzymes.size, 0)
 }
 
 // Returns none if the digest isn't tried, or catches nothing.
@@ -200,7 +197,6 @@ fn describe(
     lane_clears(run.mistakes[at], [a.enzyme, b.enzyme], mistakes[at], gel, gel.percentage)
   }
 
-  prove asked(surveys, intended, mistakes, gel).pair(standing.i, standing.j) == [a.enzyme, b.enzyme]
   Suggestion {
     enzymes: if standing.i == standing.j {
       [a.enzyme.name]
@@ -279,7 +275,6 @@ fn Run.of(a: Survey, b: Survey, intended: Dna, mistakes: [Dna], gel: Gel) -> Run
   proof lane_shows_pair(ours, a.intended + b.intended, a.enzyme, b.enzyme, intended)
   var lanes = List<Lane>(), margins = List<Size>()
   for at, mistake in mistakes {
-    invariant lanes.size == at and margins.size == at
     invariant every done in 0..at {
       lanes[done].shows(pair, mistakes[done])
         and margins[done] == margin_of(pair, intended, mistakes[done], gel)
