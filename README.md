@@ -81,7 +81,7 @@ hosts/rust is a command that reads a catalog and FASTA files, whose headers end 
 
 `pick` takes the resolution, and then the shortest visible length, which is the resolution if it's left out. `screen` takes the gel's resolution, percentage, shortest and longest, the count of suggestions, the intended design and the mistakes, and prints each mistake's lengths against the intended design's. A star marks a distinguishable fragment. The exit code is 1 if no pair will do, or if no suggestion catches every mistake, and 2 for bad input or an answer that can't be written. test/hosts.sh builds the crate and runs the caller's tests.
 
-The search tries every pair, so its time grows with the square of the catalog, and with the designs' length. It takes about 1.5 s for 300 enzymes on two rings of 20,000 bases, and 13 s at 200,000. One enzyme cuts a ring of 5 million bases in under 0.2 s.
+Both searches try every pair, so their time grows with the square of the catalog, and with the designs' length. A pick takes about 1.5 s for 300 enzymes on two rings of 20,000 bases, and 13 s at 200,000. A screen of 300 enzymes takes 2 to 3 s on six rings of 10,000 bases, and 19 s at 100,000. Each suggestion holds every design's fragments, so asking for all 45,000 of the smaller screen's takes about 1 GB. One enzyme cuts a ring of 5 million bases in under 0.2 s.
 
 ## What's proved
 For every catalog and sequence:
@@ -93,16 +93,19 @@ For every catalog and sequence:
 - Rotating a ring changes no lengths, nor how many fragments have each. Rotating either of two designs, or both, leaves the chosen pair, its gap and its warning as they were.
 - Writing either design, or both, from the other strand changes neither the chosen pair, its gap, its warning, nor whether any pair will do.
 - A design is never told apart from itself, when it's rotated, written from its other strand, or both.
+- A screen's suggestions are in rank order, and each catches something. No digest that's left off ranks above one that's listed, none is listed twice, and the list falls short only when no other digest that's tried catches anything. With a valid gel and count, a screen fails exactly when it has no mistakes.
+- A suggestion's margins and warning are reported exactly, and its fragments are those that its enzymes cut, which add up to each design's length. A fragment is called distinguishable exactly when it stands clear and its mistake is caught, and a caught mistake always has one, on its side or the intended design's.
+- Reordering the mistakes, rotating any ring, or writing any design from its other strand changes neither the suggested digests, their order, their warnings, nor any margin. A mistake that's the intended design, however it's written, is always missed.
 - No index or sum in the library can panic, though a call can still run out of memory.
 
 The claims are on the exported functions, and those that span several calls are in proved.stet.
 
-**Where the proofs stop.** They show that the code agrees with a second statement of each rule, which a person has to read: `stands_for` in src/pattern.stet for the IUPAC codes, src/meaning.stet for sites and offsets, src/digestion.stet and src/fragments.stet for fragments, src/bands.stet for gaps, and src/ranking.stet for the best pair. They can't show that those match a real enzyme or gel.
+**Where the proofs stop.** They show that the code agrees with a second statement of each rule, which a person has to read: `stands_for` in src/pattern.stet for the IUPAC codes, src/meaning.stet for sites and offsets, src/digestion.stet and src/fragments.stet for fragments, src/bands.stet for gaps, src/ranking.stet for the best pair, src/catching.stet for margins, and src/shortlist.stet for a screen's suggestions. They can't show that those match a real enzyme or gel.
 
 ## What's only tested
-- Which mistake a refusal reports, and its position. Also `Dna::length`, and that a distinguishable fragment is listed only once.
+- Which fault a refusal reports, and its position. Also `Dna::length`, and that a distinguishable fragment is listed only once.
 - The Rust caller, threads that share a catalog, and real sizes: a ring of 5 million bases, and 300 enzymes.
 
-Cuts, lengths and choices are also compared with a slow model that shares no code with the library, as a check on the statements above. It's given short patterns with many sites, and assembled designs whose patterns have 4 to about 80 letters and cut as far as 2,000 bases away.
+Cuts, lengths, choices and screens are also compared with a slow model that shares no code with the library, as a check on the statements above. It's given short patterns with many sites, and assembled designs whose patterns have 4 to about 80 letters and cut as far as 2,000 bases away.
 
-That the resolution and the shortest visible length are at least 1 is checked on every call.
+That the resolution and the shortest visible length are at least 1, and that a gel and a count of suggestions are within their limits, is checked on every call.
