@@ -38,7 +38,7 @@ fn main() -> Result<(), Box<dyn std::error::Error>> {
 - **The best pair** is the two enzymes that, used together, give the widest gap. A pair that leaves a ring uncut is a last resort, and is marked. Ties go to the enzymes that come first in the catalog.
 
 ### Screening
-`screen` suggests digests, each by one enzyme or two, that tell the intended design from one or more mistakes on a real gel.
+`screen` suggests digests, each by one enzyme or two, that tell the intended design from one or more mistakes on a real gel. With the values above, and `screen` and `Gel` imported:
 
 ```rust
 let gel = Gel { resolution: 2, percentage: 10, shortest: 5, longest: 1_000 };
@@ -81,7 +81,7 @@ hosts/rust is a command that reads a catalog and FASTA files, whose headers end 
 
 `pick` takes the resolution, and then the shortest visible length, which is the resolution if it's left out. `screen` takes the gel's resolution, percentage, shortest and longest, the count of suggestions, the intended design and the mistakes, and prints each mistake's lengths against the intended design's. A star marks a distinguishable fragment. The exit code is 1 if no pair will do, or if no suggestion catches every mistake, and 2 for bad input or an answer that can't be written. test/hosts.sh builds the crate and runs the caller's tests.
 
-Both searches try every pair, so their time grows with the square of the catalog, and with the designs' length. A pick takes about 1.5 s for 300 enzymes on two rings of 20,000 bases, and 13 s at 200,000. A screen of 300 enzymes takes 2 to 3 s on six rings of 10,000 bases, and 19 s at 100,000. Each suggestion holds every design's fragments, so asking for all 45,000 of the smaller screen's takes about 1 GB. One enzyme cuts a ring of 5 million bases in under 0.2 s.
+Both searches try every pair, so their time grows with the square of the catalog, and with the designs' length. A pick takes about 1.5 s for 300 enzymes on two rings of 20,000 bases, and 13 s at 200,000. A screen of 300 enzymes takes 2 to 3 s on six rings of 10,000 bases, and 20 s at 100,000. Each suggestion holds every design's fragments, so asking for all 45,000 of the smaller screen's takes about 1 GB. One enzyme cuts a ring of 5 million bases in under 0.2 s.
 
 ## What's proved
 For every catalog and sequence:
