@@ -1,7 +1,7 @@
 # Notes
 
 ## Open questions
-None.
+- **Should a band limit count the strand that isn't listed?** The ticket counts a design's fragments, which are the top strand's. But overhangs can give the two strands different numbers of bands: one may have 1,004 and 1,004 where the other has 1,000 and 1,008. Counting only the top one would break rule 10, so each strand is counted alone, and a digest is crowded if either is over the limit. The price is that a digest can be left out though its listed fragments are within the limit. Blunt cuts aren't affected.
 
 ## Rules that must always hold
 1. Fragment lengths add up exactly to the sequence's length, and no fragment is empty.
@@ -12,9 +12,11 @@ None.
 6. A design is never told apart from itself, wherever its file starts and whichever strand it spells.
 7. Writing either design, or both, from the other strand never changes the pair, its gap, its warning, or whether any pair will do.
 8. A fragment that's too short to see is never called distinguishable, and every pick has a distinguishable fragment.
-9. No digest that's left off a screen's list ranks above one that's on it, none is listed twice, and the list falls short only when no other digest catches anything.
-10. Reordering the mistakes, rotating any ring, or writing any design from its other strand never changes which digests a screen suggests, their order, their warnings, or any mistake's margin.
+9. No digest that's left off a screen's list ranks above one that's on it, none is listed twice, and the list falls short only when no other digest catches anything. Crowded digests don't count here.
+10. Reordering the mistakes, rotating any ring, or writing any design from its other strand never changes which digests a screen suggests, their order, their warnings, or any mistake's margin, with or without a band limit.
 11. Rules 1, 2, 4, 6 and 8 hold in a screen too. There a caught mistake always has a distinguishable fragment, on its side or the intended design's, and a missed one has none.
+12. No suggestion gives any design more bands than the band limit, whether it's the intended design, a caught mistake or a missed one.
+13. A band limit only takes the crowded digests out of the ranking. Those that remain keep their order, margins, warnings and fragments, and the list is the best of them, up to the number wanted.
 
 ## Other rules
 - The best pair is the one with the widest gap, however many fragments differ. Ties go to the catalog's order.
@@ -29,6 +31,8 @@ None.
 - Only the top strand's fragments are listed, and each is judged on its own. So their lengths, and which are distinguishable, can depend on the strand that a file spells, and a design whose gap is below the resolution can still have a distinguishable fragment. In a screen, so can a design whose own margin is 0, if the other design's margin catches the mistake.
 - For `best_pair`, a pair is two different entries of the catalog, though one of them may cut nothing. A catalog of fewer than two is an error, which is not the same as no pair being good enough.
 - A screen tries an enzyme that cuts any one of its designs, even if it adds no cut to its partner's. So two suggestions can have the same fragments.
+- A design's bands are the different lengths among the visible pieces of one strand, on whichever strand has more. Lengths that differ at all are two bands, even if the gel can't resolve them.
+- With a band limit, the caller says that no digest catches any mistake with that limit, even if none would without it.
 - A mistake that's given twice counts twice. An uncut ring sets the warning even if its mistake is missed.
 - An enzyme's name can't be blank or repeated, and is matched exactly, including its case.
 - An empty sequence or pattern is refused, and so is whitespace in either.
