@@ -57,6 +57,20 @@ pub fn Gel.clear_fragments(self, ours: Lane, theirs: Lane) -> List<Fragment> {
   ours.fragments.filter(fragment => @piece_margin(fragment.length, theirs) > 0)
 }
 
+// Returns how many bands a design shows. Overhangs can give one strand more than the other, and
+// either could be the top one, so it's the greater of their counts.
+pub fn Gel.band_count(self, lane: Lane) -> Size {
+  max(@bands(lane.fragments).size, @bands(lane.bottom_fragments).size)
+}
+
+// Returns the different lengths among a strand's visible pieces, in rising order.
+fn Gel.bands(self, pieces: [Fragment]) -> List<Size> {
+  var visible = pieces.map(piece => piece.length).filter(length => @shortest <= length <= @longest)
+  visible.sort()
+  visible.dedup()
+  visible
+}
+
 // A design has only the margin that both its strands bear out, since either could be the top one.
 fn Gel.design_margin(self, ours: Lane, theirs: Lane) -> Size {
   top = @strand_margin(ours.fragments, theirs)
