@@ -9,7 +9,7 @@ import ./src/dna { Dna }
 import ./src/gel { Resolution, VisibleLength }
 import ./src/margin { Gel }
 import ./src/ranking { Question }
-import ./src/screening { NoMistakes, Suggestion, SuggestionCount, suggest }
+import ./src/screening { BandLimit, NoMistakes, Suggestion, SuggestionCount, suggest }
 import ./src/shortlist { Screen }
 
 // Cuts a molecule at every site of the named enzymes.
@@ -55,13 +55,15 @@ export fn best_pair(
 // Suggests up to `count` digests, each by one enzyme or two, that tell the intended design from its
 // likely mistakes on this gel. They're ranked by catching more mistakes, then by leaving no ring
 // uncut, the wider margin, one enzyme before two, and the catalog's order. A digest that catches
-// nothing is never suggested, and nor is an enzyme that cuts none of the designs.
+// nothing is never suggested, and nor is an enzyme that cuts none of the designs. Nor is a
+// digest that gives any design more bands than `band_limit`, on either of its strands.
 export fn screen(
   catalog: Catalog,
   intended: Dna,
   mistakes: [Dna],
   gel: Gel,
   count: SuggestionCount,
+  band_limit: BandLimit? = none,
 ) -> List<Suggestion> fails NoMistakes {
   spec question = Screen { enzymes: catalog.enzymes, intended, mistakes, gel }
 
@@ -69,5 +71,5 @@ export fn screen(
   claim if succeeds { question.has_answer(result, count) }
 
   if mistakes.is_empty() { fail NoMistakes {} }
-  suggest(catalog.enzymes, intended, mistakes, gel, count)
+  suggest(catalog.enzymes, intended, mistakes, gel, count, band_limit)
 }

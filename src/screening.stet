@@ -13,6 +13,9 @@ import ./shortlist { Place, Screen, best_are_first, narrowest, shows_bands }
 // The most suggestions that a screen should return.
 pub type SuggestionCount = Int where it >= 1, "the count of suggestions has to be at least 1"
 
+// The most bands that a suggestion may give any one design.
+pub type BandLimit = Int where it >= 1, "the band limit has to be at least 1"
+
 // What a digest shows of one mistake. All the fragments are the top strand's, in order of position.
 pub data Verdict {
   // A percentage, which is 0 if the mistake is missed.
@@ -47,13 +50,14 @@ NoMistakes is Shown {
   fn text(self) -> Text { "a screen needs at least one mistake" }
 }
 
-// Returns the best digests that catch anything, with the best one first.
+// Returns the best digests that catch anything and aren't crowded, with the best one first.
 pub fn suggest(
   enzymes: [Enzyme],
   intended: Dna,
   mistakes: [Dna],
   gel: Gel,
   count: SuggestionCount,
+  band_limit: BandLimit?,
 ) -> List<Suggestion> {
   spec question = Screen { enzymes, intended, mistakes, gel }
 
@@ -61,7 +65,7 @@ pub fn suggest(
 
   surveys = enzymes.map(enzyme => Survey.of(enzyme, intended, mistakes))
   prove asked(surveys, intended, mistakes, gel) == question
-  var standings = standings_of(surveys, intended, mistakes, gel)
+  var standings = standings_of(surveys, intended, mistakes, gel, band_limit)
   spec unsorted = standings
   standings.sort_by(standing => standing.key())
   proof sorted_are_ranked(question, unsorted, standings)
@@ -80,8 +84,14 @@ spec fn asked(surveys: [Survey], intended: Dna, mistakes: [Dna], gel: Gel) -> Sc
   Screen { enzymes: surveys.map(survey => survey.enzyme), intended, mistakes, gel }
 }
 
-// Lists the digests that catch anything, in the catalog's order.
-fn standings_of(surveys: [Survey], intended: Dna, mistakes: [Dna], gel: Gel) -> List<Standing> {
+// Lists the digests that catch anything and aren't crowded, in the catalog's order.
+fn standings_of(
+  surveys: [Survey],
+  intended: Dna,
+  mistakes: [Dna],
+  gel: Gel,
+  band_limit: BandLimit?,
+) -> List<Standing> {
   proved require every survey in surveys { survey.covers(intended, mistakes) }
   spec question = asked(surveys, intended, mistakes, gel)
   claim are_all_before(question, result, surveys.size, 0)
@@ -91,7 +101,7 @@ fn standings_of(surveys: [Survey], intended: Dna, mistakes: [Dna], gel: Gel) -> 
     for j in i..surveys.size {
       invariant are_all_before(question, standings, i, j)
 
-      if standing_of(i, j, surveys, intended, mistakes, gel) is some(standing) {
+      if standing_of(i, j, surveys, intended, mistakes, gel, band_limit) is some(standing) {
         standings.push(standing)
       }
     }
@@ -137,7 +147,7 @@ proof fn sorted_are_ranked(question: Screen, unsorted: [Standing], standings: [S
   prove are_distinct(standings)
 }
 
-// Returns none if the digest isn't tried, or catches nothing.
+// Returns none if the digest isn't tried, catches nothing or is crowded.
 fn standing_of(
   i: Size,
   j: Size,
@@ -145,6 +155,7 @@ fn standing_of(
   intended: Dna,
   mistakes: [Dna],
   gel: Gel,
+  band_limit: BandLimit?,
 ) -> Standing? {
   require i <= j < surveys.size
   proved require every survey in surveys { survey.covers(intended, mistakes) }
@@ -166,6 +177,8 @@ fn standing_of(
   prove caught.size == question.margins([a.enzyme, b.enzyme]).count(margin => margin > 0)
   margin = try caught.min()
   prove margin == narrowest(question.margins([a.enzyme, b.enzyme]))
+  if band_limit is some(limit) and run.is_crowded(gel, limit) { return none }
+
   Standing { caught: caught.size, leaves_ring_uncut: run.leaves_ring_uncut(), margin, i, j }
 }
 
@@ -302,6 +315,10 @@ spec fn Run.shows(self, pair: [Enzyme], intended: Dna, mistakes: [Dna], gel: Gel
 
 fn Run.leaves_ring_uncut(self) -> Bool {
   @intended.is_uncut_ring or @mistakes.any(lane => lane.is_uncut_ring)
+}
+
+fn Run.is_crowded(self, gel: Gel, limit: BandLimit) -> Bool {
+  gel.band_count(@intended) > limit or @mistakes.any(lane => gel.band_count(lane) > limit)
 }
 
 fn Run.verdict(self, at: Size, gel: Gel) -> Verdict {

@@ -175,3 +175,89 @@ test "an enzyme that cuts only a mistake is tried, and one that cuts nothing isn
 test "a screen needs a mistake" {
   expect screen(stock(), empty_ring(), [], usual, 10) fails NoMistakes {}
 }
+
+fn three_enzymes() -> Catalog { stock([:far, :near, :inner]) }
+
+fn cut_by_far(length: Size, positions: [Size]) -> Dna {
+  with_sites(:linear, length, positions.map(position => (Cutter.far, position))).dna()
+}
+
+test "a band limit takes out the crowded digests, which use up none of those wanted" {
+  intended =
+    ring(6_000, [(:far, 1_000), (:near, 4_500), (:inner, 1_300), (:inner, 1_800), (:inner, 2_600)])
+  mistakes = [ring(5_000, [(:far, 1_000), (:near, 3_500), (:inner, 1_300), (:inner, 1_600)])]
+  all = screen(three_enzymes(), intended, mistakes, usual, 10)
+  expect rows(all) == [
+    "Inner [62] 62",
+    "Far + Inner [62] 62",
+    "Near + Inner [57] 57",
+    "Far + Near [28] 28",
+    "Far [16] 16",
+    "Near [16] 16",
+  ]
+
+  expect all.map(one => "{lengths(one.fragments)} {lengths(one.verdicts[0].fragments)}") == [
+    "[500, 800, 4700] [300, 4700]",
+    "[300, 500, 800, 4400] [300, 300, 4400]",
+    "[500, 800, 1900, 2800] [300, 1900, 2800]",
+    "[2500, 3500] [2500, 2500]",
+    "[6000] [5000]",
+    "[6000] [5000]",
+  ]
+
+  expect screen(three_enzymes(), intended, mistakes, usual, 10, 4) == all
+  expect screen(three_enzymes(), intended, mistakes, usual, 10, 3)
+    == [all[0], all[3], all[4], all[5]]
+  expect screen(three_enzymes(), intended, mistakes, usual, 2, 2) == [all[3], all[4]]
+  expect screen(three_enzymes(), intended, mistakes, usual, 10, 1) == [all[4], all[5]]
+}
+
+test "fragments of one length are one band, and those a base apart are two" {
+  sites: List<Size> = [1_000, 2_000, 3_000]
+  mistakes = [straight(4_000, 2_000)]
+  found = screen(three_enzymes(), cut_by_far(4_000, sites), mistakes, usual, 10, 1)
+  expect rows(found) == ["Far [50] 50"]
+  expect lengths(found[0].fragments) == [1_000, 1_000, 1_000, 1_000]
+
+  longer = cut_by_far(4_001, sites)
+  expect screen(three_enzymes(), longer, mistakes, usual, 10, 1) == []
+  expect rows(screen(three_enzymes(), longer, mistakes, usual, 10, 2)) == ["Far [50] 50"]
+}
+
+test "a fragment that can't be seen makes no band, and is still listed" {
+  (intended, mistakes) = (cut_by_far(11_200, [199, 1_199]), [cut_by_far(2_000, [])])
+  found = screen(three_enzymes(), intended, mistakes, usual, 10, 1)
+  expect rows(found) == ["Far [50] 50"]
+  expect lengths(found[0].fragments) == [199, 1_000, 10_001]
+
+  wider = each(Gel { ..usual, shortest: 199 }, Gel { ..usual, longest: 10_001 })
+  expect screen(three_enzymes(), intended, mistakes, wider, 10, 1) == []
+}
+
+test "a mistake crowds a digest whether it's caught or missed" {
+  (intended, caught) = (straight(3_000, 1_000), straight(3_000, 1_500))
+  missed = cut_by_far(4_020, [1_000, 3_000])
+  expect rows(screen(three_enzymes(), intended, [caught, missed], usual, 10, 3))
+    == ["Far [33, 0] 33"]
+  expect screen(three_enzymes(), intended, [caught, missed], usual, 10, 2) == []
+  expect rows(screen(three_enzymes(), intended, [caught], usual, 10, 2)) == ["Far [33] 33"]
+
+  // With their roles swapped, it's only the caught mistake that has two bands.
+  expect rows(screen(three_enzymes(), caught, [intended], usual, 10, 2)) == ["Far [33] 33"]
+  expect screen(three_enzymes(), caught, [intended], usual, 10, 1) == []
+}
+
+test "a pair may be suggested though each of its enzymes is crowded alone" {
+  intended = with_sites(:linear, 3_000, [(:far, 1_000), (:near, 2_000)]).dna()
+  expect rows(screen(three_enzymes(), intended, [cut_by_far(3_000, [])], usual, 10, 1))
+    == ["Far + Near [66] 66"]
+}
+
+test "a design that's crowded on one strand is crowded whichever strand it's written from" {
+  // BosI leaves two pieces of 1,000 on one strand, and 1,004 and 996 on the other.
+  design = Design { letters: "a".repeat(999) + "gaattc" + "a".repeat(995), topology: :linear }
+  (sticky, uncut) = (each(design, design.turned()).dna(), cut_by_far(2_000, []))
+  (intended, mistake) = each((sticky, uncut), (uncut, sticky))
+  expect screen(opposite_overhangs(), intended, [mistake], usual, 10, 1) == []
+  expect rows(screen(opposite_overhangs(), intended, [mistake], usual, 10, 2)) == ["BosI [50] 50"]
+}

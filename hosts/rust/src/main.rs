@@ -131,7 +131,7 @@ fn screen(
     let intended = load(intended, parse_fasta)?;
     let mistakes = paths.iter().map(|path| load(path, parse_fasta)).collect::<Result<Vec<_>>>()?;
     let mistakes: Vec<&Dna> = mistakes.iter().collect();
-    let suggestions = stet_restriction::screen(&catalog, &intended, &mistakes, gel, count)?;
+    let suggestions = stet_restriction::screen(&catalog, &intended, &mistakes, gel, count, None)?;
     let Some(best) = suggestions.first() else {
         say("no digest catches any mistake")?;
         return Ok(ExitCode::from(1));

@@ -77,7 +77,7 @@ fn three_hundred_enzymes_screen_six_rings_of_ten_thousand_bases() {
     let gel = Gel { resolution: 50, percentage: 10, shortest: 200, longest: 10_000 };
 
     let found =
-        screen(&three_hundred_enzymes(), &intended, &mistakes.each_ref(), &gel, 10).unwrap();
+        screen(&three_hundred_enzymes(), &intended, &mistakes.each_ref(), &gel, 10, None).unwrap();
     assert_eq!(found.len(), 10);
     assert!(found.windows(2).all(|pair| pair[0].margin >= pair[1].margin));
     for suggestion in &found {

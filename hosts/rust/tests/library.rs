@@ -76,3 +76,18 @@ fn a_shortest_visible_length_below_one_is_rejected() {
         assert!(best_pair(&catalog, &ring, &ring, 1, shortest).unwrap().is_none());
     }
 }
+
+#[test]
+fn a_band_limit_below_one_is_rejected() {
+    let catalog = Catalog::new(&[define("BosI", "GAATTC", 1, 5)]).unwrap();
+    let intended = Dna::new("GAATTCAAAAAA", Topology::Circular).unwrap();
+    let shorter = Dna::new("GAATTC", Topology::Circular).unwrap();
+    let gel = Gel { resolution: 1, percentage: 10, shortest: 1, longest: 100 };
+    let answer = |limit| screen(&catalog, &intended, &[&shorter], &gel, 1, limit);
+    for limit in [0, -1, i64::MIN] {
+        assert!(matches!(answer(Some(limit)), Err(stet::Error::Call(_))));
+    }
+    for limit in [Some(1), Some(i64::MAX), None] {
+        assert_eq!(answer(limit).unwrap().len(), 1);
+    }
+}
