@@ -167,20 +167,31 @@ fn model_margin(mix: [Definition], intended: Design, mistake: Design, gel: Gel) 
   max(designs[0], designs[1])
 }
 
+// Counts the different visible lengths on a design's top strand.
+pub fn model_bands(mix: [Definition], design: Design, gel: Gel) -> Int {
+  Set.of(model_lengths(mix, design).filter(length => gel.shortest <= length <= gel.longest)).size
+}
+
 pub data ModelDigest { mix: List<Definition>, margins: List<Int>, margin: Int, is_uncut: Bool }
 
-// Lists every digest that catches anything, with the best one first.
+// Lists every digest that catches anything and isn't crowded, with the best one first.
 pub fn model_screen(
   enzymes: [Definition],
   intended: Design,
   mistakes: [Design],
   gel: Gel,
+  band_limit: Int?,
 ) -> List<ModelDigest> {
   designs = mistakes + [intended]
   cutting = enzymes.filter(enzyme => designs.any(design => model_cuts(enzyme, design).size > 0))
   var mixes: List<List<Definition>> = cutting.map(enzyme => [enzyme])
   for at, first in cutting {
     for second in cutting[at + 1..] { mixes.push([first, second]) }
+  }
+
+  if band_limit is some(limit) {
+    spellings = designs + designs.map(design => design.turned())
+    mixes.retain(mix => spellings.all(design => model_bands(mix, design, gel) <= limit))
   }
 
   digests = mixes.filter_map(mix => {

@@ -5,16 +5,29 @@ import /restriction { digest, screen }
 import /src/catalog { Catalog, Definition }
 import /src/fragments { Fragment }
 import /src/margin { Gel }
-import /src/screening { Suggestion }
+import /src/screening { BandLimit, Suggestion }
 import ./lab { Lab }
-import ./model { Design, model_clear, model_screen }
+import ./model { Design, model_bands, model_clear, model_screen }
 import ./samples { SampleDna, SampleEnzyme, definitions_of }
 
-// A screen's catalog, designs and gel.
-data Request { enzymes: List<Definition>, intended: Design, mistakes: List<Design>, gel: Gel }
+// A screen's catalog, designs, gel and band limit.
+data Request {
+  enzymes: List<Definition>,
+  intended: Design,
+  mistakes: List<Design>,
+  gel: Gel,
+  band_limit: BandLimit? = none,
+}
 
 fn Request.answer(self, count: Int) -> List<Suggestion> {
-  screen(Catalog.new(@enzymes), @intended.dna(), @mistakes.map(each => each.dna()), @gel, count)
+  screen(
+    Catalog.new(@enzymes),
+    @intended.dna(),
+    @mistakes.map(each => each.dna()),
+    @gel,
+    count,
+    @band_limit,
+  )
 }
 
 // Returns a gel for designs of about `scale` bases. A coarse one seldom catches anything, so each
@@ -73,10 +86,10 @@ fn lengths(fragments: [Fragment]) -> List<Int> {
 type SmallCount = Int where 1 <= it <= 22
 
 fn expect_model_answer(request: Request, count: Int) {
-  Request { enzymes, intended, mistakes, gel } = request
+  Request { enzymes, intended, mistakes, gel, band_limit } = request
   catalog = Catalog.new(enzymes)
   found = request.answer(count)
-  ranking = model_screen(enzymes, intended, mistakes, gel)
+  ranking = model_screen(enzymes, intended, mistakes, gel, band_limit)
   expect found.size == min(count, ranking.size)
   for place, suggestion in found {
     expected = ranking[place]
@@ -104,6 +117,50 @@ test "the screen agrees with the model" (sample: SampleRequest, count: SmallCoun
 
 test "the screen of a lab's designs agrees with the model" (seed: u32, count: SmallCount) {
   expect_model_answer(lab_request(seed), count)
+}
+
+// A higher limit seldom crowds a design that's this small.
+type SmallLimit = Int where 1 <= it <= 8
+
+test "a screen with a band limit agrees with the model" (
+  sample: SampleRequest,
+  seed: u32,
+  count: SmallCount,
+  limit: SmallLimit,
+) {
+  expect_model_answer(Request { ..sample.request(), band_limit: limit }, count)
+  expect_model_answer(Request { ..lab_request(seed), band_limit: limit }, count)
+}
+
+test "a band limit changes nothing in the suggestions that remain" (seed: u32, limit: SmallLimit) {
+  request = lab_request(seed)
+  remaining = Request { ..request, band_limit: limit }.answer(21)
+  expect remaining
+    == request.answer(21).filter(one => remaining.any(other => other.enzymes == one.enzymes))
+  expect Request { ..request, band_limit: Int.max_value() }.answer(21) == request.answer(21)
+}
+
+fn has_uneven_strands(enzymes: [Definition], design: Design, gel: Gel) -> Bool {
+  enzymes.any(
+    enzyme => model_bands([enzyme], design, gel) != model_bands([enzyme], design.turned(), gel)
+  )
+}
+
+test "a lab's screens have lists that a limit thins, and strands that differ in their bands" {
+  var thinned = 0, uneven = 0
+  for seed in 0..50 {
+    request = lab_request(u32(seed))
+    if 0 < Request { ..request, band_limit: 4 }.answer(21).size < request.answer(21).size {
+      thinned += 1
+    }
+
+    Request { enzymes, intended, mistakes, gel, .. } = request
+    if (mistakes + [intended]).any(design => has_uneven_strands(enzymes, design, gel)) {
+      uneven += 1
+    }
+  }
+
+  expect thinned >= 15 and uneven >= 10
 }
 
 test "a lab's screens have long lists, warnings, and mistakes that are caught and missed" {
@@ -146,6 +203,15 @@ test "the mistakes' order, and each design's start and strand, change no suggest
 ) {
   expect_same_however_written(sample.request(), seed)
   expect_same_however_written(lab_request(seed), sample.gel_seed)
+}
+
+test "how the designs are written doesn't change which digests are crowded" (
+  sample: SampleRequest,
+  seed: u32,
+  limit: SmallLimit,
+) {
+  expect_same_however_written(Request { ..sample.request(), band_limit: limit }, seed)
+  expect_same_however_written(Request { ..lab_request(seed), band_limit: limit }, sample.gel_seed)
 }
 
 test "no digest tells a design from itself, even on the finest gel" (
