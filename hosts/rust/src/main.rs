@@ -13,7 +13,8 @@ use std::{
 use stet_restriction::{best_pair, digest, Dna, Fragment, Gel, Suggestion};
 
 const USAGE: &str = "usage: ringcheck cut CATALOG FASTA ENZYME...
-       ringcheck screen CATALOG RESOLUTION PERCENTAGE SHORTEST LONGEST COUNT INTENDED MISTAKE...
+       ringcheck screen [--bands LIMIT] CATALOG RESOLUTION PERCENTAGE SHORTEST LONGEST COUNT
+                        INTENDED MISTAKE...
        ringcheck pick CATALOG FASTA FASTA RESOLUTION [SHORTEST_VISIBLE]";
 
 const UNCUT_WARNING: &str = "warning: a ring stays uncut, so it won't run as its length suggests";
@@ -28,12 +29,10 @@ fn main() -> ExitCode {
         [command, catalog, first, second, resolution, shortest] if command == "pick" => {
             pick(catalog, first, second, resolution, shortest)
         }
-        [command, catalog, resolution, percentage, shortest, longest, count, intended, mistakes @ ..]
-            if command == "screen" =>
-        {
-            parse_gel(resolution, percentage, shortest, longest)
-                .and_then(|gel| screen(catalog, &gel, count, intended, mistakes))
+        [command, option, rest @ ..] if command == "screen" && option == "--bands" => {
+            parse_band_limit(rest).and_then(|(limit, rest)| screen(rest, Some(limit)))
         }
+        [command, rest @ ..] if command == "screen" => screen(rest, None),
         _ => Err(USAGE.into()),
     };
     outcome.unwrap_or_else(|error| {
@@ -118,22 +117,33 @@ fn parse_gel(
     })
 }
 
+/// Reads the limit that follows `--bands`, and returns it with the arguments after it.
+fn parse_band_limit(args: &[OsString]) -> Result<(i64, &[OsString])> {
+    let (limit, rest) = args.split_first().ok_or("the band limit is missing")?;
+    Ok((number(limit).ok_or("the band limit has to be a whole number")?, rest))
+}
+
 /// Exits with 1 unless the first suggestion catches every mistake.
-fn screen(
-    catalog: &OsStr,
-    gel: &Gel,
-    count: &OsStr,
-    intended: &OsStr,
-    paths: &[OsString],
-) -> Result<ExitCode> {
+fn screen(args: &[OsString], band_limit: Option<i64>) -> Result<ExitCode> {
+    let [catalog, resolution, percentage, shortest, longest, count, intended, paths @ ..] = args
+    else {
+        return Err(USAGE.into());
+    };
+    let gel = parse_gel(resolution, percentage, shortest, longest)?;
     let count = number(count).ok_or("the count of suggestions has to be a whole number")?;
     let catalog = load(catalog, parse_catalog)?;
     let intended = load(intended, parse_fasta)?;
     let mistakes = paths.iter().map(|path| load(path, parse_fasta)).collect::<Result<Vec<_>>>()?;
     let mistakes: Vec<&Dna> = mistakes.iter().collect();
-    let suggestions = stet_restriction::screen(&catalog, &intended, &mistakes, gel, count, None)?;
+    let suggestions =
+        stet_restriction::screen(&catalog, &intended, &mistakes, &gel, count, band_limit)?;
     let Some(best) = suggestions.first() else {
-        say("no digest catches any mistake")?;
+        match band_limit {
+            Some(limit) => {
+                say(&format!("no digest catches any mistake with a band limit of {limit}"))?
+            }
+            None => say("no digest catches any mistake")?,
+        }
         return Ok(ExitCode::from(1));
     };
     for (index, suggestion) in suggestions.iter().enumerate() {

@@ -180,6 +180,64 @@ fn screen_says_which_number_is_wrong() {
 }
 
 #[test]
+fn screen_leaves_out_digests_with_more_bands_than_the_limit() {
+    let args = "enzymes.txt 50 10 400 10000 2 intended.fasta flipped.fasta";
+    let expected = "1. CamI + SomV catches 1 of 1, with a margin of 20%\n\
+                    flipped.fasta, 20%: 728* 172 against 570* 330\n\
+                    2. BosI + KenI catches 1 of 1, with a margin of 14%\n\
+                    flipped.fasta, 14%: 571* 329 against 671* 229\n";
+    assert_eq!(run(&format!("screen --bands 1 {args}")), (0, expected.into(), "".into()));
+
+    let (code, output, _) = run(&format!("screen {args}"));
+    assert_eq!(code, 0);
+    assert_eq!(
+        output.lines().step_by(2).collect::<Vec<_>>(),
+        [
+            "1. CamI + KenI catches 1 of 1, with a margin of 49%",
+            "2. BosI + SomV catches 1 of 1, with a margin of 22%"
+        ]
+    );
+}
+
+#[test]
+fn screen_names_the_band_limit_when_nothing_is_suggested() {
+    for (limit, gel) in [(1, "50 10 50 10000"), (5, "50 99 100 10000")] {
+        assert_eq!(
+            run(&format!(
+                "screen --bands {limit} enzymes.txt {gel} 2 intended.fasta flipped.fasta"
+            )),
+            (1, format!("no digest catches any mistake with a band limit of {limit}\n"), "".into())
+        );
+    }
+}
+
+#[test]
+fn screen_says_what_is_wrong_with_a_band_limit() {
+    let args = "enzymes.txt 50 10 400 10000 2 intended.fasta flipped.fasta";
+    for (limit, ending) in [
+        ("0", "the band limit has to be at least 1\n"),
+        ("-1", "the band limit has to be at least 1\n"),
+        ("five", "the band limit has to be a whole number\n"),
+        ("1.5", "the band limit has to be a whole number\n"),
+        ("", "the band limit has to be a whole number\n"),
+    ] {
+        let (code, output, error) = run(&format!("screen --bands {limit} {args}"));
+        assert_eq!((code, output.as_str()), (2, ""));
+        assert!(error.ends_with(ending), "{limit}: {error}");
+    }
+    assert_eq!(run("screen --bands"), (2, "".into(), "the band limit is missing\n".into()));
+}
+
+#[test]
+fn screen_shows_the_usage_if_it_has_too_few_arguments() {
+    for args in ["screen", "screen --bands 5", "screen --bands 5 enzymes.txt 50 10 400 10000 2"] {
+        let (code, output, error) = run(args);
+        assert_eq!((code, output.as_str()), (2, ""));
+        assert!(error.contains("ringcheck screen [--bands LIMIT] CATALOG"), "{args}: {error}");
+    }
+}
+
+#[test]
 fn a_mistake_is_explained() {
     for (args, message) in [
         ("cut enzymes.txt intended.fasta Bos", "the catalog has no enzyme named Bos\n"),
