@@ -16,7 +16,7 @@ import ./src/rewriting {
   is_same_molecule, is_same_suggestion, same_molecule_is_missed, screens_agree,
 }
 import ./src/rotation { digests_agree, is_rewritten, is_rotation, rotation_looks_alike }
-import ./src/screening { SuggestionCount }
+import ./src/screening { BandLimit, SuggestionCount }
 import ./src/shortlist { Screen }
 import ./src/turning { is_spelling, spelling_looks_alike }
 
@@ -188,14 +188,19 @@ pub proof fn suggestions_can_be_read(
   mistakes: [Dna],
   gel: Gel,
   count: SuggestionCount,
+  band_limit: BandLimit?,
 ) {
-  claim if screen(catalog, intended, mistakes, gel, count) returns found {
+  claim if screen(catalog, intended, mistakes, gel, count, band_limit) returns found {
     has_no_repeats(found)
       and every suggestion in found { is_readable(suggestion, intended, mistakes, gel) }
   }
 
-  if screen(catalog, intended, mistakes, gel, count) returns found {
-    answer_is_readable(Screen { enzymes: catalog.enzymes, intended, mistakes, gel }, found, count)
+  if screen(catalog, intended, mistakes, gel, count, band_limit) returns found {
+    answer_is_readable(
+      Screen { enzymes: catalog.enzymes, intended, mistakes, gel, band_limit },
+      found,
+      count,
+    )
   }
 }
 
@@ -209,20 +214,21 @@ pub proof fn rewriting_changes_no_suggestion(
   rewritten: [Dna],
   gel: Gel,
   count: SuggestionCount,
+  band_limit: BandLimit?,
 ) {
   require is_same_molecule(intended.0, intended.1), is_permutation(mistakes, reordered)
   require rewritten.size == reordered.size
   require every at in 0..reordered.size { is_same_molecule(reordered[at], rewritten[at]) }
-  claim if screen(catalog, intended.0, mistakes, gel, count) returns before
-      and screen(catalog, intended.1, rewritten, gel, count) returns after {
+  claim if screen(catalog, intended.0, mistakes, gel, count, band_limit) returns before
+      and screen(catalog, intended.1, rewritten, gel, count, band_limit) returns after {
     before.size == after.size and every at in 0..before.size {
       is_same_suggestion(before[at], after[at], mistakes, rewritten)
     }
   }
 
-  if screen(catalog, intended.0, mistakes, gel, count) returns before
-      and screen(catalog, intended.1, rewritten, gel, count) returns after {
-    one = Screen { enzymes: catalog.enzymes, intended: intended.0, mistakes, gel }
+  if screen(catalog, intended.0, mistakes, gel, count, band_limit) returns before
+      and screen(catalog, intended.1, rewritten, gel, count, band_limit) returns after {
+    one = Screen { enzymes: catalog.enzymes, intended: intended.0, mistakes, gel, band_limit }
     other = Screen { ..one, intended: intended.1, mistakes: rewritten }
     screens_agree(one, other, reordered, before, after, count)
   }
@@ -236,9 +242,10 @@ pub proof fn no_screen_tells_a_design_from_itself(
   at: Int,
   gel: Gel,
   count: SuggestionCount,
+  band_limit: BandLimit?,
 ) {
   require 0 <= at < mistakes.size, is_same_molecule(intended, mistakes[at])
-  claim if screen(catalog, intended, mistakes, gel, count) returns found {
+  claim if screen(catalog, intended, mistakes, gel, count, band_limit) returns found {
     every suggestion in found { suggestion.verdicts[at].margin == 0 }
   }
 

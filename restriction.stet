@@ -65,7 +65,7 @@ export fn screen(
   count: SuggestionCount,
   band_limit: BandLimit? = none,
 ) -> List<Suggestion> fails NoMistakes {
-  spec question = Screen { enzymes: catalog.enzymes, intended, mistakes, gel }
+  spec question = Screen { enzymes: catalog.enzymes, intended, mistakes, gel, band_limit }
 
   claim fails == mistakes.is_empty()
   claim if succeeds { question.has_answer(result, count) }

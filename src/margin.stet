@@ -2,7 +2,7 @@
 // the intended design.
 
 import ./catching { is_spread }
-import ./fragments { Fragment }
+import ./fragments { Fragment, lengths }
 import ./gel { Lane, Resolution, VisibleLength }
 
 // The smallest difference between two lengths that the lab can see, as a percentage of the longer.
@@ -37,6 +37,13 @@ pub spec fn lanes_catch(first: Lane, second: Lane, gel: Gel, percent: Int) -> Bo
       and any_clear(second.bottom_fragments, first, gel, percent))
 }
 
+// Says whether these are just the visible pieces' lengths, once each.
+pub spec fn lists_bands(bands: [Size], pieces: [Fragment], gel: Gel) -> Bool {
+  bands.all_distinct(length => length) and every length: Size {
+    bands.has(length) == (lengths(pieces).has(length) and gel.shortest <= length <= gel.longest)
+  }
+}
+
 // Returns a mistake's margin, as a percentage, or 0 if it's missed.
 pub fn Gel.margin(self, intended: Lane, mistake: Lane) -> Size {
   claim result == 0 or @percentage <= result <= 100
@@ -64,7 +71,9 @@ pub fn Gel.band_count(self, lane: Lane) -> Size {
 }
 
 // Returns the different lengths among a strand's visible pieces, in rising order.
-fn Gel.bands(self, pieces: [Fragment]) -> List<Size> {
+pub fn Gel.bands(self, pieces: [Fragment]) -> List<Size> {
+  claim lists_bands(result, pieces, self)
+
   var visible = pieces.map(piece => piece.length).filter(length => @shortest <= length <= @longest)
   visible.sort()
   visible.dedup()

@@ -3,6 +3,7 @@
 
 import ./bands { looks_alike }
 import ./catching { catches, has_clear_piece, is_clear_by, margin_of }
+import ./crowding { Bands, are_bands, crowds, crowds_strand }
 import ./digestion { is_cut, leaves_ring_uncut }
 import ./dna { Dna }
 import ./enzyme { Enzyme }
@@ -27,6 +28,7 @@ pub spec fn is_same_molecule(design: Dna, other: Dna) -> Bool {
 pub spec fn is_same_screen(one: Screen, other: Screen, reordered: [Dna]) -> Bool {
   one.enzymes == other.enzymes
     and one.gel == other.gel
+    and one.band_limit == other.band_limit
     and is_same_molecule(one.intended, other.intended)
     and is_permutation(one.mistakes, reordered)
     and other.mistakes.size == reordered.size
@@ -165,7 +167,31 @@ proof fn best_stays(one: Screen, other: Screen, reordered: [Dna], places: [Place
     scores_stay(one, other, reordered, one.pair(i, j))
     scores_stay(one, other, reordered, one.pair(i, i))
     scores_stay(one, other, reordered, one.pair(j, j))
+    crowding_stays(one, other, reordered, one.pair(i, j))
   }
+}
+
+proof fn crowding_stays(one: Screen, other: Screen, reordered: [Dna], pair: [Enzyme]) {
+  require is_same_screen(one, other, reordered)
+  claim one.is_crowded(pair) == other.is_crowded(pair)
+
+  limit = one.band_limit else return
+  bands_stay(pair, one.intended, other.intended, one.gel, limit)
+  prove every at in 0..reordered.size {
+    crowds(pair, reordered[at], one.gel, limit) == crowds(pair, other.mistakes[at], one.gel, limit)
+  } by {
+    bands_stay(pair, reordered[at], other.mistakes[at], one.gel, limit)
+  }
+
+  permutation_has_same_items(one.mistakes, reordered)
+}
+
+// This is why both strands are counted: turning a design swaps their bands.
+proof fn bands_stay(pair: [Enzyme], design: Dna, other: Dna, gel: Gel, limit: Int) {
+  require is_same_molecule(design, other)
+  claim crowds(pair, design, gel, limit) == crowds(pair, other, gel, limit)
+
+  molecules_look_alike(pair, design, other)
 }
 
 proof fn scores_stay(one: Screen, other: Screen, reordered: [Dna], pair: [Enzyme]) {

@@ -2,6 +2,7 @@
 
 import ./bands { lane_shows_pair }
 import ./catching { lane_clears, lanes_have_margin, margin_of }
+import ./crowding { crowds, lane_is_crowded }
 import ./digestion { is_cut }
 import ./dna { Dna }
 import ./enzyme { Cut, Enzyme }
@@ -59,12 +60,12 @@ pub fn suggest(
   count: SuggestionCount,
   band_limit: BandLimit?,
 ) -> List<Suggestion> {
-  spec question = Screen { enzymes, intended, mistakes, gel }
+  spec question = Screen { enzymes, intended, mistakes, gel, band_limit }
 
   claim question.has_answer(result, count)
 
   surveys = enzymes.map(enzyme => Survey.of(enzyme, intended, mistakes))
-  prove asked(surveys, intended, mistakes, gel) == question
+  prove asked(surveys, intended, mistakes, gel, band_limit) == question
   var standings = standings_of(surveys, intended, mistakes, gel, band_limit)
   spec unsorted = standings
   standings.sort_by(standing => standing.key())
@@ -80,8 +81,14 @@ pub fn suggest(
   found
 }
 
-spec fn asked(surveys: [Survey], intended: Dna, mistakes: [Dna], gel: Gel) -> Screen {
-  Screen { enzymes: surveys.map(survey => survey.enzyme), intended, mistakes, gel }
+spec fn asked(
+  surveys: [Survey],
+  intended: Dna,
+  mistakes: [Dna],
+  gel: Gel,
+  band_limit: BandLimit?,
+) -> Screen {
+  Screen { enzymes: surveys.map(survey => survey.enzyme), intended, mistakes, gel, band_limit }
 }
 
 // Lists the digests that catch anything and aren't crowded, in the catalog's order.
@@ -93,7 +100,7 @@ fn standings_of(
   band_limit: BandLimit?,
 ) -> List<Standing> {
   proved require every survey in surveys { survey.covers(intended, mistakes) }
-  spec question = asked(surveys, intended, mistakes, gel)
+  spec question = asked(surveys, intended, mistakes, gel, band_limit)
   claim are_all_before(question, result, surveys.size, 0)
 
   var standings = List<Standing>()
@@ -159,7 +166,7 @@ fn standing_of(
 ) -> Standing? {
   require i <= j < surveys.size
   proved require every survey in surveys { survey.covers(intended, mistakes) }
-  spec question = asked(surveys, intended, mistakes, gel)
+  spec question = asked(surveys, intended, mistakes, gel, band_limit)
   claim (result is not none) == question.is_eligible(i, j)
   claim if result is some(standing) { standing.place() == question.place_of(i, j) }
 
@@ -177,6 +184,7 @@ fn standing_of(
   prove caught.size == question.margins([a.enzyme, b.enzyme]).count(margin => margin > 0)
   margin = try caught.min()
   prove margin == narrowest(question.margins([a.enzyme, b.enzyme]))
+  proof run_is_crowded(run, [a.enzyme, b.enzyme], question)
   if band_limit is some(limit) and run.is_crowded(gel, limit) { return none }
 
   Standing { caught: caught.size, leaves_ring_uncut: run.leaves_ring_uncut(), margin, i, j }
@@ -191,7 +199,9 @@ fn describe(
 ) -> Suggestion {
   require standing.i <= standing.j < surveys.size
   proved require every survey in surveys { survey.covers(intended, mistakes) }
-  claim asked(surveys, intended, mistakes, gel).describes(result, standing.place())
+  claim every band_limit: BandLimit? {
+    asked(surveys, intended, mistakes, gel, band_limit).describes(result, standing.place())
+  }
 
   (a, b) = (surveys[standing.i], surveys[standing.j])
   run = Run.of(a, b, intended, mistakes, gel)
@@ -319,6 +329,21 @@ fn Run.leaves_ring_uncut(self) -> Bool {
 
 fn Run.is_crowded(self, gel: Gel, limit: BandLimit) -> Bool {
   gel.band_count(@intended) > limit or @mistakes.any(lane => gel.band_count(lane) > limit)
+}
+
+proof fn run_is_crowded(run: Run, pair: [Enzyme], question: Screen) {
+  require run.shows(pair, question.intended, question.mistakes, question.gel)
+  claim question.is_crowded(pair)
+    == (question.band_limit is some(limit) and run.is_crowded(question.gel, limit))
+
+  limit = question.band_limit else return
+  lane_is_crowded(run.intended, pair, question.intended, question.gel, limit)
+  prove every at in 0..run.mistakes.size {
+    (question.gel.band_count(run.mistakes[at]) > limit)
+      == crowds(pair, question.mistakes[at], question.gel, limit)
+  } by {
+    lane_is_crowded(run.mistakes[at], pair, question.mistakes[at], question.gel, limit)
+  }
 }
 
 fn Run.verdict(self, at: Size, gel: Gel) -> Verdict {

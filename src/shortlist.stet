@@ -2,15 +2,22 @@
 // `Standing` or its order. Nothing here is built.
 
 import ./catching { is_clear_by, margin_of }
+import ./crowding { crowds }
 import ./digestion { are_fragments, is_cut, leaves_ring_uncut }
 import ./dna { Dna }
 import ./enzyme { Enzyme }
 import ./fragments { Fragment }
 import ./margin { Gel }
-import ./screening { Suggestion, Verdict }
+import ./screening { BandLimit, Suggestion, Verdict }
 
 // What `screen` is asked, apart from the count.
-pub spec data Screen { enzymes: List<Enzyme>, intended: Dna, mistakes: List<Dna>, gel: Gel }
+pub spec data Screen {
+  enzymes: List<Enzyme>,
+  intended: Dna,
+  mistakes: List<Dna>,
+  gel: Gel,
+  band_limit: BandLimit?,
+}
 
 // How well the enzymes at two indexes of the catalog do. For an enzyme alone, they're the same.
 pub spec data Place { caught: Int, leaves_ring_uncut: Bool, margin: Int, i: Int, j: Int }
@@ -56,9 +63,19 @@ pub spec fn Screen.is_earned(self, place: Place) -> Bool {
     and place == @place_of(place.i, place.j)
 }
 
-// Says whether a digest is tried, and catches something.
+// Says whether a digest is tried, catches something and isn't crowded.
 pub spec fn Screen.is_eligible(self, i: Int, j: Int) -> Bool {
-  @cuts_any(@pair(i, i)) and @cuts_any(@pair(j, j)) and @place_of(i, j).caught > 0
+  @cuts_any(@pair(i, i))
+    and @cuts_any(@pair(j, j))
+    and @place_of(i, j).caught > 0
+    and not @is_crowded(@pair(i, j))
+}
+
+pub spec fn Screen.is_crowded(self, pair: [Enzyme]) -> Bool {
+  opaque
+  limit = @band_limit else return false
+  crowds(pair, @intended, @gel, limit)
+    or any mistake in @mistakes { crowds(pair, mistake, @gel, limit) }
 }
 
 pub spec fn Screen.pair(self, i: Int, j: Int) -> List<Enzyme> {
