@@ -11,7 +11,9 @@ import ./src/gel { Resolution, VisibleLength }
 import ./src/margin { Gel }
 import ./src/meaning { calls_for, cuts_as_defined }
 import ./src/ranking { Question, answers_agree, is_same_choice }
-import ./src/reading { answer_is_readable, has_no_repeats, is_readable }
+import ./src/reading {
+  answer_is_readable, answer_keeps_band_limit, has_no_repeats, is_readable, keeps_band_limit,
+}
 import ./src/rewriting {
   is_same_molecule, is_same_suggestion, same_molecule_is_missed, screens_agree,
 }
@@ -201,6 +203,25 @@ pub proof fn suggestions_can_be_read(
       found,
       count,
     )
+  }
+}
+
+// No suggestion gives any design more bands than the limit, counting from the fragments it lists.
+pub proof fn no_suggestion_is_crowded(
+  catalog: Catalog,
+  intended: Dna,
+  mistakes: [Dna],
+  gel: Gel,
+  count: SuggestionCount,
+  limit: BandLimit,
+) {
+  claim if screen(catalog, intended, mistakes, gel, count, limit) returns found {
+    every suggestion in found { keeps_band_limit(suggestion, gel, limit) }
+  }
+
+  if screen(catalog, intended, mistakes, gel, count, limit) returns found {
+    question = Screen { enzymes: catalog.enzymes, intended, mistakes, gel, band_limit: limit }
+    answer_keeps_band_limit(question, found, count, limit)
   }
 }
 

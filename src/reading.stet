@@ -3,10 +3,11 @@
 
 import ./bands { fragments_are_pieces, has_band }
 import ./catching { has_clear_piece, is_clear_by, is_spread, margin_of }
+import ./crowding { Bands, are_bands, crowds }
 import ./digestion { are_fragments }
 import ./dna { Dna }
 import ./enzyme { Enzyme }
-import ./fragments { Fragment, end_of, tiles }
+import ./fragments { Fragment, end_of, lengths, tiles }
 import ./margin { Gel }
 import ./screening { Suggestion, Verdict }
 import ./shortlist { Place, Screen, Shortlist, shows_bands }
@@ -55,6 +56,27 @@ pub spec fn can_be_seen(
 pub spec fn has_no_repeats(found: [Suggestion]) -> Bool {
   every later in 0..found.size {
     every earlier in 0..later { found[earlier].enzymes != found[later].enzymes }
+  }
+}
+
+// Says whether no design's listed fragments show more bands than the limit.
+pub spec fn keeps_band_limit(suggestion: Suggestion, gel: Gel, limit: Int) -> Bool {
+  has_few_bands(suggestion.fragments, gel, limit)
+    and every verdict in suggestion.verdicts { has_few_bands(verdict.fragments, gel, limit) }
+}
+
+// Says whether nobody could point to more than `limit` different lengths among the visible
+// fragments.
+pub spec fn has_few_bands(fragments: [Fragment], gel: Gel, limit: Int) -> Bool {
+  opaque
+  every bands: Bands {
+    if are_seen(bands.lengths, fragments, gel) { bands.lengths.size <= limit }
+  }
+}
+
+pub spec fn are_seen(seen: [Size], fragments: [Fragment], gel: Gel) -> Bool {
+  seen.all_distinct(length => length) and every length in seen {
+    lengths(fragments).has(length) and gel.shortest <= length <= gel.longest
   }
 }
 
@@ -174,5 +196,66 @@ proof fn tiles_add_up(fragments: [Fragment], dna: Dna) {
   prove every count in 1..=fragments.size {
     fragments[..count].sum(fragment => fragment.length)
       == end_of(fragments[count - 1]) - fragments[0].start
+  }
+}
+
+pub proof fn answer_keeps_band_limit(
+  question: Screen,
+  found: [Suggestion],
+  count: Int,
+  limit: Int,
+) {
+  require question.has_answer(found, count), question.band_limit is some(most) and most == limit
+  claim every suggestion in found { keeps_band_limit(suggestion, question.gel, limit) }
+
+  prove every list: Shortlist {
+    if question.is_best(list.places, count) and question.describes_all(found, list.places) {
+      every at in 0..found.size { keeps_band_limit(found[at], question.gel, limit) }
+    }
+  } by {
+    prove every at in 0..found.size { keeps_band_limit(found[at], question.gel, limit) } by {
+      suggestion_keeps_band_limit(question, found[at], list.places[at], limit)
+    }
+  }
+}
+
+proof fn suggestion_keeps_band_limit(
+  question: Screen,
+  suggestion: Suggestion,
+  place: Place,
+  limit: Int,
+) {
+  require question.is_earned(place), question.describes(suggestion, place)
+  require question.band_limit is some(most) and most == limit
+  claim keeps_band_limit(suggestion, question.gel, limit)
+
+  pair = question.pair(place.i, place.j)
+  uncrowded_has_few_bands(suggestion.fragments, pair, question.intended, question.gel, limit)
+  prove every at in 0..question.mistakes.size {
+    has_few_bands(suggestion.verdicts[at].fragments, question.gel, limit)
+  } by {
+    uncrowded_has_few_bands(
+      suggestion.verdicts[at].fragments,
+      pair,
+      question.mistakes[at],
+      question.gel,
+      limit,
+    )
+  }
+}
+
+proof fn uncrowded_has_few_bands(
+  fragments: [Fragment],
+  pair: [Enzyme],
+  dna: Dna,
+  gel: Gel,
+  limit: Int,
+) {
+  require are_fragments(fragments, pair, dna, :top), not crowds(pair, dna, gel, limit)
+  claim has_few_bands(fragments, gel, limit)
+
+  fragments_are_pieces(fragments, pair, dna, :top)
+  prove every bands: Bands {
+    if are_seen(bands.lengths, fragments, gel) { are_bands(bands.lengths, pair, dna, :top, gel) }
   }
 }
