@@ -20,6 +20,7 @@ import ./src/rewriting {
 import ./src/rotation { digests_agree, is_rewritten, is_rotation, rotation_looks_alike }
 import ./src/screening { BandLimit, SuggestionCount }
 import ./src/shortlist { Screen }
+import ./src/thinning { is_thinned, limit_thins }
 import ./src/turning { is_spelling, spelling_looks_alike }
 
 // The cuts that are listed under a name are exactly those that its definition's text calls for.
@@ -222,6 +223,32 @@ pub proof fn no_suggestion_is_crowded(
   if screen(catalog, intended, mistakes, gel, count, limit) returns found {
     question = Screen { enzymes: catalog.enzymes, intended, mistakes, gel, band_limit: limit }
     answer_keeps_band_limit(question, found, count, limit)
+  }
+}
+
+// A limit only takes the crowded digests out of the ranking, and changes nothing in those that
+// remain. A list that falls short of `enough` is the whole ranking.
+pub proof fn a_band_limit_only_takes_digests_out(
+  catalog: Catalog,
+  intended: Dna,
+  mistakes: [Dna],
+  gel: Gel,
+  enough: SuggestionCount,
+  count: SuggestionCount,
+  limit: BandLimit,
+) {
+  spec question = Screen { enzymes: catalog.enzymes, intended, mistakes, gel, band_limit: limit }
+
+  claim if screen(catalog, intended, mistakes, gel, enough, none) returns all
+      and all.size < enough
+      and screen(catalog, intended, mistakes, gel, count, limit) returns found {
+    is_thinned(question, all, found, count)
+  }
+
+  if screen(catalog, intended, mistakes, gel, enough, none) returns all
+      and all.size < enough
+      and screen(catalog, intended, mistakes, gel, count, limit) returns found {
+    limit_thins(question, all, enough, found, count)
   }
 }
 

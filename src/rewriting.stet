@@ -119,7 +119,7 @@ proof fn suggestions_agree(
   }
 }
 
-proof fn best_is_unique(question: Screen, first: [Place], second: [Place], count: Int) {
+pub proof fn best_is_unique(question: Screen, first: [Place], second: [Place], count: Int) {
   require question.is_best(first, count), question.is_best(second, count)
   claim first == second
 

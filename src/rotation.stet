@@ -227,10 +227,11 @@ proof fn turned_tiles(before: [Fragment], turned: [Fragment], first: Int, shift:
   }
 }
 
-proof fn starts_decide_lengths(a: [Fragment], b: [Fragment], size: Int) {
+pub proof fn starts_decide_lengths(a: [Fragment], b: [Fragment], size: Int) {
   require tiles(a, size), tiles(b, size)
   require every position in 0..size { starts_at(a, position) == starts_at(b, position) }
   claim lengths(a) == lengths(b)
+  claim a == b
 
   starts_rise(a, size)
   starts_rise(b, size)
