@@ -73,8 +73,8 @@ pub proof fn strand_is_crowded(
   claim (listed.size > limit) == crowds_strand(enzymes, dna, strand, gel, limit)
 
   fragments_are_pieces(pieces, enzymes, dna, strand)
-  all = Bands { lengths: listed }
-  prove are_bands(all.lengths, enzymes, dna, strand, gel)
+
+  // The listed lengths are bands, and no list of bands is longer.
   prove every bands: Bands {
     if are_bands(bands.lengths, enzymes, dna, strand, gel) { bands.lengths.size <= listed.size }
   } by {

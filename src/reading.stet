@@ -231,6 +231,8 @@ proof fn suggestion_keeps_band_limit(
 
   pair = question.pair(place.i, place.j)
   uncrowded_has_few_bands(suggestion.fragments, pair, question.intended, question.gel, limit)
+
+  // The same goes for each mistake, whether it's caught or missed.
   prove every at in 0..question.mistakes.size {
     has_few_bands(suggestion.verdicts[at].fragments, question.gel, limit)
   } by {
@@ -255,7 +257,4 @@ proof fn uncrowded_has_few_bands(
   claim has_few_bands(fragments, gel, limit)
 
   fragments_are_pieces(fragments, pair, dna, :top)
-  prove every bands: Bands {
-    if are_seen(bands.lengths, fragments, gel) { are_bands(bands.lengths, pair, dna, :top, gel) }
-  }
 }

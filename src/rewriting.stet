@@ -3,7 +3,7 @@
 
 import ./bands { looks_alike }
 import ./catching { catches, has_clear_piece, is_clear_by, margin_of }
-import ./crowding { Bands, are_bands, crowds, crowds_strand }
+import ./crowding { crowds }
 import ./digestion { is_cut, leaves_ring_uncut }
 import ./dna { Dna }
 import ./enzyme { Enzyme }
@@ -124,6 +124,8 @@ pub proof fn best_is_unique(question: Screen, first: [Place], second: [Place], c
   claim first == second
 
   starts_agree(question, first, second, count, min(first.size, second.size))
+
+  // The first list can't be the shorter.
   prove if first.size < second.size {
     not first.has(second[first.size]) and question.is_earned(second[first.size])
   }
@@ -177,13 +179,13 @@ proof fn crowding_stays(one: Screen, other: Screen, reordered: [Dna], pair: [Enz
 
   limit = one.band_limit else return
   bands_stay(pair, one.intended, other.intended, one.gel, limit)
+
+  // Each mistake is rewritten on its own.
   prove every at in 0..reordered.size {
     crowds(pair, reordered[at], one.gel, limit) == crowds(pair, other.mistakes[at], one.gel, limit)
   } by {
     bands_stay(pair, reordered[at], other.mistakes[at], one.gel, limit)
   }
-
-  permutation_has_same_items(one.mistakes, reordered)
 }
 
 // This is why both strands are counted: turning a design swaps their bands.

@@ -338,6 +338,8 @@ proof fn run_is_crowded(run: Run, pair: [Enzyme], question: Screen) {
 
   limit = question.band_limit else return
   lane_is_crowded(run.intended, pair, question.intended, question.gel, limit)
+
+  // Each mistake is counted alone.
   prove every at in 0..run.mistakes.size {
     (question.gel.band_count(run.mistakes[at]) > limit)
       == crowds(pair, question.mistakes[at], question.gel, limit)

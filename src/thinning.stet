@@ -4,7 +4,7 @@
 import ./digestion { are_fragments }
 import ./dna { Dna }
 import ./enzyme { Enzyme }
-import ./fragments { Fragment, lengths }
+import ./fragments { Fragment }
 import ./rewriting { best_is_unique }
 import ./rotation { starts_decide_lengths }
 import ./screening { Suggestion }
@@ -93,7 +93,6 @@ pub proof fn limit_thins(
       }
     }
   } by {
-    prove unlimited(question).is_ranking(whole.places)
     lists_thin(question, all, whole.places, found, best.places, count)
   }
 }
@@ -146,8 +145,6 @@ proof fn order_stays(question: Screen, places: [Place]) {
   if places.size == 0 { return }
   last = places.size - 1
   order_stays(question, places[..last])
-  prove uncrowded(question, places)
-    == uncrowded(question, places[..last]) + uncrowded(question, [places[last]])
 }
 
 proof fn accounts_thin(question: Screen, all: [Suggestion], whole: [Place]) {
@@ -161,16 +158,6 @@ proof fn accounts_thin(question: Screen, all: [Suggestion], whole: [Place]) {
   if all.size == 0 { return }
   last = all.size - 1
   accounts_thin(question, all[..last], whole[..last])
-  account_stays(question, all[last], whole[last])
-  filter_join(all[..last], [all[last]], suggestion => is_kept(question, suggestion))
-  prove uncrowded(question, whole)
-    == uncrowded(question, whole[..last]) + uncrowded(question, [whole[last]])
-}
-
-proof fn account_stays(question: Screen, suggestion: Suggestion, place: Place) {
-  require has_distinct_names(question), unlimited(question).describes(suggestion, place)
-  claim question.describes(suggestion, place)
-  claim is_kept(question, suggestion) == not question.is_crowded(question.pair(place.i, place.j))
 }
 
 proof fn account_is_unique(question: Screen, before: Suggestion, after: Suggestion, place: Place) {
