@@ -66,8 +66,8 @@ fn three_hundred_enzymes_find_a_deletion_in_a_large_plasmid() {
     assert_eq!(sorted_lengths(&choice.second.fragments).iter().sum::<usize>(), 19_400);
 }
 
-#[test]
-fn three_hundred_enzymes_screen_six_rings_of_ten_thousand_bases() {
+/// Screens a ring of 10,000 bases against five misassemblies, for ten suggestions.
+fn screen_six_rings(band_limit: Option<i64>) -> Vec<Suggestion> {
     let parts = [3, 4, 5, 6, 7].map(|seed| letters(b"ACGT", 2_000, seed));
     let assemble = |order: [usize; 5]| ring(&order.map(|at| parts[at].as_str()).concat());
     let intended = assemble([0, 1, 2, 3, 4]);
@@ -76,8 +76,12 @@ fn three_hundred_enzymes_screen_six_rings_of_ten_thousand_bases() {
             .map(assemble);
     let gel = Gel { resolution: 50, percentage: 10, shortest: 200, longest: 10_000 };
 
-    let found =
-        screen(&three_hundred_enzymes(), &intended, &mistakes.each_ref(), &gel, 10, None).unwrap();
+    screen(&three_hundred_enzymes(), &intended, &mistakes.each_ref(), &gel, 10, band_limit).unwrap()
+}
+
+#[test]
+fn three_hundred_enzymes_screen_six_rings_of_ten_thousand_bases() {
+    let found = screen_six_rings(None);
     assert_eq!(found.len(), 10);
     assert!(found.windows(2).all(|pair| pair[0].margin >= pair[1].margin));
     for suggestion in &found {
@@ -88,4 +92,25 @@ fn three_hundred_enzymes_screen_six_rings_of_ten_thousand_bases() {
             assert_eq!(sorted_lengths(&verdict.fragments).iter().sum::<usize>(), 10_000);
         }
     }
+}
+
+/// Returns the most visible lengths that a suggestion lists for any one design.
+fn most_bands(suggestion: &Suggestion) -> usize {
+    let bands = |fragments: &[Fragment]| {
+        let mut lengths = sorted_lengths(fragments);
+        lengths.retain(|length| (200..=10_000).contains(length));
+        lengths.dedup();
+        lengths.len()
+    };
+    let mistakes = suggestion.verdicts.iter().map(|verdict| bands(&verdict.fragments));
+    mistakes.fold(bands(&suggestion.fragments), usize::max)
+}
+
+#[test]
+fn a_band_limit_keeps_crowded_lanes_out_of_a_large_screen() {
+    assert!(screen_six_rings(None).iter().any(|suggestion| most_bands(suggestion) > 3));
+
+    let found = screen_six_rings(Some(3));
+    assert_eq!(found.len(), 10);
+    assert!(found.iter().all(|suggestion| most_bands(suggestion) <= 3));
 }
