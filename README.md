@@ -42,16 +42,18 @@ fn main() -> Result<(), Box<dyn std::error::Error>> {
 
 ```rust
 let gel = Gel { resolution: 2, percentage: 10, shortest: 5, longest: 1_000 };
-for suggestion in screen(&catalog, &intended, &[&misplaced], &gel, 3)? {
+let (count, band_limit) = (3, Some(5));
+for suggestion in screen(&catalog, &intended, &[&misplaced], &gel, count, band_limit)? {
     println!("{:?}, margin {}%", suggestion.enzymes, suggestion.margin); // ["BosI", "FenI"], margin 20%
 }
 ```
 
-- **A gel** has a resolution in bases of at least 1, a percentage from 1 to 99, a shortest visible length of at least 1, and a longest that's no less than the shortest. Anything else is refused, and so is a count of suggestions below 1, or a screen with no mistakes.
+- **A gel** has a resolution in bases of at least 1, a percentage from 1 to 99, a shortest visible length of at least 1, and a longest that's no less than the shortest. Anything else is refused, and so is a count of suggestions or a band limit below 1, or a screen with no mistakes.
 - **Two lengths' spread** is their difference as a percentage of the longer, rounded down.
 - **A piece stands clear** if its length is from the shortest to the longest, and it differs by at least the resolution, and by a spread of at least the percentage, from every piece, visible or not, on either strand of the other design. Its margin is then its smallest spread from those pieces, and otherwise 0. Each mistake is compared with the intended design alone.
 - **A mistake's margin** is combined as a gap is: the greatest on a strand, the smaller of a design's two strands, and the greater of the two designs. The mistake is caught if that's above 0. A digest's margin is the smallest among the mistakes that it catches.
 - **Digests rank** by catching more mistakes, then by leaving no ring uncut, the wider margin, one enzyme before two, and the catalog's order. One that catches nothing is never suggested, and nor is an enzyme that cuts none of the designs. A catalog of fewer than two is fine.
+- **A band limit** keeps crowded lanes out, and `None` sets no limit. A design's bands are the different lengths among its visible pieces, on whichever strand has more. A digest is crowded if any one design has more bands than the limit, even a mistake that's missed. It's never suggested, and doesn't use up the count. A pair is judged whole, so it may be suggested though one of its enzymes is crowded alone.
 - **A suggestion** has the intended design's fragments, and a verdict for each mistake, in the order given. That has the mistake's margin and fragments, and the distinguishable fragments of both designs. Those are the top-strand fragments that stand clear, but a missed mistake has none on either side.
 
 NOTES.md has the rules that must always hold, and the edge cases.
@@ -78,10 +80,15 @@ hosts/rust is a command that reads a catalog and FASTA files, whose headers end 
     flipped.fasta, 49%: 482* 418* against 824* 76
     2. CamI + SomV catches 1 of 1, with a margin of 46%
     flipped.fasta, 46%: 728* 172* against 570* 330*
+    $ cargo run -q -- screen --bands 1 enzymes.txt 50 10 400 10000 2 intended.fasta flipped.fasta
+    1. CamI + SomV catches 1 of 1, with a margin of 20%
+    flipped.fasta, 20%: 728* 172 against 570* 330
+    2. BosI + KenI catches 1 of 1, with a margin of 14%
+    flipped.fasta, 14%: 571* 329 against 671* 229
 
-`pick` takes the resolution, and then the shortest visible length, which is the resolution if it's left out. `screen` takes the gel's resolution, percentage, shortest and longest, the count of suggestions, the intended design and the mistakes, and prints each mistake's lengths against the intended design's. A star marks a distinguishable fragment. The exit code is 1 if no pair will do, or if no suggestion catches every mistake, and 2 for bad input or an answer that can't be written. test/hosts.sh builds the crate and runs the caller's tests.
+`pick` takes the resolution, and then the shortest visible length, which is the resolution if it's left out. `screen` takes the gel's resolution, percentage, shortest and longest, the count of suggestions, the intended design and the mistakes, and prints each mistake's lengths against the intended design's. For a band limit, put `--bands LIMIT` straight after `screen`. A star marks a distinguishable fragment. The exit code is 1 if no pair will do, or if no suggestion catches every mistake, and 2 for bad input or an answer that can't be written. test/hosts.sh builds the crate and runs the caller's tests.
 
-Both searches try every pair, so their time grows with the square of the catalog, and with the designs' length. A pick takes about 1.5 s for 300 enzymes on two rings of 20,000 bases, and 13 s at 200,000. A screen of 300 enzymes takes 2 to 3 s on six rings of 10,000 bases, and 20 s at 100,000. Each suggestion holds every design's fragments, so asking for all 45,000 of the smaller screen's takes about 1 GB. One enzyme cuts a ring of 5 million bases in under 0.2 s.
+Both searches try every pair, so their time grows with the square of the catalog, and with the designs' length. A pick takes about 1.5 s for 300 enzymes on two rings of 20,000 bases, and 13 s at 200,000. A screen of 300 enzymes takes 2 to 3 s on six rings of 10,000 bases, and 20 s at 100,000. A band limit can add about a tenth. Each suggestion holds every design's fragments, so asking for all 45,000 of the smaller screen's takes about 1 GB. One enzyme cuts a ring of 5 million bases in under 0.2 s.
 
 ## What's proved
 For every catalog and sequence:
@@ -93,14 +100,15 @@ For every catalog and sequence:
 - Rotating a ring changes no lengths, nor how many fragments have each. Rotating either of two designs, or both, leaves the chosen pair, its gap and its warning as they were.
 - Writing either design, or both, from the other strand changes neither the chosen pair, its gap, its warning, nor whether any pair will do.
 - A design is never told apart from itself, when it's rotated, written from its other strand, or both.
-- A screen's suggestions are in rank order, and each catches something. No digest that's left off ranks above one that's listed, none is listed twice, and the list falls short only when no other digest that's tried catches anything. With a valid gel and count, a screen fails exactly when it has no mistakes.
+- A screen's suggestions are in rank order, and each catches something. Crowded digests aside, none that's left off ranks above one that's listed, and the list falls short only when no other that's tried catches anything. None is listed twice. With a valid gel, count and band limit, a screen fails exactly when it has no mistakes.
+- No suggestion gives any design more bands than the limit, on either strand. A limit takes only the crowded digests out of the ranking. Those that remain keep their order, margins, warnings and fragments, and the list is the first of them, up to the count.
 - A suggestion's margins and warning are reported exactly, and its fragments are those that its enzymes cut, which add up to each design's length. A fragment is called distinguishable exactly when it stands clear and its mistake is caught, and a caught mistake always has one, on its side or the intended design's.
-- Reordering the mistakes, rotating any ring, or writing any design from its other strand changes neither the suggested digests, their order, their warnings, nor any margin. A mistake that's the intended design, however it's written, is always missed.
+- Reordering the mistakes, rotating any ring, or writing any design from its other strand changes neither the suggested digests, their order, their warnings, nor any margin, with or without a band limit. A mistake that's the intended design, however it's written, is always missed.
 - No index or sum in the library can panic, though a call can still run out of memory.
 
 The claims are on the exported functions, and those that span several calls are in proved.stet.
 
-**Where the proofs stop.** They show that the code agrees with a second statement of each rule, which a person has to read: `stands_for` in src/pattern.stet for the IUPAC codes, src/meaning.stet for sites and offsets, src/digestion.stet and src/fragments.stet for fragments, src/bands.stet for gaps, src/ranking.stet for the best pair, src/catching.stet for margins, and src/shortlist.stet for a screen's suggestions. They can't show that those match a real enzyme or gel.
+**Where the proofs stop.** They show that the code agrees with a second statement of each rule, which a person has to read: `stands_for` in src/pattern.stet for the IUPAC codes, src/meaning.stet for sites and offsets, src/digestion.stet and src/fragments.stet for fragments, src/bands.stet for gaps, src/ranking.stet for the best pair, src/catching.stet for margins, src/crowding.stet for band counts, and src/shortlist.stet for a screen's suggestions. They can't show that those match a real enzyme or gel.
 
 ## What's only tested
 - Which fault a refusal reports, and its position. Also `Dna::length`, and that a distinguishable fragment is listed only once.
@@ -108,4 +116,4 @@ The claims are on the exported functions, and those that span several calls are 
 
 Cuts, lengths, choices and screens are also compared with a slow model that shares no code with the library, as a check on the statements above. It's given short patterns with many sites, and assembled designs whose patterns have 4 to about 80 letters and cut as far as 2,000 bases away.
 
-That the resolution and the shortest visible length are at least 1, and that a gel and a count of suggestions are within their limits, is checked on every call.
+That the resolution and the shortest visible length are at least 1, and that a gel, a count of suggestions and a band limit are in range, is checked on every call.
