@@ -53,7 +53,7 @@ for suggestion in screen(&catalog, &intended, &[&misplaced], &gel, count, band_l
 - **A piece stands clear** if its length is from the shortest to the longest, and it differs by at least the resolution, and by a spread of at least the percentage, from every piece, visible or not, on either strand of the other design. Its margin is then its smallest spread from those pieces, and otherwise 0. Each mistake is compared with the intended design alone.
 - **A mistake's margin** is combined as a gap is: the greatest on a strand, the smaller of a design's two strands, and the greater of the two designs. The mistake is caught if that's above 0. A digest's margin is the smallest among the mistakes that it catches.
 - **Digests rank** by catching more mistakes, then by leaving no ring uncut, the wider margin, one enzyme before two, and the catalog's order. One that catches nothing is never suggested, and nor is an enzyme that cuts none of the designs. A catalog of fewer than two is fine.
-- **A band limit** keeps crowded lanes out, and `None` sets no limit. A design's bands are the different lengths among its visible pieces, on whichever strand has more. A digest is crowded if any one design has more bands than the limit, even a mistake that's missed. It's never suggested, and doesn't use up the count. A pair is judged whole, so it may be suggested though one of its enzymes is crowded alone.
+- **A band limit** keeps crowded lanes out, and `None` sets no limit. A design's bands are the different lengths among its pieces, from the gel's shortest to its longest, on whichever strand has more. A digest is crowded if any one design has more bands than the limit, even a mistake that's missed. It's never suggested, and doesn't use up the count. A pair is judged whole, so it may be suggested though one of its enzymes is crowded alone.
 - **A suggestion** has the intended design's fragments, and a verdict for each mistake, in the order given. That has the mistake's margin and fragments, and the distinguishable fragments of both designs. Those are the top-strand fragments that stand clear, but a missed mistake has none on either side.
 
 NOTES.md has the rules that must always hold, and the edge cases.
@@ -91,20 +91,34 @@ hosts/rust is a command that reads a catalog and FASTA files, whose headers end 
 Both searches try every pair, so their time grows with the square of the catalog, and with the designs' length. A pick takes about 1.5 s for 300 enzymes on two rings of 20,000 bases, and 13 s at 200,000. A screen of 300 enzymes takes 2 to 3 s on six rings of 10,000 bases, and 20 s at 100,000. A band limit can add about a tenth. Each suggestion holds every design's fragments, so asking for all 45,000 of the smaller screen's takes about 1 GB. One enzyme cuts a ring of 5 million bases in under 0.2 s.
 
 ## What's proved
-For every catalog and sequence:
+These hold for every catalog and sequence, with gaps, margins and bands as they're defined above. "The warning" is the mark on a pair or a suggestion that leaves a ring uncut.
+
+**Cutting**
 - A catalog is accepted exactly when its names are distinct and not blank, and its patterns are one or more IUPAC codes. A sequence is accepted exactly when it's one or more of ACGT, and is read as it's written.
-- Every site is found, on both strands and across a ring's starting point. The cuts that are listed under a name are exactly those that its definition's pattern and offsets call for, in order and once each.
-- The top strand is split at those cuts and nowhere else. Fragment lengths add up exactly to the sequence's length. No fragment is empty, and each starts where the one before it ends.
-- A chosen pair's fragments are those that the two named enzymes cut. A fragment is called distinguishable exactly when it's long enough to see and at least the resolution away from every piece, of any length, of both strands of the other design, and a choice always has one. Its gap, and whether it leaves a ring uncut, are reported exactly.
-- No pair that would do ranks above the chosen one, by cutting every ring, then by gap, and then by the catalog's order. "No pair will do" is said exactly when it's true.
-- Rotating a ring changes no lengths, nor how many fragments have each. Rotating either of two designs, or both, leaves the chosen pair, its gap and its warning as they were.
-- Writing either design, or both, from the other strand changes neither the chosen pair, its gap, its warning, nor whether any pair will do.
-- A design is never told apart from itself, when it's rotated, written from its other strand, or both.
-- A screen's suggestions are in rank order, and each catches something. Crowded digests aside, none that's left off ranks above one that's listed, and the list falls short only when no other that's tried catches anything. None is listed twice. With a valid gel, count and band limit, a screen fails exactly when it has no mistakes.
-- No suggestion gives any design more bands than the limit, on either strand. A limit takes only the crowded digests out of the ranking. Those that remain keep their order, margins, warnings and fragments, and the list is the first of them, up to the count.
-- A suggestion's margins and warning are reported exactly, and its fragments are those that its enzymes cut, which add up to each design's length. A fragment is called distinguishable exactly when it stands clear and its mistake is caught, and a caught mistake always has one, on its side or the intended design's.
-- Reordering the mistakes, rotating any ring, or writing any design from its other strand changes neither the suggested digests, their order, their warnings, nor any margin, with or without a band limit. A mistake that's the intended design, however it's written, is always missed.
-- No index or sum in the library can panic, though a call can still run out of memory.
+- Every site is found, on both strands and across a ring's starting point. An enzyme's cuts are exactly those that its pattern and offsets call for, in order and once each.
+- The top strand is split at those cuts and nowhere else. No fragment is empty, each starts where the one before it ends, and their lengths add up exactly to the sequence's.
+- Rotating a ring changes no lengths, nor how many fragments have each.
+
+**Picking a pair**
+- The pair that's picked is the best one, and "no pair will do" is said exactly when it's true.
+- Its fragments, gap and warning are right.
+- A fragment is called distinguishable exactly when it's visible, and at least the resolution away from every piece on either strand of the other design. Every pick has such a fragment.
+- Rotating a ring, or writing either design from its other strand, changes neither the pair, its gap, its warning, nor whether any pair will do.
+- A design is never told apart from itself, wherever it starts and whichever strand it spells.
+
+**Screening**
+- The suggestions are the best digests that catch something and aren't crowded, in rank order and once each. The list is shorter than the count only when there are no more.
+- A suggestion's fragments, margins and warning are right, and each design's fragments add up to its length.
+- A fragment is called distinguishable exactly when it stands clear and its mistake is caught. A caught mistake always has such a fragment, on its side or the intended design's.
+- No suggestion gives any design more bands than the limit, on either strand.
+- A band limit only takes the crowded digests out of the ranking. The rest keep their order, margins, warnings and fragments.
+- Reordering the mistakes, rotating a ring, or writing any design from its other strand changes neither the suggested digests, their order, their warnings, nor any margin, with or without a band limit.
+- A mistake that's really the intended design is always missed, wherever it starts and whichever strand it spells.
+- With a valid gel, count and band limit, a screen fails exactly when it has no mistakes.
+
+No index or sum in the library can panic, though a call can still run out of memory.
+
+**Only the top strand's fragments are listed.** An overhang can give the other strand different lengths. So writing a design from its other strand can change the lengths that are listed, and which are distinguishable. And a digest can be crowded though its listed fragments are within the band limit.
 
 The claims are on the exported functions, and those that span several calls are in proved.stet.
 
