@@ -107,7 +107,7 @@ These hold for every catalog and sequence, with gaps, margins and bands as they'
 - A design is never told apart from itself, wherever it starts and whichever strand it spells.
 
 **Screening**
-- The suggestions are the best digests that catch something and aren't crowded, in rank order and once each. The list is shorter than the count only when there are no more.
+- The suggestions are the best digests, in rank order and once each, leaving out any that catches nothing, is crowded, or has an enzyme that cuts none of the designs. The list is shorter than the count only when there are no more.
 - A suggestion's fragments, margins and warning are right, and each design's fragments add up to its length.
 - A fragment is called distinguishable exactly when it stands clear and its mistake is caught. A caught mistake always has such a fragment, on its side or the intended design's.
 - No suggestion gives any design more bands than the limit, on either strand.
