@@ -359,3 +359,78 @@ fn the_way_a_file_was_saved_changes_no_answer() {
         assert_eq!(cut(catalog, &save("saved.fasta", &text)), expected, "{text:?}");
     }
 }
+
+// Each of these cuts bluntly in the middle of its palindrome.
+const THREE_ENZYMES: &str = "Far GATATC 3 3\nNear CCCGGG 3 3\nInner CAGCTG 3 3\n";
+const FAR: &str = "GATATC";
+const NEAR: &str = "CCCGGG";
+
+const UNCUT: &str = "warning: a ring stays uncut, so it won't run as its length suggests\n";
+const BLANK: &str = "warning: the intended design may show no band on this gel\n";
+
+/// A folder for one test's files, which starts with the three enzymes in enzymes.txt.
+struct Bench(PathBuf);
+
+impl Bench {
+    fn new(name: &str) -> Bench {
+        let bench = Bench(Path::new(SCRATCH).join(name));
+        fs::create_dir_all(&bench.0).unwrap();
+        bench.save("enzymes.txt", THREE_ENZYMES);
+        bench
+    }
+
+    fn save(&self, name: &str, text: &str) {
+        fs::write(self.0.join(name), text).unwrap();
+    }
+
+    /// Saves a design that's all A's, but for patterns whose middles are at these positions.
+    fn design(&self, name: &str, header: &str, length: usize, sites: &[(&str, usize)]) {
+        let mut letters = "A".repeat(length);
+        for &(pattern, middle) in sites {
+            letters.replace_range(middle - 3..middle + 3, pattern);
+        }
+        self.save(name, &format!(">{header}\n{letters}\n"));
+    }
+
+    fn run(&self, args: &str) -> (i32, String, String) {
+        outcome(ringcheck(args).current_dir(&self.0))
+    }
+}
+
+#[test]
+fn screen_warns_under_each_suggestion_that_leaves_a_good_clone_with_no_band() {
+    let bench = Bench::new("blank");
+    let sites = [(FAR, 1_000), (NEAR, 3_000), (NEAR, 7_000)];
+    bench.design("intended.fasta", "circular", 12_000, &sites);
+    let sites = [(FAR, 1_000), (FAR, 2_000), (NEAR, 3_000), (NEAR, 8_000)];
+    bench.design("mistake.fasta", "circular", 12_000, &sites);
+
+    let args = "enzymes.txt 50 10 200 10000 10 intended.fasta mistake.fasta";
+    let far = format!(
+        "1. Far catches 1 of 1, with a margin of 91%\n\
+         mistake.fasta, 91%: 11000 1000* against 12000\n\
+         {BLANK}"
+    );
+    let others = "2. Far + Near catches 1 of 1, with a margin of 50%\n\
+                  mistake.fasta, 50%: 5000* 5000* 1000* 1000* against 6000* 4000* 2000*\n\
+                  3. Near catches 1 of 1, with a margin of 20%\n\
+                  mistake.fasta, 20%: 7000* 5000* against 8000* 4000*\n";
+    assert_eq!(bench.run(&format!("screen {args}")), (0, format!("{far}{others}"), "".into()));
+    assert_eq!(bench.run(&format!("screen --bands 1 {args}")), (0, far, "".into()));
+}
+
+#[test]
+fn screen_warns_of_an_uncut_ring_before_a_blank_lane() {
+    let bench = Bench::new("uncut-and-blank");
+    bench.design("intended.fasta", "circular", 12_000, &[]);
+    bench.design("mistake.fasta", "circular", 12_000, &[(FAR, 1_000), (FAR, 2_000)]);
+    let expected = format!(
+        "1. Far catches 1 of 1, with a margin of 91%\n\
+         mistake.fasta, 91%: 11000 1000* against 12000\n\
+         {UNCUT}{BLANK}"
+    );
+    assert_eq!(
+        bench.run("screen enzymes.txt 50 10 200 10000 10 intended.fasta mistake.fasta"),
+        (0, expected, "".into())
+    );
+}
