@@ -38,6 +38,9 @@ pub data Suggestion {
   margin: Size,
   // True if it doesn't cut one of the rings, which then won't run as its length suggests.
   leaves_ring_uncut: Bool,
+  // True if either strand of the intended design has no visible piece, so that a correct clone may
+  // look like a failed prep.
+  leaves_blank_lane: Bool,
   // The pieces of the intended design's top strand, in order of position.
   fragments: List<Fragment>,
   // One for each mistake, in the order given.
@@ -228,6 +231,7 @@ fn describe(
     },
     margin: standing.margin,
     leaves_ring_uncut: standing.leaves_ring_uncut,
+    leaves_blank_lane: false,
     fragments: run.intended.fragments,
     verdicts,
   }

@@ -1,6 +1,7 @@
 // What it means for a screen's suggestions to be the best, stated without the search's own
 // `Standing` or its order. Nothing here is built.
 
+import ./blank { leaves_blank_lane }
 import ./catching { is_clear_by, margin_of }
 import ./crowding { crowds }
 import ./digestion { are_fragments, is_cut, leaves_ring_uncut }
@@ -141,6 +142,7 @@ pub spec fn Screen.describes(self, suggestion: Suggestion, place: Place) -> Bool
       == (if place.i == place.j { [pair[0].name] } else { [pair[0].name, pair[1].name] })
     and suggestion.margin == place.margin
     and suggestion.leaves_ring_uncut == place.leaves_ring_uncut
+    and suggestion.leaves_blank_lane == leaves_blank_lane(pair, @intended, @gel)
     and are_fragments(suggestion.fragments, pair, @intended, :top)
     and suggestion.verdicts.size == @mistakes.size
     and every at in 0..@mistakes.size {

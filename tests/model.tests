@@ -172,6 +172,11 @@ pub fn model_bands(mix: [Definition], design: Design, gel: Gel) -> Int {
   Set.of(model_lengths(mix, design).filter(length => gel.shortest <= length <= gel.longest)).size
 }
 
+// Says whether either strand of a design has no visible piece.
+pub fn model_is_blank(mix: [Definition], design: Design, gel: Gel) -> Bool {
+  [design, design.turned()].any(strand => model_bands(mix, strand, gel) == 0)
+}
+
 pub data ModelDigest { mix: List<Definition>, margins: List<Int>, margin: Int, is_uncut: Bool }
 
 // Lists every digest that catches anything and isn't crowded, with the best one first.

@@ -7,7 +7,7 @@ import /src/fragments { Fragment }
 import /src/margin { Gel }
 import /src/screening { BandLimit, Suggestion }
 import ./lab { Lab }
-import ./model { Design, model_bands, model_clear, model_screen }
+import ./model { Design, model_bands, model_clear, model_is_blank, model_lengths, model_screen }
 import ./samples { SampleDna, SampleEnzyme, definitions_of }
 
 // A screen's catalog, designs, gel and band limit.
@@ -96,6 +96,7 @@ fn expect_model_answer(request: Request, count: Int) {
     expect suggestion.enzymes == expected.mix.map(enzyme => enzyme.name)
     expect suggestion.margin == expected.margin
     expect suggestion.leaves_ring_uncut == expected.is_uncut
+    expect suggestion.leaves_blank_lane == model_is_blank(expected.mix, intended, gel)
     expect suggestion.fragments == digest(catalog, intended.dna(), suggestion.enzymes).fragments
     expect suggestion.verdicts.map(verdict => Int(verdict.margin)) == expected.margins
     for at, verdict in suggestion.verdicts {
@@ -193,6 +194,7 @@ fn expect_same_however_written(request: Request, seed: u32) {
     other = after[place]
     expect other.enzymes == one.enzymes and other.margin == one.margin
     expect other.leaves_ring_uncut == one.leaves_ring_uncut
+    expect other.leaves_blank_lane == one.leaves_blank_lane
     expect other.verdicts.map(verdict => verdict.margin) == order.map(at => one.verdicts[at].margin)
   }
 }
@@ -212,6 +214,43 @@ test "how the designs are written doesn't change which digests are crowded" (
 ) {
   expect_same_however_written(Request { ..sample.request(), band_limit: limit }, seed)
   expect_same_however_written(Request { ..lab_request(seed), band_limit: limit }, sample.gel_seed)
+}
+
+// Returns a lab's screen on a gel that only just shows the longest or the shortest piece that one
+// enzyme leaves on one strand of the intended design. Other gels seldom leave just one strand
+// blank.
+fn borderline_request(seed: u32) -> Request {
+  var rng = random.new(seed)
+  request = lab_request(seed)
+  enzyme = request.enzymes[rng.below(request.enzymes.size)]
+  pieces = model_lengths([enzyme], respelled(edit rng, request.intended))
+  (shortest, longest) = if rng.chance(0.5) {
+    (1, pieces[0])
+  } else {
+    (pieces[pieces.size - 1], Int.max_value())
+  }
+
+  Request { ..request, gel: Gel { resolution: 1, percentage: 1, shortest, longest } }
+}
+
+test "a blank lane is marked as the model marks it, however the designs are written" (seed: u32) {
+  expect_model_answer(borderline_request(seed), 21)
+  expect_same_however_written(borderline_request(seed), seed)
+}
+
+test "borderline screens leave neither strand blank, only the top, only the bottom, and both" {
+  var kinds = Map<(Bool, Bool), Int>()
+  for seed in 0..100 {
+    request = borderline_request(u32(seed))
+    for suggestion in request.answer(21) {
+      mix = request.enzymes.filter(enzyme => suggestion.enzymes.has(enzyme.name))
+      top = model_bands(mix, request.intended, request.gel)
+      bottom = model_bands(mix, request.intended.turned(), request.gel)
+      kinds.increment((top == 0, bottom == 0))
+    }
+  }
+
+  expect kinds.size == 4 and kinds.values().all(count => count >= 5)
 }
 
 test "no digest tells a design from itself, even on the finest gel" (

@@ -1,0 +1,20 @@
+// What it means for a design to leave a blank lane, stated from the enzymes' cuts alone. It must
+// not call the code that it checks. Nothing here is built.
+
+import ./bands { has_length }
+import ./dna { Dna, Strand }
+import ./enzyme { Enzyme }
+import ./margin { Gel }
+
+// Says whether either strand of a design has no piece that the gel can show.
+pub spec fn leaves_blank_lane(enzymes: [Enzyme], dna: Dna, gel: Gel) -> Bool {
+  opaque
+  not has_visible_piece(enzymes, dna, :top, gel)
+    or not has_visible_piece(enzymes, dna, :bottom, gel)
+}
+
+pub spec fn has_visible_piece(enzymes: [Enzyme], dna: Dna, strand: Strand, gel: Gel) -> Bool {
+  any length: Size {
+    has_length(enzymes, dna, strand, length) and gel.shortest <= length <= gel.longest
+  }
+}
