@@ -17,6 +17,7 @@
 11. Rules 1, 2, 4, 6 and 8 hold in a screen too. There a caught mistake always has a distinguishable fragment, on its side or the intended design's, and a missed one has none.
 12. No suggestion gives any design more bands than the band limit, whether it's the intended design, a caught mistake or a missed one.
 13. A band limit only takes the crowded digests out of the ranking. Those that remain keep their order, margins, warnings and fragments, and the list is the best of them, up to the number wanted.
+14. A suggestion is marked as leaving a blank lane exactly when either strand of the intended design has no piece from the gel's shortest to its longest. That mark is one of the warnings in rules 10 and 13.
 
 ## Other rules
 - The best pair is the one with the widest gap, however many fragments differ. Ties go to the catalog's order.

@@ -55,6 +55,7 @@ for suggestion in screen(&catalog, &intended, &[&misplaced], &gel, count, band_l
 - **Digests rank** by catching more mistakes, then by leaving no ring uncut, the wider margin, one enzyme before two, and the catalog's order. One that catches nothing is never suggested, and nor is an enzyme that cuts none of the designs. A catalog of fewer than two is fine.
 - **A band limit** keeps crowded lanes out, and `None` sets no limit. A design's bands are the different lengths among its pieces, from the gel's shortest to its longest, on whichever strand has more. A digest is crowded if any one design has more bands than the limit, even a mistake that's missed. It's never suggested, and doesn't use up the count. A pair is judged whole, so it may be suggested though one of its enzymes is crowded alone.
 - **A suggestion** has the intended design's fragments, and a verdict for each mistake, in the order given. That has the mistake's margin and fragments, and the distinguishable fragments of both designs. Those are the top-strand fragments that stand clear, but a missed mistake has none on either side.
+- **A suggestion leaves a blank lane** if either strand of the intended design has no piece from the gel's shortest to its longest, so that a correct clone may look like a failed prep. A mistake's lane doesn't count. It's marked by `leaves_blank_lane`, apart from `leaves_ring_uncut`, and ranks no lower for it.
 
 NOTES.md has the rules that must always hold, and the edge cases.
 
@@ -86,7 +87,7 @@ hosts/rust is a command that reads a catalog and FASTA files, whose headers end 
     2. BosI + KenI catches 1 of 1, with a margin of 14%
     flipped.fasta, 14%: 571* 329 against 671* 229
 
-`pick` takes the resolution, and then the shortest visible length, which is the resolution if it's left out. `screen` takes the gel's resolution, percentage, shortest and longest, the count of suggestions, the intended design and the mistakes, and prints each mistake's lengths against the intended design's. For a band limit, put `--bands LIMIT` straight after `screen`. A star marks a distinguishable fragment. The exit code is 1 if no pair will do, or if no suggestion catches every mistake, and 2 for bad input or an answer that can't be written. test/hosts.sh builds the crate and runs the caller's tests.
+`pick` takes the resolution, and then the shortest visible length, which is the resolution if it's left out. `screen` takes the gel's resolution, percentage, shortest and longest, the count of suggestions, the intended design and the mistakes, and prints each mistake's lengths against the intended design's. For a band limit, put `--bands LIMIT` straight after `screen`. A star marks a distinguishable fragment. A pick or a suggestion ends with a warning if it leaves a ring uncut, and after that a suggestion has one if it leaves a blank lane. The exit code is 1 if no pair will do, or if no suggestion catches every mistake, and 2 for bad input or an answer that can't be written. test/hosts.sh builds the crate and runs the caller's tests.
 
 Both searches try every pair, so their time grows with the square of the catalog, and with the designs' length. A pick takes about 1.5 s for 300 enzymes on two rings of 20,000 bases, and 13 s at 200,000. A screen of 300 enzymes takes 2 to 3 s on six rings of 10,000 bases, and 20 s at 100,000. A band limit can add about a tenth. Each suggestion holds every design's fragments, so asking for all 45,000 of the smaller screen's takes about 1 GB. One enzyme cuts a ring of 5 million bases in under 0.2 s.
 

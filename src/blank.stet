@@ -1,9 +1,11 @@
-// What it means for a design to leave a blank lane, stated from the enzymes' cuts alone. It must
-// not call the code that it checks. Nothing here is built.
+// What it means for a design to leave a blank lane, stated from the enzymes' cuts alone, and the
+// proof that a measured lane agrees. It must not call the code that it checks. Nothing here is
+// built.
 
-import ./bands { has_length }
+import ./bands { fragments_are_pieces, has_length }
 import ./dna { Dna, Strand }
 import ./enzyme { Enzyme }
+import ./gel { Lane }
 import ./margin { Gel }
 
 // Says whether either strand of a design has no piece that the gel can show.
@@ -17,4 +19,12 @@ pub spec fn has_visible_piece(enzymes: [Enzyme], dna: Dna, strand: Strand, gel: 
   any length: Size {
     has_length(enzymes, dna, strand, length) and gel.shortest <= length <= gel.longest
   }
+}
+
+pub proof fn lane_is_blank(lane: Lane, enzymes: [Enzyme], dna: Dna, gel: Gel) {
+  require lane.shows(enzymes, dna)
+  claim gel.is_blank(lane) == leaves_blank_lane(enzymes, dna, gel)
+
+  fragments_are_pieces(lane.fragments, enzymes, dna, :top)
+  fragments_are_pieces(lane.bottom_fragments, enzymes, dna, :bottom)
 }

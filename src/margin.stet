@@ -70,6 +70,12 @@ pub fn Gel.band_count(self, lane: Lane) -> Size {
   max(@bands(lane.fragments).size, @bands(lane.bottom_fragments).size)
 }
 
+// Says whether a design may show no band. Either strand could be the top one, so it's enough that
+// one of them has no visible piece.
+pub fn Gel.is_blank(self, lane: Lane) -> Bool {
+  @bands(lane.fragments).is_empty() or @bands(lane.bottom_fragments).is_empty()
+}
+
 // Returns the different lengths among a strand's visible pieces, in rising order.
 pub fn Gel.bands(self, pieces: [Fragment]) -> List<Size> {
   claim lists_bands(result, pieces, self)

@@ -1,6 +1,7 @@
 // Ranks every enzyme and every pair by how well it tells a design from all its likely mistakes.
 
 import ./bands { lane_shows_pair }
+import ./blank { lane_is_blank }
 import ./catching { lane_clears, lanes_have_margin, margin_of }
 import ./crowding { crowds, lane_is_crowded }
 import ./digestion { is_cut }
@@ -223,6 +224,7 @@ fn describe(
     lane_clears(run.mistakes[at], [a.enzyme, b.enzyme], mistakes[at], gel, gel.percentage)
   }
 
+  proof lane_is_blank(run.intended, [a.enzyme, b.enzyme], intended, gel)
   Suggestion {
     enzymes: if standing.i == standing.j {
       [a.enzyme.name]
@@ -231,7 +233,7 @@ fn describe(
     },
     margin: standing.margin,
     leaves_ring_uncut: standing.leaves_ring_uncut,
-    leaves_blank_lane: false,
+    leaves_blank_lane: gel.is_blank(run.intended),
     fragments: run.intended.fragments,
     verdicts,
   }

@@ -49,13 +49,14 @@ fn lengths(fragments: [Fragment]) -> List<Int> {
   fragments.map(fragment => Int(fragment.length)).sorted()
 }
 
-// Writes each suggestion as its enzymes, each mistake's margin, its own margin and any warning.
+// Writes each suggestion as its enzymes, each mistake's margin, its own margin and any warnings.
 fn rows(suggestions: [Suggestion]) -> List<Text> {
   suggestions.map(suggestion => {
     names = suggestion.enzymes.join(" + ")
     margins = suggestion.verdicts.map(verdict => verdict.margin)
-    warning = if suggestion.leaves_ring_uncut { " uncut" } else { "" }
-    "{names} {margins} {suggestion.margin}{warning}"
+    uncut = if suggestion.leaves_ring_uncut { " uncut" } else { "" }
+    blank = if suggestion.leaves_blank_lane { " blank" } else { "" }
+    "{names} {margins} {suggestion.margin}{uncut}{blank}"
   })
 }
 
@@ -260,4 +261,41 @@ test "a design that's crowded on one strand is crowded whichever strand it's wri
   (intended, mistake) = each((sticky, uncut), (uncut, sticky))
   expect screen(opposite_overhangs(), intended, [mistake], usual, 10, 1) == []
   expect rows(screen(opposite_overhangs(), intended, [mistake], usual, 10, 2)) == ["BosI [50] 50"]
+}
+
+test "a blank lane is marked, only if it's the intended design's, and ranks no lower" {
+  intended = ring(12_000, [(:far, 1_000), (:near, 3_000), (:near, 7_000)])
+  mistake = ring(12_000, [(:far, 1_000), (:far, 2_000), (:near, 3_000), (:near, 8_000)])
+  expect rows(screen(three_enzymes(), intended, [mistake], usual, 10))
+    == ["Far [91] 91 blank", "Far + Near [50] 50", "Near [20] 20"]
+  expect rows(screen(three_enzymes(), intended, [mistake], usual, 10, 1)) == ["Far [91] 91 blank"]
+
+  unmarked: List<Text> = ["Far [91] 91", "Far + Near [50] 50", "Near [20] 20"]
+  expect rows(screen(three_enzymes(), intended, [mistake], Gel { ..usual, longest: 12_000 }, 10))
+    == unmarked
+  expect rows(screen(three_enzymes(), mistake, [intended], usual, 10)) == unmarked
+}
+
+test "a lane is blank if its pieces are all too short to see" {
+  (intended, mistakes) = (straight(300, 150), [cut_by_far(300, [])])
+  expect rows(screen(three_enzymes(), intended, mistakes, usual, 10)) == ["Far [50] 50 blank"]
+  expect rows(screen(three_enzymes(), intended, mistakes, Gel { ..usual, shortest: 150 }, 10))
+    == ["Far [50] 50"]
+}
+
+test "an uncut ring that's too long to see has both warnings" {
+  mistakes = [ring(12_000, [(:far, 1_000), (:far, 2_000)])]
+  expect rows(screen(three_enzymes(), ring(12_000, []), mistakes, usual, 10))
+    == ["Far [91] 91 uncut blank"]
+}
+
+test "a lane that's blank on one strand is marked whichever strand the design is written from" {
+  // BosI leaves 100 and 200 on one strand, and 104 and 196 on the other.
+  enzymes =
+    Catalog.new([Definition { name: "BosI", pattern: "GAATTC", top_offset: 1, bottom_offset: 5 }])
+  design = Design { letters: "a".repeat(99) + "gaattc" + "a".repeat(195), topology: :linear }
+  (intended, mistakes) = (each(design, design.turned()).dna(), [cut_by_far(2_000, [])])
+  expect rows(screen(enzymes, intended, mistakes, usual, 10)) == ["BosI [90] 90 blank"]
+  expect rows(screen(enzymes, intended, mistakes, Gel { ..usual, shortest: 196 }, 10))
+    == ["BosI [90] 90"]
 }

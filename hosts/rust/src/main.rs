@@ -18,6 +18,7 @@ const USAGE: &str = "usage: ringcheck cut CATALOG FASTA ENZYME...
        ringcheck pick CATALOG FASTA FASTA RESOLUTION [SHORTEST_VISIBLE]";
 
 const UNCUT_WARNING: &str = "warning: a ring stays uncut, so it won't run as its length suggests";
+const BLANK_WARNING: &str = "warning: the intended design may show no band on this gel";
 
 fn main() -> ExitCode {
     let args: Vec<OsString> = env::args_os().skip(1).collect();
@@ -178,6 +179,9 @@ fn say_suggestion(place: usize, suggestion: &Suggestion, paths: &[OsString]) -> 
     }
     if suggestion.leaves_ring_uncut {
         say(UNCUT_WARNING)?;
+    }
+    if suggestion.leaves_blank_lane {
+        say(BLANK_WARNING)?;
     }
     Ok(())
 }
