@@ -92,7 +92,7 @@ hosts/rust is a command that reads a catalog and FASTA files, whose headers end 
 Both searches try every pair, so their time grows with the square of the catalog, and with the designs' length. A pick takes about 1.5 s for 300 enzymes on two rings of 20,000 bases, and 13 s at 200,000. A screen of 300 enzymes takes 2 to 3 s on six rings of 10,000 bases, and 20 s at 100,000. A band limit can add about a tenth. Each suggestion holds every design's fragments, so asking for all 45,000 of the smaller screen's takes about 1 GB. One enzyme cuts a ring of 5 million bases in under 0.2 s.
 
 ## What's proved
-These hold for every catalog and sequence, with gaps, margins and bands as they're defined above. "The warning" is the mark on a pair or a suggestion that leaves a ring uncut.
+These hold for every catalog and sequence, with gaps, margins, bands and blank lanes as they're defined above. A pair's "warning" is its mark for a ring that's left uncut. A suggestion's "warnings" are that mark and the one for a blank lane.
 
 **Cutting**
 - A catalog is accepted exactly when its names are distinct and not blank, and its patterns are one or more IUPAC codes. A sequence is accepted exactly when it's one or more of ACGT, and is read as it's written.
@@ -109,7 +109,8 @@ These hold for every catalog and sequence, with gaps, margins and bands as they'
 
 **Screening**
 - The suggestions are the best digests, in rank order and once each, leaving out any that catches nothing, is crowded, or has an enzyme that cuts none of the designs. The list is shorter than the count only when there are no more.
-- A suggestion's fragments, margins and warning are right, and each design's fragments add up to its length.
+- A suggestion's fragments, margins and warnings are right, and each design's fragments add up to its length.
+- A suggestion is marked as leaving a blank lane exactly when it does. So one that isn't marked lists a fragment of the intended design that the gel can show.
 - A fragment is called distinguishable exactly when it stands clear and its mistake is caught. A caught mistake always has such a fragment, on its side or the intended design's.
 - No suggestion gives any design more bands than the limit, on either strand.
 - A band limit only takes the crowded digests out of the ranking. The rest keep their order, margins, warnings and fragments.
@@ -119,11 +120,11 @@ These hold for every catalog and sequence, with gaps, margins and bands as they'
 
 No index or sum in the library can panic, though a call can still run out of memory.
 
-**Only the top strand's fragments are listed.** An overhang can give the other strand different lengths. So writing a design from its other strand can change the lengths that are listed, and which are distinguishable. And a digest can be crowded though its listed fragments are within the band limit.
+**Only the top strand's fragments are listed.** An overhang can give the other strand different lengths. So writing a design from its other strand can change the lengths that are listed, and which are distinguishable. And a digest can be crowded though its listed fragments are within the band limit, or leave a blank lane though one of them is visible.
 
 The claims are on the exported functions, and those that span several calls are in proved.stet.
 
-**Where the proofs stop.** They show that the code agrees with a second statement of each rule, which a person has to read: `stands_for` in src/pattern.stet for the IUPAC codes, src/meaning.stet for sites and offsets, src/digestion.stet and src/fragments.stet for fragments, src/bands.stet for gaps, src/ranking.stet for the best pair, src/catching.stet for margins, src/crowding.stet for band counts, and src/shortlist.stet for a screen's suggestions. They can't show that those match a real enzyme or gel.
+**Where the proofs stop.** They show that the code agrees with a second statement of each rule, which a person has to read: `stands_for` in src/pattern.stet for the IUPAC codes, src/meaning.stet for sites and offsets, src/digestion.stet and src/fragments.stet for fragments, src/bands.stet for gaps, src/ranking.stet for the best pair, src/catching.stet for margins, src/crowding.stet for band counts, src/blank.stet for blank lanes, and src/shortlist.stet for a screen's suggestions. They can't show that those match a real enzyme or gel.
 
 ## What's only tested
 - Which fault a refusal reports, and its position. Also `Dna::length`, and that a distinguishable fragment is listed only once.

@@ -184,7 +184,8 @@ pub proof fn no_design_is_told_from_itself(
   }
 }
 
-// No digest is suggested twice, and nobody is sent to look for a band that the gel can't show.
+// No digest is suggested twice, nobody is sent to look for a band that the gel can't show, and
+// nobody finds a good clone's lane empty without a warning.
 pub proof fn suggestions_can_be_read(
   catalog: Catalog,
   intended: Dna,

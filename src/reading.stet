@@ -12,10 +12,11 @@ import ./margin { Gel }
 import ./screening { Suggestion, Verdict }
 import ./shortlist { Place, Screen, Shortlist, shows_bands }
 
-// Says whether every design's fragments add up, some mistake is caught, and each verdict is borne
-// out.
+// Says whether every design's fragments add up, a good clone shows a band unless there's a warning,
+// some mistake is caught, and each verdict is borne out.
 pub spec fn is_readable(suggestion: Suggestion, intended: Dna, mistakes: [Dna], gel: Gel) -> Bool {
   adds_up(suggestion.fragments, intended)
+    and (suggestion.leaves_blank_lane or shows_a_band(suggestion.fragments, gel))
     and suggestion.verdicts.size == mistakes.size
     and (any verdict in suggestion.verdicts { verdict.margin > 0 })
     and every at in 0..mistakes.size {
@@ -27,6 +28,10 @@ pub spec fn is_readable(suggestion: Suggestion, intended: Dna, mistakes: [Dna], 
 pub spec fn adds_up(fragments: [Fragment], dna: Dna) -> Bool {
   fragments.sum(fragment => fragment.length) == dna.bases.size
     and every fragment in fragments { fragment.length > 0 }
+}
+
+pub spec fn shows_a_band(fragments: [Fragment], gel: Gel) -> Bool {
+  any fragment in fragments { gel.shortest <= fragment.length <= gel.longest }
 }
 
 // A mistake is called caught exactly when there's a band to look for, and each such band can be
@@ -112,6 +117,8 @@ proof fn suggestion_is_readable(question: Screen, suggestion: Suggestion, place:
 
   pair = question.pair(place.i, place.j)
   tiles_add_up(suggestion.fragments, question.intended)
+  fragments_are_pieces(suggestion.fragments, pair, question.intended, :top)
+  prove suggestion.leaves_blank_lane or shows_a_band(suggestion.fragments, question.gel)
   prove any margin in question.margins(pair) { margin > 0 }
 
   prove every at in 0..question.mistakes.size {

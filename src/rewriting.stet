@@ -2,6 +2,7 @@
 // of its mistakes. Nothing here is built.
 
 import ./bands { looks_alike }
+import ./blank { leaves_blank_lane }
 import ./catching { catches, has_clear_piece, is_clear_by, margin_of }
 import ./crowding { crowds }
 import ./digestion { is_cut, leaves_ring_uncut }
@@ -35,7 +36,7 @@ pub spec fn is_same_screen(one: Screen, other: Screen, reordered: [Dna]) -> Bool
     and every at in 0..reordered.size { is_same_molecule(reordered[at], other.mistakes[at]) }
 }
 
-// Says whether two suggestions have the same enzymes, warning and margin, and give a mistake the
+// Says whether two suggestions have the same enzymes, warnings and margin, and give a mistake the
 // same margin wherever it's listed.
 pub spec fn is_same_suggestion(
   before: Suggestion,
@@ -45,6 +46,7 @@ pub spec fn is_same_suggestion(
 ) -> Bool {
   before.enzymes == after.enzymes
     and before.leaves_ring_uncut == after.leaves_ring_uncut
+    and before.leaves_blank_lane == after.leaves_blank_lane
     and before.margin == after.margin
     and before.verdicts.size == mistakes.size
     and after.verdicts.size == rewritten.size
@@ -107,6 +109,7 @@ proof fn suggestions_agree(
   claim is_same_suggestion(before, after, one.mistakes, other.mistakes)
 
   pair = one.pair(place.i, place.j)
+  blank_lane_stays(pair, one.intended, other.intended, one.gel)
   prove every a in 0..one.mistakes.size {
     every b in 0..other.mistakes.size {
       if is_same_molecule(one.mistakes[a], other.mistakes[b]) {
@@ -192,6 +195,14 @@ proof fn crowding_stays(one: Screen, other: Screen, reordered: [Dna], pair: [Enz
 proof fn bands_stay(pair: [Enzyme], design: Dna, other: Dna, gel: Gel, limit: Int) {
   require is_same_molecule(design, other)
   claim crowds(pair, design, gel, limit) == crowds(pair, other, gel, limit)
+
+  molecules_look_alike(pair, design, other)
+}
+
+// For the same reason, it's enough that either strand is blank.
+proof fn blank_lane_stays(pair: [Enzyme], design: Dna, other: Dna, gel: Gel) {
+  require is_same_molecule(design, other)
+  claim leaves_blank_lane(pair, design, gel) == leaves_blank_lane(pair, other, gel)
 
   molecules_look_alike(pair, design, other)
 }

@@ -35,13 +35,14 @@ pub spec fn is_kept(question: Screen, suggestion: Suggestion) -> Bool {
   }
 }
 
-// Says whether two suggestions have the same enzymes, margins, warning and fragments, and call the
+// Says whether two suggestions have the same enzymes, margins, warnings and fragments, and call the
 // same ones distinguishable.
 pub spec fn is_unchanged(before: Suggestion, after: Suggestion) -> Bool {
   opaque
   before.enzymes == after.enzymes
     and before.margin == after.margin
     and before.leaves_ring_uncut == after.leaves_ring_uncut
+    and before.leaves_blank_lane == after.leaves_blank_lane
     and before.fragments == after.fragments
     and before.verdicts.size == after.verdicts.size
     and every at in 0..before.verdicts.size {
