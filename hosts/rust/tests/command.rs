@@ -434,3 +434,35 @@ fn screen_warns_of_an_uncut_ring_before_a_blank_lane() {
         (0, expected, "".into())
     );
 }
+
+/// Every place where a command reads a design, with design.fasta in that place.
+const DESIGN_READERS: [&str; 5] = [
+    "cut enzymes.txt design.fasta Far",
+    "pick enzymes.txt design.fasta other.fasta 50",
+    "pick enzymes.txt other.fasta design.fasta 50",
+    "screen enzymes.txt 50 10 200 10000 10 design.fasta other.fasta",
+    "screen enzymes.txt 50 10 200 10000 10 other.fasta other.fasta design.fasta",
+];
+
+const NEGATED: &str = "design.fasta: the first line has to end with circular or linear, \
+                       and the word before that can't be not or non\n";
+
+#[test]
+fn a_header_that_says_not_circular_is_refused() {
+    let bench = Bench::new("negated");
+    bench.design("other.fasta", "circular", 3_000, &[(FAR, 1_000)]);
+    for header in ["insert, not circular", "insert non circular", "NOT linear"] {
+        bench.design("design.fasta", header, 5_000, &[(FAR, 1_000)]);
+        for args in DESIGN_READERS {
+            assert_eq!(bench.run(args), (2, "".into(), NEGATED.into()), "{header}: {args}");
+        }
+    }
+    for header in ["NotI circular", "trefoil knot circular", "not flipped, circular"] {
+        bench.design("design.fasta", header, 5_000, &[(FAR, 1_000)]);
+        assert_eq!(
+            bench.run("cut enzymes.txt design.fasta Far"),
+            (0, "Far cuts at 1000 (bottom strand 1000)\n5000 bp from 1000\n".into(), "".into()),
+            "{header}"
+        );
+    }
+}
