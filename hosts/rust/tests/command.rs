@@ -466,3 +466,41 @@ fn a_header_that_says_not_circular_is_refused() {
         );
     }
 }
+
+#[test]
+fn a_design_has_the_shape_that_its_header_ends_with_unless_the_word_before_denies_it() {
+    let bench = Bench::new("headers");
+    let cut = |header: &str| {
+        bench.design("design.fasta", header, 5_000, &[(FAR, 1_000)]);
+        bench.run("cut enzymes.txt design.fasta Far")
+    };
+    let denials = "not Not nOt noT NOt NoT nOT NOT non Non nOn noN NOn NoN nON NON";
+    let others = "NotI knot canon none no not, (not insert,not linear circular é";
+    for (shape, fragments) in
+        [("circular", "5000 bp from 1000\n"), ("linear", "1000 bp from 0\n4000 bp from 1000\n")]
+    {
+        let read = (0, format!("Far cuts at 1000 (bottom strand 1000)\n{fragments}"), "".into());
+        let refused = (2, "".into(), NEGATED.into());
+        assert_eq!(cut(shape), read);
+        for (words, expected) in [(others, read), (denials, refused)] {
+            for word in words.split(' ') {
+                for start in ["", " ", "insert, ", "not "] {
+                    for (gap, end) in [(" ", ""), ("\t", "\r"), ("   ", " "), ("\u{a0}", "")] {
+                        let header = format!("{start}{word}{gap}{shape}{end}");
+                        assert_eq!(cut(&header), expected, "{header:?}");
+                    }
+                }
+            }
+        }
+    }
+}
+
+#[test]
+fn a_header_that_ends_with_no_shape_is_refused() {
+    let bench = Bench::new("shapeless");
+    let message = "design.fasta: the first line has to end with circular or linear\n";
+    for header in ["", "insert", "not", "circular not", "not sure", "non-circular", "Circular"] {
+        bench.design("design.fasta", header, 5_000, &[]);
+        assert_eq!(bench.run("cut enzymes.txt design.fasta"), (2, "".into(), message.into()));
+    }
+}
