@@ -37,4 +37,5 @@
 - A mistake that's given twice counts twice. An uncut ring sets the warning even if its mistake is missed.
 - An enzyme's name can't be blank or repeated, and is matched exactly, including its case.
 - An empty sequence or pattern is refused, and so is whitespace in either.
+- Only whitespace separates a header's words, and the `>` isn't part of the first. So `>not circular` is refused, but `>insert,not circular` is a ring.
 - The caller's files are UTF-8. Their lines may end with LF, CR LF or CR, and a byte order mark is ignored.

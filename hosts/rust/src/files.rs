@@ -44,10 +44,20 @@ fn parse_definition(line: &str) -> Option<Definition> {
 pub fn parse_fasta(text: &str) -> Result<Dna> {
     let (header, body) = text.split_once('\n').unwrap_or((text, ""));
     let header = header.strip_prefix('>').ok_or("the first line has to begin with >")?;
-    let topology = match header.split_whitespace().last() {
+    Ok(Dna::new(&body.split_whitespace().collect::<String>(), parse_topology(header)?)?)
+}
+
+/// A header is free text, so only its last two words are read.
+fn parse_topology(header: &str) -> Result<Topology> {
+    let rule = "the first line has to end with circular or linear";
+    let mut words = header.split_whitespace().rev();
+    let topology = match words.next() {
         Some("circular") => Topology::Circular,
         Some("linear") => Topology::Linear,
-        _ => return Err("the first line has to end with circular or linear".into()),
+        _ => return Err(rule.into()),
     };
-    Ok(Dna::new(&body.split_whitespace().collect::<String>(), topology)?)
+    if matches!(words.next().map(str::to_ascii_lowercase).as_deref(), Some("not" | "non")) {
+        return Err(format!("{rule}, and the word before that can't be not or non").into());
+    }
+    Ok(topology)
 }
