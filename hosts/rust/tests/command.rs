@@ -504,3 +504,47 @@ fn a_header_that_ends_with_no_shape_is_refused() {
         assert_eq!(bench.run("cut enzymes.txt design.fasta"), (2, "".into(), message.into()));
     }
 }
+
+const PICK: &str = "pick enzymes.txt first.fasta second.fasta 50";
+
+#[test]
+fn pick_notes_an_enzyme_that_cuts_neither_design() {
+    let bench = Bench::new("one-idle");
+    let sites = [(FAR, 1_000), (FAR, 2_000), (NEAR, 3_000), (NEAR, 4_000)];
+    bench.design("first.fasta", "circular", 6_000, &sites);
+    let sites = [(FAR, 1_000), (FAR, 4_000), (NEAR, 2_000), (NEAR, 3_000)];
+    bench.design("second.fasta", "circular", 6_000, &sites);
+    let expected = "Far + Inner, with a gap of 2000 bp\n\
+                    first.fasta: 5000* 1000*\n\
+                    second.fasta: 3000* 3000*\n\
+                    note: Inner cuts neither design\n";
+    assert_eq!(bench.run(PICK), (0, expected.into(), "".into()));
+}
+
+#[test]
+fn pick_gives_its_notes_in_the_order_of_the_pair_and_before_the_warning() {
+    let bench = Bench::new("both-idle");
+    bench.design("first.fasta", "circular", 3_000, &[]);
+    bench.design("second.fasta", "circular", 2_000, &[]);
+    let expected = format!(
+        "Far + Near, with a gap of 1000 bp\n\
+         first.fasta: 3000*\n\
+         second.fasta: 2000*\n\
+         note: Far cuts neither design\n\
+         note: Near cuts neither design\n\
+         {UNCUT}"
+    );
+    assert_eq!(bench.run(PICK), (0, expected, "".into()));
+}
+
+#[test]
+fn pick_has_no_note_for_an_enzyme_that_cuts_only_one_design() {
+    let bench = Bench::new("none-idle");
+    bench.save("enzymes.txt", "Far GATATC 3 3\nNear CCCGGG 3 3\n");
+    bench.design("first.fasta", "linear", 3_000, &[(FAR, 1_000)]);
+    bench.design("second.fasta", "linear", 3_000, &[(NEAR, 1_500)]);
+    let expected = "Far + Near, with a gap of 500 bp\n\
+                    first.fasta: 2000* 1000*\n\
+                    second.fasta: 1500* 1500*\n";
+    assert_eq!(bench.run(PICK), (0, expected.into(), "".into()));
+}
