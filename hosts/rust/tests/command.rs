@@ -548,3 +548,42 @@ fn pick_has_no_note_for_an_enzyme_that_cuts_only_one_design() {
                     second.fasta: 1500* 1500*\n";
     assert_eq!(bench.run(PICK), (0, expected.into(), "".into()));
 }
+
+#[test]
+fn pick_notes_just_the_enzymes_that_cut_neither_design_wherever_their_sites_are() {
+    let bench = Bench::new("idle");
+    // Reach's cut is past the end of either design, so its site cuts only a ring.
+    let enzymes = [("Far", FAR, 3), ("Near", NEAR, 3), ("Reach", "CAGCTG", 5_000)];
+    let shapes = ["circular", "linear"];
+    for pair in [[0, 1], [1, 0], [0, 2], [2, 0]].map(|pair| pair.map(|at| enzymes[at])) {
+        let lines = pair.map(|(name, pattern, at)| format!("{name} {pattern} {at} {at}\n"));
+        bench.save("enzymes.txt", &lines.concat());
+
+        // Each design has either shape, with or without a site for each enzyme.
+        for case in 0..64 {
+            let mut has_cut = [false; 2];
+            for (name, length, bits) in
+                [("first.fasta", 4_000, case), ("second.fasta", 900, case / 8)]
+            {
+                let shape = shapes[bits / 4 % 2];
+                let mut sites = Vec::new();
+                for (at, (enzyme, pattern, _)) in pair.into_iter().enumerate() {
+                    if bits >> at & 1 == 1 {
+                        sites.push((pattern, 300 + 200 * at));
+                        has_cut[at] |= enzyme != "Reach" || shape == "circular";
+                    }
+                }
+                bench.design(name, shape, length, &sites);
+            }
+
+            let notes: String = (0..2)
+                .filter(|&at| !has_cut[at])
+                .map(|at| format!("note: {} cuts neither design\n", pair[at].0))
+                .collect();
+            let (code, output, _) = bench.run(PICK);
+            let rest: String = output.split_inclusive('\n').skip(3).collect();
+            let before_warning = rest.strip_suffix(UNCUT).unwrap_or(&rest);
+            assert_eq!((code, before_warning), (0, notes.as_str()), "{pair:?}, case {case}");
+        }
+    }
+}
