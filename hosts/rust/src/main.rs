@@ -10,7 +10,7 @@ use std::{
     io::{self, Write},
     process::ExitCode,
 };
-use stet_restriction::{best_pair, digest, Dna, Fragment, Gel, Suggestion};
+use stet_restriction::{best_pair, digest, Catalog, Dna, Fragment, Gel, Suggestion};
 
 const USAGE: &str = "usage: ringcheck cut CATALOG FASTA ENZYME...
        ringcheck screen [--bands LIMIT] CATALOG RESOLUTION PERCENTAGE SHORTEST LONGEST COUNT
@@ -98,10 +98,20 @@ fn pick(
         let lengths = bands(&design.fragments, &design.distinguishable);
         say(&format!("{}: {lengths}", path.to_string_lossy()))?;
     }
+    for name in [&choice.enzymes.0, &choice.enzymes.1] {
+        if !cuts(&catalog, &designs.0, name)? && !cuts(&catalog, &designs.1, name)? {
+            say(&format!("note: {name} cuts neither design"))?;
+        }
+    }
     if choice.leaves_ring_uncut {
         say(UNCUT_WARNING)?;
     }
     Ok(ExitCode::SUCCESS)
+}
+
+/// Looks at the cuts, since a ring that's cut once has the same length as one that isn't.
+fn cuts(catalog: &Catalog, design: &Dna, name: &str) -> Result<bool> {
+    Ok(!digest(catalog, design, &[name.into()])?.enzymes[0].cuts.is_empty())
 }
 
 fn parse_gel(
