@@ -587,3 +587,44 @@ fn pick_notes_just_the_enzymes_that_cut_neither_design_wherever_their_sites_are(
         }
     }
 }
+
+/// Runs each command on the sample designs, with this text as the catalog.
+fn with_catalog(bench: &Bench, name: &str, text: &str) -> [(i32, String, String); 5] {
+    bench.save(name, text);
+    for sample in ["intended.fasta", "flipped.fasta"] {
+        fs::copy(Path::new(SAMPLES).join(sample), bench.0.join(sample)).unwrap();
+    }
+    [
+        format!("cut {name} intended.fasta"),
+        format!("cut {name} intended.fasta Far"),
+        format!("pick {name} intended.fasta flipped.fasta 50"),
+        format!("screen {name} 50 10 200 10000 10 intended.fasta flipped.fasta"),
+        format!("screen --bands 1 {name} 50 10 200 10000 10 intended.fasta flipped.fasta"),
+    ]
+    .map(|args| bench.run(&args))
+}
+
+#[test]
+fn every_command_refuses_a_catalog_with_no_enzymes() {
+    let bench = Bench::new("empty");
+    for text in ["", "# Made-up enzymes.\n\n# name pattern\n"] {
+        for found in with_catalog(&bench, "empty.txt", text) {
+            assert_eq!(found, (2, "".into(), "empty.txt: the catalog has no enzymes\n".into()));
+        }
+    }
+}
+
+#[test]
+fn a_catalog_of_one_enzyme_will_do_for_a_screen_but_not_for_a_pick() {
+    let bench = Bench::new("one-enzyme");
+    bench.save("enzymes.txt", "Far GATATC 3 3\n");
+    bench.design("first.fasta", "linear", 3_000, &[(FAR, 1_000)]);
+    bench.design("second.fasta", "linear", 3_000, &[]);
+    let expected = "1. Far catches 1 of 1, with a margin of 66%\n\
+                    second.fasta, 66%: 3000* against 2000* 1000*\n";
+    assert_eq!(
+        bench.run("screen enzymes.txt 50 10 200 10000 10 first.fasta second.fasta"),
+        (0, expected.into(), "".into())
+    );
+    assert_eq!(bench.run(PICK), (2, "".into(), "the catalog has fewer than two enzymes\n".into()));
+}
