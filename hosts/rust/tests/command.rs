@@ -628,3 +628,24 @@ fn a_catalog_of_one_enzyme_will_do_for_a_screen_but_not_for_a_pick() {
     );
     assert_eq!(bench.run(PICK), (2, "".into(), "the catalog has fewer than two enzymes\n".into()));
 }
+
+#[test]
+fn a_catalog_is_refused_as_empty_exactly_when_no_line_defines_an_enzyme() {
+    let bench = Bench::new("filler");
+    let far = "Far GATATC 3 3";
+    let accepted = with_catalog(&bench, "stock.txt", far);
+    assert_eq!(accepted.each_ref().map(|found| found.0), [0, 0, 2, 1, 1]);
+    let refused = [(); 5].map(|_| (2, "".into(), "stock.txt: the catalog has no enzymes\n".into()));
+
+    let fillers = ["", " \t", "\u{feff}", "#", "  # Far GATATC 3 3"];
+    for first in fillers {
+        for last in fillers {
+            for end in ["\n", "\r\n", "\r"] {
+                for (middle, expected) in [("", &refused), (far, &accepted)] {
+                    let text = [first, middle, last].join(end);
+                    assert_eq!(&with_catalog(&bench, "stock.txt", &text), expected, "{text:?}");
+                }
+            }
+        }
+    }
+}
