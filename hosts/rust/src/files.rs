@@ -15,7 +15,8 @@ fn plain(text: &str) -> String {
     text.replace('\u{feff}', "").replace("\r\n", "\n").replace('\r', "\n")
 }
 
-/// Each line has a name, a pattern and two offsets, unless it's blank or begins with #.
+/// Each line has a name, a pattern and two offsets, unless it's blank or begins with #. A file with
+/// no enzymes is refused, since it would make any two designs look alike.
 pub fn parse_catalog(text: &str) -> Result<Catalog> {
     let mut definitions = Vec::new();
     for (index, line) in text.lines().map(str::trim).enumerate() {
@@ -24,6 +25,9 @@ pub fn parse_catalog(text: &str) -> Result<Catalog> {
         }
         let problem = || format!("line {} isn't a name, a pattern and two offsets", index + 1);
         definitions.push(parse_definition(line).ok_or_else(problem)?);
+    }
+    if definitions.is_empty() {
+        return Err("the catalog has no enzymes".into());
     }
     Ok(Catalog::new(&definitions)?)
 }
