@@ -98,6 +98,20 @@ fn pick_says_when_no_pair_will_do() {
 }
 
 #[test]
+fn pick_names_a_shortest_visible_length_that_was_given_when_no_pair_will_do() {
+    for (resolution, shortest) in [(50, 2_000), (500, 500)] {
+        let expected = format!(
+            "no pair tells them apart at {resolution} bp, \
+             with a shortest visible length of {shortest} bp\n"
+        );
+        assert_eq!(
+            run(&format!("pick enzymes.txt intended.fasta flipped.fasta {resolution} {shortest}")),
+            (1, expected, "".into())
+        );
+    }
+}
+
+#[test]
 fn screen_lists_what_each_digest_catches_and_misses() {
     let expected = "1. CamI + KenI catches 1 of 2, with a margin of 49%\n\
                     flipped.fasta, 49%: 482* 418* against 824* 76\n\
