@@ -112,6 +112,28 @@ fn pick_names_a_shortest_visible_length_that_was_given_when_no_pair_will_do() {
 }
 
 #[test]
+fn a_pick_that_finds_no_pair_states_every_number_that_it_was_given() {
+    let pick =
+        |numbers: &str| run(&format!("pick enzymes.txt intended.fasta flipped.fasta {numbers}"));
+    let mut refusals = 0;
+    for resolution in ["1", "50", "342", "343", "500"] {
+        for shortest in ["", "1", "50", "343", "500", "824", "901", "2000"] {
+            let given = format!("{resolution} {shortest}");
+            let (code, output, _) = pick(&given);
+            if code == 0 {
+                continue;
+            }
+            refusals += 1;
+            let stated: Vec<&str> =
+                output.split(' ').filter(|word| word.parse::<i64>().is_ok()).collect();
+            assert_eq!(pick(&stated.join(" ")).0, 1, "with {given}, this is false: {output}");
+            assert_eq!(stated.join(" "), given.trim());
+        }
+    }
+    assert!(refusals >= 20);
+}
+
+#[test]
 fn screen_lists_what_each_digest_catches_and_misses() {
     let expected = "1. CamI + KenI catches 1 of 2, with a margin of 49%\n\
                     flipped.fasta, 49%: 482* 418* against 824* 76\n\
