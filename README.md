@@ -91,7 +91,7 @@ A header is refused if its last word but one is `not` or `non`, whatever its cap
 
 Every command refuses a catalog file with no enzymes, though the library accepts an empty catalog. A catalog that's cut short inside its last number can't be told from a whole one: `KenI GGTCTC 7 11` becomes `KenI GGTCTC 7 1`, which can give wrong lengths with no warning.
 
-`pick` takes the resolution, and then the shortest visible length, which is the resolution if it's left out. After the designs' lines, it has a note for each picked enzyme that cuts neither design. `screen` takes the gel's resolution, percentage, shortest and longest, the count of suggestions, the intended design and the mistakes, and prints each mistake's lengths against the intended design's. For a band limit, put `--bands LIMIT` straight after `screen`. A star marks a distinguishable fragment. A pick or a suggestion ends with a warning if it leaves a ring uncut, and after that a suggestion has one if it leaves a blank lane. The exit code is 1 if no pair will do, or if no suggestion catches every mistake, and 2 for bad input or an answer that can't be written. test/hosts.sh builds the crate and runs the caller's tests.
+`pick` takes the resolution, and then the shortest visible length, which is the resolution if it's left out. After the designs' lines, it has a note for each picked enzyme that cuts neither design. If no pair will do, it names the resolution, and the shortest visible length if one was given. `screen` takes the gel's resolution, percentage, shortest and longest, the count of suggestions, the intended design and the mistakes, and prints each mistake's lengths against the intended design's. For a band limit, put `--bands LIMIT` straight after `screen`. A star marks a distinguishable fragment. A pick or a suggestion ends with a warning if it leaves a ring uncut, and after that a suggestion has one if it leaves a blank lane. The exit code is 1 if no pair will do, or if no suggestion catches every mistake, and 2 for bad input or an answer that can't be written. test/hosts.sh builds the crate and runs the caller's tests.
 
 Both searches try every pair, so their time grows with the square of the catalog, and with the designs' length. A pick takes about 1.5 s for 300 enzymes on two rings of 20,000 bases, and 13 s at 200,000. A screen of 300 enzymes takes 2 to 3 s on six rings of 10,000 bases, and 20 s at 100,000. A band limit can add about a tenth. Each suggestion holds every design's fragments, so asking for all 45,000 of the smaller screen's takes about 1 GB. One enzyme cuts a ring of 5 million bases in under 0.2 s.
 

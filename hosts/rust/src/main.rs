@@ -25,10 +25,10 @@ fn main() -> ExitCode {
     let outcome = match &args[..] {
         [command, catalog, fasta, names @ ..] if command == "cut" => cut(catalog, fasta, names),
         [command, catalog, first, second, resolution] if command == "pick" => {
-            pick(catalog, first, second, resolution, resolution)
+            pick(catalog, first, second, resolution, None)
         }
         [command, catalog, first, second, resolution, shortest] if command == "pick" => {
-            pick(catalog, first, second, resolution, shortest)
+            pick(catalog, first, second, resolution, Some(shortest))
         }
         [command, option, rest @ ..] if command == "screen" && option == "--bands" => {
             parse_band_limit(rest).and_then(|(limit, rest)| screen(rest, Some(limit)))
@@ -83,14 +83,21 @@ fn pick(
     first: &OsStr,
     second: &OsStr,
     resolution: &OsStr,
-    shortest: &OsStr,
+    given_shortest: Option<&OsStr>,
 ) -> Result<ExitCode> {
     let resolution = bases(resolution, "resolution")?;
-    let shortest = bases(shortest, "shortest visible length")?;
+    let shortest = match given_shortest {
+        Some(argument) => bases(argument, "shortest visible length")?,
+        None => resolution,
+    };
     let catalog = load(catalog, parse_catalog)?;
     let designs = (load(first, parse_fasta)?, load(second, parse_fasta)?);
     let Some(choice) = best_pair(&catalog, &designs.0, &designs.1, resolution, shortest)? else {
-        say(&format!("no pair tells them apart at {resolution} bp"))?;
+        let mut line = format!("no pair tells them apart at {resolution} bp");
+        if given_shortest.is_some() {
+            line += &format!(", with a shortest visible length of {shortest} bp");
+        }
+        say(&line)?;
         return Ok(ExitCode::from(1));
     };
     say(&format!("{} + {}, with a gap of {} bp", choice.enzymes.0, choice.enzymes.1, choice.gap))?;
