@@ -237,6 +237,8 @@ proof fn suggestion_keeps_band_limit(
   claim keeps_band_limit(suggestion, question.gel, limit)
 
   pair = question.pair(place.i, place.j)
+
+  // The digest isn't crowded, so the intended design's listed strand is within the limit.
   uncrowded_has_few_bands(suggestion.fragments, pair, question.intended, question.gel, limit)
 
   // The same goes for each mistake, whether it's caught or missed.

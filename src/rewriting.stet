@@ -187,6 +187,7 @@ proof fn crowding_stays(one: Screen, other: Screen, reordered: [Dna], pair: [Enz
   prove every at in 0..reordered.size {
     crowds(pair, reordered[at], one.gel, limit) == crowds(pair, other.mistakes[at], one.gel, limit)
   } by {
+    // Its bands stay for the same reason as the intended design's.
     bands_stay(pair, reordered[at], other.mistakes[at], one.gel, limit)
   }
 }

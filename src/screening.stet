@@ -350,6 +350,7 @@ proof fn run_is_crowded(run: Run, pair: [Enzyme], question: Screen) {
     (question.gel.band_count(run.mistakes[at]) > limit)
       == crowds(pair, question.mistakes[at], question.gel, limit)
   } by {
+    // Its lane shows its cuts, as the intended design's does.
     lane_is_crowded(run.mistakes[at], pair, question.mistakes[at], question.gel, limit)
   }
 }
