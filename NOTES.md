@@ -1,7 +1,7 @@
 # Notes
 
 ## Open questions
-- **Should a band limit count the strand that isn't listed?** The ticket counts a design's fragments, which are the top strand's. But overhangs can give the two strands different numbers of bands: one may have 1,004 and 1,004 where the other has 1,000 and 1,008. Counting only the top one would break rule 10, so each strand is counted alone, and a digest is crowded if either is over the limit. The price is that a digest can be left out though its listed fragments are within the limit. Blunt cuts aren't affected.
+None.
 
 ## Rules that must always hold
 1. Fragment lengths add up exactly to the sequence's length, and no fragment is empty.
@@ -33,8 +33,10 @@
 - For `best_pair`, a pair is two different entries of the catalog, though one of them may cut nothing. A catalog of fewer than two is an error, which is not the same as no pair being good enough.
 - A screen tries an enzyme that cuts any one of its designs, even if it adds no cut to its partner's. So two suggestions can have the same fragments.
 - A design's bands are the different lengths among the visible pieces of one strand, on whichever strand has more. Lengths that differ at all are two bands, even if the gel can't resolve them.
+- Both strands are held to a band limit, or the strand that a file spells could change a screen. With overhangs, one may have 1,004 and 1,004 where the other has 1,000 and 1,008.
 - With a band limit, the caller says that no digest catches any mistake with that limit, even if none would without it.
 - A mistake that's given twice counts twice. An uncut ring sets the warning even if its mistake is missed.
+- An uncut ring is judged by its length for a blank lane too, so it leaves one only if that length is outside the gel's range.
 - An enzyme's name can't be blank or repeated, and is matched exactly, including its case.
 - An empty sequence or pattern is refused, and so is whitespace in either.
 - Only whitespace separates a header's words, and the `>` isn't part of the first. So `>not circular` is refused, but `>insert,not circular` is a ring.

@@ -1,4 +1,5 @@
 # Reviews
+The owner has settled every question in the two reviews below. README.md and NOTES.md say what holds today.
 
 ## 2027-01-07, after the band limit (f7fd5fc)
 **No bug found.**
