@@ -73,7 +73,11 @@ pub fn Gel.band_count(self, lane: Lane) -> Size {
 // Says whether a design may show no band. Either strand could be the top one, so it's enough that
 // one of them has no visible piece.
 pub fn Gel.is_blank(self, lane: Lane) -> Bool {
-  @bands(lane.fragments).is_empty() or @bands(lane.bottom_fragments).is_empty()
+  not (@shows_any(lane.fragments) and @shows_any(lane.bottom_fragments))
+}
+
+fn Gel.shows_any(self, pieces: [Fragment]) -> Bool {
+  pieces.any(piece => @shortest <= piece.length <= @longest)
 }
 
 // Returns the different lengths among a strand's visible pieces, in rising order.
