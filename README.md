@@ -35,7 +35,7 @@ fn main() -> Result<(), Box<dyn std::error::Error>> {
 - **A piece is visible** if it's at least the shortest visible length. That length and the resolution are numbers of bases, and a call with either below 1 is refused. Shorter pieces are still listed among a design's fragments.
 - **A fragment is distinguishable** if it's visible, and its length differs by at least the resolution from every piece, visible or not, on either strand of the other design.
 - **A strand's gap** is the farthest that any of its visible pieces is from the nearest piece on either strand of the other design, or 0 if none is visible. A design's gap is the smaller of its two strands' gaps, and a pair's gap is the greater of the two designs'. A pair will do if its gap is at least the resolution.
-- **The best pair** is the two enzymes that, used together, give the widest gap. A pair that leaves a ring uncut is a last resort, and is marked. Ties go to the enzymes that come first in the catalog.
+- **The best pair** is the two enzymes that, used together, give the widest gap, however many fragments differ. A pair that leaves a ring uncut is a last resort, and is marked. Ties go to the enzymes that come first in the catalog.
 
 ### Screening
 `screen` suggests digests, each by one enzyme or two, that tell the intended design from one or more mistakes on a real gel. With the values above, and `screen` and `Gel` imported:
@@ -90,6 +90,8 @@ hosts/rust is a command that reads a catalog and FASTA files, whose headers end 
 A header is refused if its last word but one is `not` or `non`, whatever its capitals. Nothing else before the last word is read, so `>not flipped, circular` is a ring, and so is `>no longer circular`.
 
 Every command refuses a catalog file with no enzymes, though the library accepts an empty catalog. A catalog that's cut short inside its last number can't be told from a whole one: `KenI GGTCTC 7 11` becomes `KenI GGTCTC 7 1`, which can give wrong lengths with no warning.
+
+A real gel blurs long fragments more than short ones, and only a screen takes a percentage for that. So give a pick the resolution for the longest fragments that matter.
 
 `pick` takes the resolution, and then the shortest visible length, which is the resolution if it's left out. After the designs' lines, it has a note for each picked enzyme that cuts neither design. If no pair will do, it names the resolution, and the shortest visible length if one was given. `screen` takes the gel's resolution, percentage, shortest and longest, the count of suggestions, the intended design and the mistakes, and prints each mistake's lengths against the intended design's. For a band limit, put `--bands LIMIT` straight after `screen`. A star marks a distinguishable fragment. A pick or a suggestion ends with a warning if it leaves a ring uncut, and after that a suggestion has one if it leaves a blank lane. The exit code is 1 if no pair will do, or if no suggestion catches every mistake, and 2 for bad input or an answer that can't be written. test/hosts.sh builds the crate and runs the caller's tests.
 
