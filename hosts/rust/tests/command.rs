@@ -16,15 +16,49 @@ fn ringcheck(args: &str) -> Command {
     command
 }
 
-/// Returns the exit code, the output and the error output.
-fn outcome(command: &mut Command) -> (i32, String, String) {
-    let output = command.output().unwrap();
-    let text = |bytes| String::from_utf8(bytes).unwrap();
-    (output.status.code().unwrap(), text(output.stdout), text(output.stderr))
+/// What one run of the caller printed, and how it ended.
+#[derive(Debug, PartialEq)]
+struct Outcome {
+    code: i32,
+    output: String,
+    error: String,
 }
 
-fn run(args: &str) -> (i32, String, String) {
-    outcome(&mut ringcheck(args))
+impl Outcome {
+    fn of(command: &mut Command) -> Outcome {
+        let ended = command.output().unwrap();
+        let text = |bytes| String::from_utf8(bytes).unwrap();
+        Outcome {
+            code: ended.status.code().unwrap(),
+            output: text(ended.stdout),
+            error: text(ended.stderr),
+        }
+    }
+}
+
+fn answered(output: &str) -> Outcome {
+    Outcome { code: 0, output: output.into(), error: String::new() }
+}
+
+/// The question was a fair one, but no pair or digest does the whole job.
+fn fell_short(output: &str) -> Outcome {
+    Outcome { code: 1, output: output.into(), error: String::new() }
+}
+
+fn refused(message: &str) -> Outcome {
+    Outcome { code: 2, output: String::new(), error: message.into() }
+}
+
+/// Checks only how the message ends, since the crate puts its own words before a broken rule.
+#[track_caller]
+fn assert_refusal_ends_with(args: &str, ending: &str) {
+    let found = run(args);
+    assert_eq!(found, refused(&found.error), "{args}");
+    assert!(found.error.ends_with(ending), "{args}: {}", found.error);
+}
+
+fn run(args: &str) -> Outcome {
+    Outcome::of(&mut ringcheck(args))
 }
 
 /// Writes a file for one test, and returns its path.
@@ -40,7 +74,7 @@ fn cut_lists_the_cuts_and_the_fragments() {
                     KenI cuts at 227 (bottom strand 231)\n\
                     671 bp from 227\n\
                     229 bp from 898\n";
-    assert_eq!(run("cut enzymes.txt intended.fasta BosI KenI"), (0, expected.into(), "".into()));
+    assert_eq!(run("cut enzymes.txt intended.fasta BosI KenI"), answered(expected));
 }
 
 #[test]
@@ -48,10 +82,7 @@ fn pick_shows_which_way_an_insert_went_in() {
     let expected = "CamI + KenI, with a gap of 342 bp\n\
                     intended.fasta: 824* 76*\n\
                     flipped.fasta: 482* 418*\n";
-    assert_eq!(
-        run("pick enzymes.txt intended.fasta flipped.fasta 50"),
-        (0, expected.into(), "".into())
-    );
+    assert_eq!(run("pick enzymes.txt intended.fasta flipped.fasta 50"), answered(expected));
 }
 
 #[test]
@@ -64,7 +95,7 @@ fn pick_stars_only_what_can_be_seen_which_by_default_is_the_resolution() {
         );
         assert_eq!(
             run(&format!("pick enzymes.txt intended.fasta flipped.fasta {numbers}")),
-            (0, expected, "".into())
+            answered(&expected)
         );
     }
 }
@@ -81,20 +112,17 @@ fn pick_says_which_number_is_wrong() {
         ("fine 50", "the resolution has to be a whole number of bases\n"),
         ("50 50 50", "RESOLUTION [SHORTEST_VISIBLE]\n"),
     ] {
-        let (code, output, error) =
-            run(&format!("pick enzymes.txt intended.fasta flipped.fasta {numbers}"));
-        assert_eq!((code, output.as_str()), (2, ""));
-        assert!(error.ends_with(ending), "{numbers}: {error}");
+        assert_refusal_ends_with(
+            &format!("pick enzymes.txt intended.fasta flipped.fasta {numbers}"),
+            ending,
+        );
     }
 }
 
 #[test]
 fn pick_says_when_no_pair_will_do() {
     let expected = "no pair tells them apart at 500 bp\n";
-    assert_eq!(
-        run("pick enzymes.txt intended.fasta flipped.fasta 500"),
-        (1, expected.into(), "".into())
-    );
+    assert_eq!(run("pick enzymes.txt intended.fasta flipped.fasta 500"), fell_short(expected));
 }
 
 #[test]
@@ -106,7 +134,7 @@ fn pick_names_a_shortest_visible_length_that_was_given_when_no_pair_will_do() {
         );
         assert_eq!(
             run(&format!("pick enzymes.txt intended.fasta flipped.fasta {resolution} {shortest}")),
-            (1, expected, "".into())
+            fell_short(&expected)
         );
     }
 }
@@ -119,14 +147,14 @@ fn a_pick_that_finds_no_pair_states_every_number_that_it_was_given() {
     for resolution in ["1", "50", "342", "343", "500"] {
         for shortest in ["", "1", "50", "343", "500", "824", "901", "2000"] {
             let given = format!("{resolution} {shortest}");
-            let (code, output, _) = pick(&given);
+            let Outcome { code, output, .. } = pick(&given);
             if code == 0 {
                 continue;
             }
             refusals += 1;
             let stated: Vec<&str> =
                 output.split(' ').filter(|word| word.parse::<i64>().is_ok()).collect();
-            assert_eq!(pick(&stated.join(" ")).0, 1, "with {given}, this is false: {output}");
+            assert_eq!(pick(&stated.join(" ")).code, 1, "with {given}, this is false: {output}");
             assert_eq!(stated.join(" "), given.trim());
         }
     }
@@ -143,7 +171,7 @@ fn screen_lists_what_each_digest_catches_and_misses() {
                     intended.fasta, missed: 570 330 against 570 330\n";
     assert_eq!(
         run("screen enzymes.txt 50 10 100 10000 2 intended.fasta flipped.fasta intended.fasta"),
-        (1, expected.into(), "".into())
+        fell_short(expected)
     );
 }
 
@@ -155,7 +183,7 @@ fn screen_succeeds_if_the_first_suggestion_catches_every_mistake() {
                     flipped.fasta, 46%: 728* 172* against 570* 330*\n";
     assert_eq!(
         run("screen enzymes.txt 50 10 100 10000 2 intended.fasta flipped.fasta"),
-        (0, expected.into(), "".into())
+        answered(expected)
     );
 }
 
@@ -165,7 +193,7 @@ fn screen_says_when_nothing_is_caught() {
     for gel in ["50 99 100 10000", "50 10 200 200"] {
         assert_eq!(
             run(&format!("screen enzymes.txt {gel} 2 intended.fasta flipped.fasta intended.fasta")),
-            (1, "no digest catches any mistake\n".into(), "".into())
+            fell_short("no digest catches any mistake\n")
         );
     }
 }
@@ -189,7 +217,7 @@ fn screen_warns_under_each_suggestion_that_leaves_a_ring_uncut() {
                     warning: a ring stays uncut, so it won't run as its length suggests\n";
     let args =
         format!("screen two.txt 50 10 200 {0} {0} both.fasta far.fasta short.fasta", i64::MAX);
-    assert_eq!(outcome(ringcheck(&args).current_dir(SCRATCH)), (0, expected.into(), "".into()));
+    assert_eq!(Outcome::of(ringcheck(&args).current_dir(SCRATCH)), answered(expected));
 }
 
 #[test]
@@ -208,10 +236,10 @@ fn screen_says_which_number_is_wrong() {
         ("50 10 200 10kb 2", "the longest visible length has to be a whole number of bases\n"),
         ("50 10 200 10000 all", "the count of suggestions has to be a whole number\n"),
     ] {
-        let (code, output, error) =
-            run(&format!("screen enzymes.txt {numbers} intended.fasta flipped.fasta"));
-        assert_eq!((code, output.as_str()), (2, ""));
-        assert!(error.ends_with(ending), "{numbers}: {error}");
+        assert_refusal_ends_with(
+            &format!("screen enzymes.txt {numbers} intended.fasta flipped.fasta"),
+            ending,
+        );
     }
 }
 
@@ -222,9 +250,9 @@ fn screen_leaves_out_digests_with_more_bands_than_the_limit() {
                     flipped.fasta, 20%: 728* 172 against 570* 330\n\
                     2. BosI + KenI catches 1 of 1, with a margin of 14%\n\
                     flipped.fasta, 14%: 571* 329 against 671* 229\n";
-    assert_eq!(run(&format!("screen --bands 1 {args}")), (0, expected.into(), "".into()));
+    assert_eq!(run(&format!("screen --bands 1 {args}")), answered(expected));
 
-    let (code, output, _) = run(&format!("screen {args}"));
+    let Outcome { code, output, .. } = run(&format!("screen {args}"));
     assert_eq!(code, 0);
     assert_eq!(
         output.lines().step_by(2).collect::<Vec<_>>(),
@@ -242,7 +270,7 @@ fn screen_names_the_band_limit_when_nothing_is_suggested() {
             run(&format!(
                 "screen --bands {limit} enzymes.txt {gel} 2 intended.fasta flipped.fasta"
             )),
-            (1, format!("no digest catches any mistake with a band limit of {limit}\n"), "".into())
+            fell_short(&format!("no digest catches any mistake with a band limit of {limit}\n"))
         );
     }
 }
@@ -257,17 +285,15 @@ fn screen_says_what_is_wrong_with_a_band_limit() {
         ("1.5", "the band limit has to be a whole number\n"),
         ("", "the band limit has to be a whole number\n"),
     ] {
-        let (code, output, error) = run(&format!("screen --bands {limit} {args}"));
-        assert_eq!((code, output.as_str()), (2, ""));
-        assert!(error.ends_with(ending), "{limit}: {error}");
+        assert_refusal_ends_with(&format!("screen --bands {limit} {args}"), ending);
     }
-    assert_eq!(run("screen --bands"), (2, "".into(), "the band limit is missing\n".into()));
+    assert_eq!(run("screen --bands"), refused("the band limit is missing\n"));
 }
 
 #[test]
 fn screen_shows_the_usage_if_it_has_too_few_arguments() {
     for args in ["screen", "screen --bands 5", "screen --bands 5 enzymes.txt 50 10 400 10000 2"] {
-        let (code, output, error) = run(args);
+        let Outcome { code, output, error } = run(args);
         assert_eq!((code, output.as_str()), (2, ""));
         assert!(error.contains("ringcheck screen [--bands LIMIT] CATALOG"), "{args}: {error}");
     }
@@ -291,7 +317,7 @@ fn a_mistake_is_explained() {
             "enzymes.txt: the first line has to begin with >\n",
         ),
     ] {
-        assert_eq!(run(args), (2, "".into(), message.into()));
+        assert_eq!(run(args), refused(message));
     }
 }
 
@@ -301,7 +327,7 @@ fn a_file_is_read_even_if_its_name_is_not_unicode() {
     let latin_1 = Path::new(SCRATCH).join(OsStr::from_bytes(b"pr\xe9vu.fasta"));
     fs::copy(Path::new(SAMPLES).join("intended.fasta"), &latin_1).unwrap();
     assert_eq!(
-        outcome(ringcheck("cut enzymes.txt").arg(&latin_1).arg("BosI")),
+        Outcome::of(ringcheck("cut enzymes.txt").arg(&latin_1).arg("BosI")),
         run("cut enzymes.txt intended.fasta BosI")
     );
 }
@@ -319,10 +345,7 @@ fn any_other_argument_that_is_not_unicode_is_refused() {
             "the shortest visible length has to be a whole number of bases\n",
         ),
     ] {
-        assert_eq!(
-            outcome(ringcheck(args).arg(OsStr::from_bytes(b"5\xe9"))),
-            (2, "".into(), message.into())
-        );
+        assert_eq!(Outcome::of(ringcheck(args).arg(OsStr::from_bytes(b"5\xe9"))), refused(message));
     }
 }
 
@@ -338,8 +361,8 @@ fn an_answer_that_cannot_be_written_is_an_error() {
         "screen enzymes.txt 50 10 100 10000 2 intended.fasta flipped.fasta",
         "screen enzymes.txt 50 99 100 10000 2 intended.fasta flipped.fasta",
     ] {
-        assert_eq!(outcome(ringcheck(args).stdout(full_disk())), (2, "".into(), message.into()));
-        assert_eq!(outcome(ringcheck(args).stdout(full_disk()).stderr(full_disk())).0, 2);
+        assert_eq!(Outcome::of(ringcheck(args).stdout(full_disk())), refused(message));
+        assert_eq!(Outcome::of(ringcheck(args).stdout(full_disk()).stderr(full_disk())).code, 2);
     }
 }
 
@@ -347,7 +370,7 @@ fn an_answer_that_cannot_be_written_is_an_error() {
 fn a_byte_order_mark_is_not_part_of_an_enzyme_name() {
     let catalog = save("marked.txt", "\u{feff}BosI GAATTC 1 5\n");
     assert_eq!(
-        outcome(ringcheck("cut").arg(catalog).args(["intended.fasta", "BosI"])),
+        Outcome::of(ringcheck("cut").arg(catalog).args(["intended.fasta", "BosI"])),
         run("cut enzymes.txt intended.fasta BosI")
     );
 }
@@ -357,7 +380,7 @@ fn a_comment_ends_at_a_carriage_return() {
     let text = "BosI GAATTC 1 5\nCamI GGATCC 1 5\n# From an old Mac\rKenI GGTCTC 7 11\r";
     let catalog = save("joined.txt", text);
     assert_eq!(
-        outcome(ringcheck("pick").arg(catalog).args(["intended.fasta", "flipped.fasta", "50"])),
+        Outcome::of(ringcheck("pick").arg(catalog).args(["intended.fasta", "flipped.fasta", "50"])),
         run("pick enzymes.txt intended.fasta flipped.fasta 50")
     );
 }
@@ -383,11 +406,12 @@ fn savings(sample: &str) -> Vec<String> {
 #[test]
 fn the_way_a_file_was_saved_changes_no_answer() {
     let names = ["BosI", "CamI", "FenII", "KenI", "SomV"];
-    let cut =
-        |catalog: &Path, fasta: &Path| outcome(ringcheck("cut").args([catalog, fasta]).args(names));
+    let cut = |catalog: &Path, fasta: &Path| {
+        Outcome::of(ringcheck("cut").args([catalog, fasta]).args(names))
+    };
     let (catalog, fasta) = (Path::new("enzymes.txt"), Path::new("intended.fasta"));
     let expected = cut(catalog, fasta);
-    assert_eq!(expected.0, 0);
+    assert_eq!(expected.code, 0);
     for text in savings("enzymes.txt") {
         assert_eq!(cut(&save("saved.txt", &text), fasta), expected, "{text:?}");
     }
@@ -428,8 +452,8 @@ impl Bench {
         self.save(name, &format!(">{header}\n{letters}\n"));
     }
 
-    fn run(&self, args: &str) -> (i32, String, String) {
-        outcome(ringcheck(args).current_dir(&self.0))
+    fn run(&self, args: &str) -> Outcome {
+        Outcome::of(ringcheck(args).current_dir(&self.0))
     }
 }
 
@@ -451,8 +475,8 @@ fn screen_warns_under_each_suggestion_that_leaves_a_good_clone_with_no_band() {
                   mistake.fasta, 50%: 5000* 5000* 1000* 1000* against 6000* 4000* 2000*\n\
                   3. Near catches 1 of 1, with a margin of 20%\n\
                   mistake.fasta, 20%: 7000* 5000* against 8000* 4000*\n";
-    assert_eq!(bench.run(&format!("screen {args}")), (0, format!("{far}{others}"), "".into()));
-    assert_eq!(bench.run(&format!("screen --bands 1 {args}")), (0, far, "".into()));
+    assert_eq!(bench.run(&format!("screen {args}")), answered(&format!("{far}{others}")));
+    assert_eq!(bench.run(&format!("screen --bands 1 {args}")), answered(&far));
 }
 
 #[test]
@@ -467,7 +491,7 @@ fn screen_warns_of_an_uncut_ring_before_a_blank_lane() {
     );
     assert_eq!(
         bench.run("screen enzymes.txt 50 10 200 10000 10 intended.fasta mistake.fasta"),
-        (0, expected, "".into())
+        answered(&expected)
     );
 }
 
@@ -490,14 +514,14 @@ fn a_header_that_says_not_circular_is_refused() {
     for header in ["insert, not circular", "insert non circular", "NOT linear"] {
         bench.design("design.fasta", header, 5_000, &[(FAR, 1_000)]);
         for args in DESIGN_READERS {
-            assert_eq!(bench.run(args), (2, "".into(), NEGATED.into()), "{header}: {args}");
+            assert_eq!(bench.run(args), refused(NEGATED), "{header}: {args}");
         }
     }
     for header in ["NotI circular", "trefoil knot circular", "not flipped, circular"] {
         bench.design("design.fasta", header, 5_000, &[(FAR, 1_000)]);
         assert_eq!(
             bench.run("cut enzymes.txt design.fasta Far"),
-            (0, "Far cuts at 1000 (bottom strand 1000)\n5000 bp from 1000\n".into(), "".into()),
+            answered("Far cuts at 1000 (bottom strand 1000)\n5000 bp from 1000\n"),
             "{header}"
         );
     }
@@ -515,10 +539,9 @@ fn a_design_has_the_shape_that_its_header_ends_with_unless_the_word_before_denie
     for (shape, fragments) in
         [("circular", "5000 bp from 1000\n"), ("linear", "1000 bp from 0\n4000 bp from 1000\n")]
     {
-        let read = (0, format!("Far cuts at 1000 (bottom strand 1000)\n{fragments}"), "".into());
-        let refused = (2, "".into(), NEGATED.into());
+        let read = answered(&format!("Far cuts at 1000 (bottom strand 1000)\n{fragments}"));
         assert_eq!(cut(shape), read);
-        for (words, expected) in [(others, read), (denials, refused)] {
+        for (words, expected) in [(others, read), (denials, refused(NEGATED))] {
             for word in words.split(' ') {
                 for start in ["", " ", "insert, ", "not "] {
                     for (gap, end) in [(" ", ""), ("\t", "\r"), ("   ", " "), ("\u{a0}", "")] {
@@ -537,7 +560,7 @@ fn a_header_that_ends_with_no_shape_is_refused() {
     let message = "design.fasta: the first line has to end with circular or linear\n";
     for header in ["", "insert", "not", "circular not", "not sure", "non-circular", "Circular"] {
         bench.design("design.fasta", header, 5_000, &[]);
-        assert_eq!(bench.run("cut enzymes.txt design.fasta"), (2, "".into(), message.into()));
+        assert_eq!(bench.run("cut enzymes.txt design.fasta"), refused(message));
     }
 }
 
@@ -554,7 +577,7 @@ fn pick_notes_an_enzyme_that_cuts_neither_design() {
                     first.fasta: 5000* 1000*\n\
                     second.fasta: 3000* 3000*\n\
                     note: Inner cuts neither design\n";
-    assert_eq!(bench.run(PICK), (0, expected.into(), "".into()));
+    assert_eq!(bench.run(PICK), answered(expected));
 }
 
 #[test]
@@ -570,7 +593,7 @@ fn pick_gives_its_notes_in_the_order_of_the_pair_and_before_the_warning() {
          note: Near cuts neither design\n\
          {UNCUT}"
     );
-    assert_eq!(bench.run(PICK), (0, expected, "".into()));
+    assert_eq!(bench.run(PICK), answered(&expected));
 }
 
 #[test]
@@ -582,7 +605,7 @@ fn pick_has_no_note_for_an_enzyme_that_cuts_only_one_design() {
     let expected = "Far + Near, with a gap of 500 bp\n\
                     first.fasta: 2000* 1000*\n\
                     second.fasta: 1500* 1500*\n";
-    assert_eq!(bench.run(PICK), (0, expected.into(), "".into()));
+    assert_eq!(bench.run(PICK), answered(expected));
 }
 
 #[test]
@@ -616,7 +639,7 @@ fn pick_notes_just_the_enzymes_that_cut_neither_design_wherever_their_sites_are(
                 .filter(|&at| !has_cut[at])
                 .map(|at| format!("note: {} cuts neither design\n", pair[at].0))
                 .collect();
-            let (code, output, _) = bench.run(PICK);
+            let Outcome { code, output, .. } = bench.run(PICK);
             let rest: String = output.split_inclusive('\n').skip(3).collect();
             let before_warning = rest.strip_suffix(UNCUT).unwrap_or(&rest);
             assert_eq!((code, before_warning), (0, notes.as_str()), "{pair:?}, case {case}");
@@ -625,7 +648,7 @@ fn pick_notes_just_the_enzymes_that_cut_neither_design_wherever_their_sites_are(
 }
 
 /// Runs each command on the sample designs, with this text as the catalog.
-fn with_catalog(bench: &Bench, name: &str, text: &str) -> [(i32, String, String); 5] {
+fn with_catalog(bench: &Bench, name: &str, text: &str) -> [Outcome; 5] {
     bench.save(name, text);
     for sample in ["intended.fasta", "flipped.fasta"] {
         fs::copy(Path::new(SAMPLES).join(sample), bench.0.join(sample)).unwrap();
@@ -645,7 +668,7 @@ fn every_command_refuses_a_catalog_with_no_enzymes() {
     let bench = Bench::new("empty");
     for text in ["", "# Made-up enzymes.\n\n# name pattern\n"] {
         for found in with_catalog(&bench, "empty.txt", text) {
-            assert_eq!(found, (2, "".into(), "empty.txt: the catalog has no enzymes\n".into()));
+            assert_eq!(found, refused("empty.txt: the catalog has no enzymes\n"));
         }
     }
 }
@@ -660,9 +683,9 @@ fn a_catalog_of_one_enzyme_will_do_for_a_screen_but_not_for_a_pick() {
                     second.fasta, 66%: 3000* against 2000* 1000*\n";
     assert_eq!(
         bench.run("screen enzymes.txt 50 10 200 10000 10 first.fasta second.fasta"),
-        (0, expected.into(), "".into())
+        answered(expected)
     );
-    assert_eq!(bench.run(PICK), (2, "".into(), "the catalog has fewer than two enzymes\n".into()));
+    assert_eq!(bench.run(PICK), refused("the catalog has fewer than two enzymes\n"));
 }
 
 #[test]
@@ -670,14 +693,14 @@ fn a_catalog_is_refused_as_empty_exactly_when_no_line_defines_an_enzyme() {
     let bench = Bench::new("filler");
     let far = "Far GATATC 3 3";
     let accepted = with_catalog(&bench, "stock.txt", far);
-    assert_eq!(accepted.each_ref().map(|found| found.0), [0, 0, 2, 1, 1]);
-    let refused = [(); 5].map(|_| (2, "".into(), "stock.txt: the catalog has no enzymes\n".into()));
+    assert_eq!(accepted.each_ref().map(|found| found.code), [0, 0, 2, 1, 1]);
+    let refusals = [(); 5].map(|_| refused("stock.txt: the catalog has no enzymes\n"));
 
     let fillers = ["", " \t", "\u{feff}", "#", "  # Far GATATC 3 3"];
     for first in fillers {
         for last in fillers {
             for end in ["\n", "\r\n", "\r"] {
-                for (middle, expected) in [("", &refused), (far, &accepted)] {
+                for (middle, expected) in [("", &refusals), (far, &accepted)] {
                     let text = [first, middle, last].join(end);
                     assert_eq!(&with_catalog(&bench, "stock.txt", &text), expected, "{text:?}");
                 }
