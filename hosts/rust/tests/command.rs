@@ -4,16 +4,76 @@ use std::{
     fs,
     os::unix::ffi::OsStrExt,
     path::{Path, PathBuf},
-    process::Command,
+    process::{self, Command},
+    sync::atomic::{AtomicUsize, Ordering},
 };
 
 const SAMPLES: &str = concat!(env!("CARGO_MANIFEST_DIR"), "/samples");
-const SCRATCH: &str = env!("CARGO_TARGET_TMPDIR");
 
-fn ringcheck(args: &str) -> Command {
-    let mut command = Command::new(env!("CARGO_BIN_EXE_ringcheck"));
-    command.current_dir(SAMPLES).args(args.split_whitespace());
-    command
+// Each of these cuts bluntly in the middle of its palindrome.
+const STOCK: &str = "Far GATATC 3 3\nNear CCCGGG 3 3\nInner CAGCTG 3 3\n";
+const FAR: &str = "GATATC";
+const NEAR: &str = "CCCGGG";
+const INNER: &str = "CAGCTG";
+
+const UNCUT: &str = "warning: a ring stays uncut, so it won't run as its length suggests\n";
+const BLANK: &str = "warning: the intended design may show no band on this gel\n";
+
+/// A folder for one test's files, which is removed when it's dropped. It starts with a copy of the
+/// samples, and with Far, Near and Inner in stock.txt.
+struct Bench(PathBuf);
+
+impl Bench {
+    fn new() -> Bench {
+        static COUNT: AtomicUsize = AtomicUsize::new(0);
+        let name = format!("bench-{}-{}", process::id(), COUNT.fetch_add(1, Ordering::Relaxed));
+        let bench = Bench(Path::new(env!("CARGO_TARGET_TMPDIR")).join(name));
+        fs::create_dir_all(&bench.0).unwrap();
+        for sample in fs::read_dir(SAMPLES).unwrap().map(Result::unwrap) {
+            fs::copy(sample.path(), bench.0.join(sample.file_name())).unwrap();
+        }
+        bench.save("stock.txt", STOCK);
+        bench
+    }
+
+    fn read(&self, name: &str) -> String {
+        fs::read_to_string(self.0.join(name)).unwrap()
+    }
+
+    fn save(&self, name: impl AsRef<Path>, text: &str) {
+        fs::write(self.0.join(name), text).unwrap();
+    }
+
+    /// Saves a design that's all A's, but for patterns whose middles are at these positions.
+    fn design(&self, name: &str, header: &str, length: usize, sites: &[(&str, usize)]) {
+        let mut letters = "A".repeat(length);
+        for &(pattern, middle) in sites {
+            letters.replace_range(middle - 3..middle + 3, pattern);
+        }
+        self.save(name, &format!(">{header}\n{letters}\n"));
+    }
+
+    fn command(&self, args: &str) -> Command {
+        let mut command = Command::new(env!("CARGO_BIN_EXE_ringcheck"));
+        command.current_dir(&self.0).args(args.split_whitespace());
+        command
+    }
+
+    fn run(&self, args: &str) -> Outcome {
+        Outcome::of(&mut self.command(args))
+    }
+}
+
+impl Drop for Bench {
+    fn drop(&mut self) {
+        // A folder that's left behind fails no test.
+        let _ = fs::remove_dir_all(&self.0);
+    }
+}
+
+/// Runs the caller on a new bench, for a test that needs no files of its own.
+fn run(args: &str) -> Outcome {
+    Bench::new().run(args)
 }
 
 /// What one run of the caller printed, and how it ended.
@@ -55,17 +115,6 @@ fn assert_refusal_ends_with(args: &str, ending: &str) {
     let found = run(args);
     assert_eq!(found, refused(&found.error), "{args}");
     assert!(found.error.ends_with(ending), "{args}: {}", found.error);
-}
-
-fn run(args: &str) -> Outcome {
-    Outcome::of(&mut ringcheck(args))
-}
-
-/// Writes a file for one test, and returns its path.
-fn save(name: &str, text: &str) -> PathBuf {
-    let path = Path::new(SCRATCH).join(name);
-    fs::write(&path, text).unwrap();
-    path
 }
 
 #[test]
@@ -200,24 +249,26 @@ fn screen_says_when_nothing_is_caught() {
 
 #[test]
 fn screen_warns_under_each_suggestion_that_leaves_a_ring_uncut() {
-    let ring = |sites: &str, length| format!(">made up, circular\n{sites:A<length$}\n");
-    save("two.txt", "Far GATATC 3 3\nNear CCCGGG 3 3\n");
-    save("both.fasta", &ring(&format!("{:A<500}CCCGGG", "GATATC"), 1_000));
-    save("far.fasta", &ring("GATATC", 1_000));
-    save("short.fasta", &ring("GATATC", 800));
-    let expected = "1. Far + Near catches 2 of 2, with a margin of 37%\n\
-                    far.fasta, 50%: 1000* against 500* 500*\n\
-                    short.fasta, 37%: 800* against 500* 500*\n\
-                    2. Far catches 1 of 2, with a margin of 20%\n\
-                    far.fasta, missed: 1000 against 1000\n\
-                    short.fasta, 20%: 800* against 1000*\n\
-                    3. Near catches 1 of 2, with a margin of 20%\n\
-                    far.fasta, missed: 1000 against 1000\n\
-                    short.fasta, 20%: 800* against 1000*\n\
-                    warning: a ring stays uncut, so it won't run as its length suggests\n";
+    let bench = Bench::new();
+    bench.save("two.txt", "Far GATATC 3 3\nNear CCCGGG 3 3\n");
+    bench.design("both.fasta", "made up, circular", 1_000, &[(FAR, 3), (NEAR, 503)]);
+    bench.design("far.fasta", "made up, circular", 1_000, &[(FAR, 3)]);
+    bench.design("short.fasta", "made up, circular", 800, &[(FAR, 3)]);
+    let expected = format!(
+        "1. Far + Near catches 2 of 2, with a margin of 37%\n\
+         far.fasta, 50%: 1000* against 500* 500*\n\
+         short.fasta, 37%: 800* against 500* 500*\n\
+         2. Far catches 1 of 2, with a margin of 20%\n\
+         far.fasta, missed: 1000 against 1000\n\
+         short.fasta, 20%: 800* against 1000*\n\
+         3. Near catches 1 of 2, with a margin of 20%\n\
+         far.fasta, missed: 1000 against 1000\n\
+         short.fasta, 20%: 800* against 1000*\n\
+         {UNCUT}"
+    );
     let args =
         format!("screen two.txt 50 10 200 {0} {0} both.fasta far.fasta short.fasta", i64::MAX);
-    assert_eq!(Outcome::of(ringcheck(&args).current_dir(SCRATCH)), answered(expected));
+    assert_eq!(bench.run(&args), answered(&expected));
 }
 
 #[test]
@@ -324,16 +375,18 @@ fn a_mistake_is_explained() {
 #[test]
 #[cfg(target_os = "linux")] // Other systems may refuse such a name.
 fn a_file_is_read_even_if_its_name_is_not_unicode() {
-    let latin_1 = Path::new(SCRATCH).join(OsStr::from_bytes(b"pr\xe9vu.fasta"));
-    fs::copy(Path::new(SAMPLES).join("intended.fasta"), &latin_1).unwrap();
+    let bench = Bench::new();
+    let latin_1 = OsStr::from_bytes(b"pr\xe9vu.fasta");
+    bench.save(latin_1, &bench.read("intended.fasta"));
     assert_eq!(
-        Outcome::of(ringcheck("cut enzymes.txt").arg(&latin_1).arg("BosI")),
+        Outcome::of(bench.command("cut enzymes.txt").arg(latin_1).arg("BosI")),
         run("cut enzymes.txt intended.fasta BosI")
     );
 }
 
 #[test]
 fn any_other_argument_that_is_not_unicode_is_refused() {
+    let bench = Bench::new();
     for (args, message) in [
         ("cut enzymes.txt intended.fasta", "an enzyme's name has to be UTF-8\n"),
         (
@@ -345,13 +398,17 @@ fn any_other_argument_that_is_not_unicode_is_refused() {
             "the shortest visible length has to be a whole number of bases\n",
         ),
     ] {
-        assert_eq!(Outcome::of(ringcheck(args).arg(OsStr::from_bytes(b"5\xe9"))), refused(message));
+        assert_eq!(
+            Outcome::of(bench.command(args).arg(OsStr::from_bytes(b"5\xe9"))),
+            refused(message)
+        );
     }
 }
 
 #[test]
 #[cfg(target_os = "linux")] // Other systems may have no /dev/full.
 fn an_answer_that_cannot_be_written_is_an_error() {
+    let bench = Bench::new();
     let full_disk = || fs::File::options().write(true).open("/dev/full").unwrap();
     let message = "can't write the answer: No space left on device (os error 28)\n";
     for args in [
@@ -361,34 +418,38 @@ fn an_answer_that_cannot_be_written_is_an_error() {
         "screen enzymes.txt 50 10 100 10000 2 intended.fasta flipped.fasta",
         "screen enzymes.txt 50 99 100 10000 2 intended.fasta flipped.fasta",
     ] {
-        assert_eq!(Outcome::of(ringcheck(args).stdout(full_disk())), refused(message));
-        assert_eq!(Outcome::of(ringcheck(args).stdout(full_disk()).stderr(full_disk())).code, 2);
+        assert_eq!(Outcome::of(bench.command(args).stdout(full_disk())), refused(message));
+        assert_eq!(
+            Outcome::of(bench.command(args).stdout(full_disk()).stderr(full_disk())).code,
+            2
+        );
     }
 }
 
 #[test]
 fn a_byte_order_mark_is_not_part_of_an_enzyme_name() {
-    let catalog = save("marked.txt", "\u{feff}BosI GAATTC 1 5\n");
+    let bench = Bench::new();
+    bench.save("marked.txt", "\u{feff}BosI GAATTC 1 5\n");
     assert_eq!(
-        Outcome::of(ringcheck("cut").arg(catalog).args(["intended.fasta", "BosI"])),
+        bench.run("cut marked.txt intended.fasta BosI"),
         run("cut enzymes.txt intended.fasta BosI")
     );
 }
 
 #[test]
 fn a_comment_ends_at_a_carriage_return() {
+    let bench = Bench::new();
     let text = "BosI GAATTC 1 5\nCamI GGATCC 1 5\n# From an old Mac\rKenI GGTCTC 7 11\r";
-    let catalog = save("joined.txt", text);
+    bench.save("joined.txt", text);
     assert_eq!(
-        Outcome::of(ringcheck("pick").arg(catalog).args(["intended.fasta", "flipped.fasta", "50"])),
+        bench.run("pick joined.txt intended.fasta flipped.fasta 50"),
         run("pick enzymes.txt intended.fasta flipped.fasta 50")
     );
 }
 
-/// Returns a sample as each kind of editor would save it. It's saved in two parts that are then
+/// Returns a text as each kind of editor would save it. It's saved in two parts that are then
 /// joined, as by `cat`, so there may be a byte order mark or a change of line end on any line.
-fn savings(sample: &str) -> Vec<String> {
-    let text = fs::read_to_string(Path::new(SAMPLES).join(sample)).unwrap();
+fn savings(text: &str) -> Vec<String> {
     let lines: Vec<&str> = text.lines().collect();
     let styles = ["", "\u{feff}"].map(|mark| ["\n", "\r\n", "\r"].map(|end| (mark, end))).concat();
     let part = |lines: &[&str], (mark, end)| format!("{mark}{}{end}", lines.join(end));
@@ -405,67 +466,29 @@ fn savings(sample: &str) -> Vec<String> {
 
 #[test]
 fn the_way_a_file_was_saved_changes_no_answer() {
-    let names = ["BosI", "CamI", "FenII", "KenI", "SomV"];
-    let cut = |catalog: &Path, fasta: &Path| {
-        Outcome::of(ringcheck("cut").args([catalog, fasta]).args(names))
-    };
-    let (catalog, fasta) = (Path::new("enzymes.txt"), Path::new("intended.fasta"));
-    let expected = cut(catalog, fasta);
+    let bench = Bench::new();
+    let cut = |files: &str| bench.run(&format!("cut {files} BosI CamI FenII KenI SomV"));
+    let expected = cut("enzymes.txt intended.fasta");
     assert_eq!(expected.code, 0);
-    for text in savings("enzymes.txt") {
-        assert_eq!(cut(&save("saved.txt", &text), fasta), expected, "{text:?}");
+    for text in savings(&bench.read("enzymes.txt")) {
+        bench.save("saved.txt", &text);
+        assert_eq!(cut("saved.txt intended.fasta"), expected, "{text:?}");
     }
-    for text in savings("intended.fasta") {
-        assert_eq!(cut(catalog, &save("saved.fasta", &text)), expected, "{text:?}");
-    }
-}
-
-// Each of these cuts bluntly in the middle of its palindrome.
-const THREE_ENZYMES: &str = "Far GATATC 3 3\nNear CCCGGG 3 3\nInner CAGCTG 3 3\n";
-const FAR: &str = "GATATC";
-const NEAR: &str = "CCCGGG";
-
-const UNCUT: &str = "warning: a ring stays uncut, so it won't run as its length suggests\n";
-const BLANK: &str = "warning: the intended design may show no band on this gel\n";
-
-/// A folder for one test's files, which starts with the three enzymes in enzymes.txt.
-struct Bench(PathBuf);
-
-impl Bench {
-    fn new(name: &str) -> Bench {
-        let bench = Bench(Path::new(SCRATCH).join(name));
-        fs::create_dir_all(&bench.0).unwrap();
-        bench.save("enzymes.txt", THREE_ENZYMES);
-        bench
-    }
-
-    fn save(&self, name: &str, text: &str) {
-        fs::write(self.0.join(name), text).unwrap();
-    }
-
-    /// Saves a design that's all A's, but for patterns whose middles are at these positions.
-    fn design(&self, name: &str, header: &str, length: usize, sites: &[(&str, usize)]) {
-        let mut letters = "A".repeat(length);
-        for &(pattern, middle) in sites {
-            letters.replace_range(middle - 3..middle + 3, pattern);
-        }
-        self.save(name, &format!(">{header}\n{letters}\n"));
-    }
-
-    fn run(&self, args: &str) -> Outcome {
-        Outcome::of(ringcheck(args).current_dir(&self.0))
+    for text in savings(&bench.read("intended.fasta")) {
+        bench.save("saved.fasta", &text);
+        assert_eq!(cut("enzymes.txt saved.fasta"), expected, "{text:?}");
     }
 }
 
 #[test]
 fn screen_warns_under_each_suggestion_that_leaves_a_good_clone_with_no_band() {
-    let bench = Bench::new("blank");
+    let bench = Bench::new();
     let sites = [(FAR, 1_000), (NEAR, 3_000), (NEAR, 7_000)];
     bench.design("intended.fasta", "circular", 12_000, &sites);
     let sites = [(FAR, 1_000), (FAR, 2_000), (NEAR, 3_000), (NEAR, 8_000)];
     bench.design("mistake.fasta", "circular", 12_000, &sites);
 
-    let args = "enzymes.txt 50 10 200 10000 10 intended.fasta mistake.fasta";
+    let args = "stock.txt 50 10 200 10000 10 intended.fasta mistake.fasta";
     let far = format!(
         "1. Far catches 1 of 1, with a margin of 91%\n\
          mistake.fasta, 91%: 11000 1000* against 12000\n\
@@ -481,7 +504,7 @@ fn screen_warns_under_each_suggestion_that_leaves_a_good_clone_with_no_band() {
 
 #[test]
 fn screen_warns_of_an_uncut_ring_before_a_blank_lane() {
-    let bench = Bench::new("uncut-and-blank");
+    let bench = Bench::new();
     bench.design("intended.fasta", "circular", 12_000, &[]);
     bench.design("mistake.fasta", "circular", 12_000, &[(FAR, 1_000), (FAR, 2_000)]);
     let expected = format!(
@@ -490,18 +513,18 @@ fn screen_warns_of_an_uncut_ring_before_a_blank_lane() {
          {UNCUT}{BLANK}"
     );
     assert_eq!(
-        bench.run("screen enzymes.txt 50 10 200 10000 10 intended.fasta mistake.fasta"),
+        bench.run("screen stock.txt 50 10 200 10000 10 intended.fasta mistake.fasta"),
         answered(&expected)
     );
 }
 
 /// Every place where a command reads a design, with design.fasta in that place.
 const DESIGN_READERS: [&str; 5] = [
-    "cut enzymes.txt design.fasta Far",
-    "pick enzymes.txt design.fasta other.fasta 50",
-    "pick enzymes.txt other.fasta design.fasta 50",
-    "screen enzymes.txt 50 10 200 10000 10 design.fasta other.fasta",
-    "screen enzymes.txt 50 10 200 10000 10 other.fasta other.fasta design.fasta",
+    "cut stock.txt design.fasta Far",
+    "pick stock.txt design.fasta other.fasta 50",
+    "pick stock.txt other.fasta design.fasta 50",
+    "screen stock.txt 50 10 200 10000 10 design.fasta other.fasta",
+    "screen stock.txt 50 10 200 10000 10 other.fasta other.fasta design.fasta",
 ];
 
 const NEGATED: &str = "design.fasta: the first line has to end with circular or linear, \
@@ -509,7 +532,7 @@ const NEGATED: &str = "design.fasta: the first line has to end with circular or 
 
 #[test]
 fn a_header_that_says_not_circular_is_refused() {
-    let bench = Bench::new("negated");
+    let bench = Bench::new();
     bench.design("other.fasta", "circular", 3_000, &[(FAR, 1_000)]);
     for header in ["insert, not circular", "insert non circular", "NOT linear"] {
         bench.design("design.fasta", header, 5_000, &[(FAR, 1_000)]);
@@ -520,7 +543,7 @@ fn a_header_that_says_not_circular_is_refused() {
     for header in ["NotI circular", "trefoil knot circular", "not flipped, circular"] {
         bench.design("design.fasta", header, 5_000, &[(FAR, 1_000)]);
         assert_eq!(
-            bench.run("cut enzymes.txt design.fasta Far"),
+            bench.run("cut stock.txt design.fasta Far"),
             answered("Far cuts at 1000 (bottom strand 1000)\n5000 bp from 1000\n"),
             "{header}"
         );
@@ -529,10 +552,10 @@ fn a_header_that_says_not_circular_is_refused() {
 
 #[test]
 fn a_design_has_the_shape_that_its_header_ends_with_unless_the_word_before_denies_it() {
-    let bench = Bench::new("headers");
+    let bench = Bench::new();
     let cut = |header: &str| {
         bench.design("design.fasta", header, 5_000, &[(FAR, 1_000)]);
-        bench.run("cut enzymes.txt design.fasta Far")
+        bench.run("cut stock.txt design.fasta Far")
     };
     let denials = "not Not nOt noT NOt NoT nOT NOT non Non nOn noN NOn NoN nON NON";
     let others = "NotI knot canon none no not, (not insert,not linear circular é";
@@ -556,19 +579,19 @@ fn a_design_has_the_shape_that_its_header_ends_with_unless_the_word_before_denie
 
 #[test]
 fn a_header_that_ends_with_no_shape_is_refused() {
-    let bench = Bench::new("shapeless");
+    let bench = Bench::new();
     let message = "design.fasta: the first line has to end with circular or linear\n";
     for header in ["", "insert", "not", "circular not", "not sure", "non-circular", "Circular"] {
         bench.design("design.fasta", header, 5_000, &[]);
-        assert_eq!(bench.run("cut enzymes.txt design.fasta"), refused(message));
+        assert_eq!(bench.run("cut stock.txt design.fasta"), refused(message));
     }
 }
 
-const PICK: &str = "pick enzymes.txt first.fasta second.fasta 50";
+const PICK: &str = "pick stock.txt first.fasta second.fasta 50";
 
 #[test]
 fn pick_notes_an_enzyme_that_cuts_neither_design() {
-    let bench = Bench::new("one-idle");
+    let bench = Bench::new();
     let sites = [(FAR, 1_000), (FAR, 2_000), (NEAR, 3_000), (NEAR, 4_000)];
     bench.design("first.fasta", "circular", 6_000, &sites);
     let sites = [(FAR, 1_000), (FAR, 4_000), (NEAR, 2_000), (NEAR, 3_000)];
@@ -582,7 +605,7 @@ fn pick_notes_an_enzyme_that_cuts_neither_design() {
 
 #[test]
 fn pick_gives_its_notes_in_the_order_of_the_pair_and_before_the_warning() {
-    let bench = Bench::new("both-idle");
+    let bench = Bench::new();
     bench.design("first.fasta", "circular", 3_000, &[]);
     bench.design("second.fasta", "circular", 2_000, &[]);
     let expected = format!(
@@ -598,8 +621,8 @@ fn pick_gives_its_notes_in_the_order_of_the_pair_and_before_the_warning() {
 
 #[test]
 fn pick_has_no_note_for_an_enzyme_that_cuts_only_one_design() {
-    let bench = Bench::new("none-idle");
-    bench.save("enzymes.txt", "Far GATATC 3 3\nNear CCCGGG 3 3\n");
+    let bench = Bench::new();
+    bench.save("stock.txt", "Far GATATC 3 3\nNear CCCGGG 3 3\n");
     bench.design("first.fasta", "linear", 3_000, &[(FAR, 1_000)]);
     bench.design("second.fasta", "linear", 3_000, &[(NEAR, 1_500)]);
     let expected = "Far + Near, with a gap of 500 bp\n\
@@ -610,13 +633,13 @@ fn pick_has_no_note_for_an_enzyme_that_cuts_only_one_design() {
 
 #[test]
 fn pick_notes_just_the_enzymes_that_cut_neither_design_wherever_their_sites_are() {
-    let bench = Bench::new("idle");
+    let bench = Bench::new();
     // Reach's cut is past the end of either design, so its site cuts only a ring.
-    let enzymes = [("Far", FAR, 3), ("Near", NEAR, 3), ("Reach", "CAGCTG", 5_000)];
+    let enzymes = [("Far", FAR, 3), ("Near", NEAR, 3), ("Reach", INNER, 5_000)];
     let shapes = ["circular", "linear"];
     for pair in [[0, 1], [1, 0], [0, 2], [2, 0]].map(|pair| pair.map(|at| enzymes[at])) {
         let lines = pair.map(|(name, pattern, at)| format!("{name} {pattern} {at} {at}\n"));
-        bench.save("enzymes.txt", &lines.concat());
+        bench.save("stock.txt", &lines.concat());
 
         // Each design has either shape, with or without a site for each enzyme.
         for case in 0..64 {
@@ -650,9 +673,6 @@ fn pick_notes_just_the_enzymes_that_cut_neither_design_wherever_their_sites_are(
 /// Runs each command on the sample designs, with this text as the catalog.
 fn with_catalog(bench: &Bench, name: &str, text: &str) -> [Outcome; 5] {
     bench.save(name, text);
-    for sample in ["intended.fasta", "flipped.fasta"] {
-        fs::copy(Path::new(SAMPLES).join(sample), bench.0.join(sample)).unwrap();
-    }
     [
         format!("cut {name} intended.fasta"),
         format!("cut {name} intended.fasta Far"),
@@ -665,7 +685,7 @@ fn with_catalog(bench: &Bench, name: &str, text: &str) -> [Outcome; 5] {
 
 #[test]
 fn every_command_refuses_a_catalog_with_no_enzymes() {
-    let bench = Bench::new("empty");
+    let bench = Bench::new();
     for text in ["", "# Made-up enzymes.\n\n# name pattern\n"] {
         for found in with_catalog(&bench, "empty.txt", text) {
             assert_eq!(found, refused("empty.txt: the catalog has no enzymes\n"));
@@ -675,14 +695,14 @@ fn every_command_refuses_a_catalog_with_no_enzymes() {
 
 #[test]
 fn a_catalog_of_one_enzyme_will_do_for_a_screen_but_not_for_a_pick() {
-    let bench = Bench::new("one-enzyme");
-    bench.save("enzymes.txt", "Far GATATC 3 3\n");
+    let bench = Bench::new();
+    bench.save("stock.txt", "Far GATATC 3 3\n");
     bench.design("first.fasta", "linear", 3_000, &[(FAR, 1_000)]);
     bench.design("second.fasta", "linear", 3_000, &[]);
     let expected = "1. Far catches 1 of 1, with a margin of 66%\n\
                     second.fasta, 66%: 3000* against 2000* 1000*\n";
     assert_eq!(
-        bench.run("screen enzymes.txt 50 10 200 10000 10 first.fasta second.fasta"),
+        bench.run("screen stock.txt 50 10 200 10000 10 first.fasta second.fasta"),
         answered(expected)
     );
     assert_eq!(bench.run(PICK), refused("the catalog has fewer than two enzymes\n"));
@@ -690,7 +710,7 @@ fn a_catalog_of_one_enzyme_will_do_for_a_screen_but_not_for_a_pick() {
 
 #[test]
 fn a_catalog_is_refused_as_empty_exactly_when_no_line_defines_an_enzyme() {
-    let bench = Bench::new("filler");
+    let bench = Bench::new();
     let far = "Far GATATC 3 3";
     let accepted = with_catalog(&bench, "stock.txt", far);
     assert_eq!(accepted.each_ref().map(|found| found.code), [0, 0, 2, 1, 1]);
