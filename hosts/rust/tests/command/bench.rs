@@ -34,6 +34,15 @@ impl Bench {
         bench
     }
 
+    /// Returns a bench with ring.fasta and straight.fasta, which differ only in their shape. Each
+    /// has 5,000 bases, with Far at 1,000.
+    pub fn with_both_shapes() -> Bench {
+        let bench = Bench::new();
+        bench.design("ring.fasta", "circular", 5_000, &[(FAR, 1_000)]);
+        bench.design("straight.fasta", "linear", 5_000, &[(FAR, 1_000)]);
+        bench
+    }
+
     pub fn read(&self, name: &str) -> String {
         fs::read_to_string(self.0.join(name)).unwrap()
     }

@@ -62,3 +62,17 @@ fn a_catalog_is_refused_as_empty_exactly_when_no_line_defines_an_enzyme() {
         }
     }
 }
+
+#[test]
+fn a_bad_line_is_refused_by_its_number_and_a_repeated_name_by_that_name() {
+    let bench = Bench::with_both_shapes();
+    let unreadable = "bad.txt: line 4 isn't a name, a pattern and two offsets\n";
+    for (line, message) in [
+        ("Near CCCGGG 3 3 # blunt", unreadable),
+        ("Near CCCGGG 2147483648 3", unreadable),
+        ("Far CCCGGG 3 3", "bad.txt: two enzymes are named Far\n"),
+    ] {
+        bench.save("bad.txt", &format!("# Made-up enzymes.\n\nFar GATATC 3 3\n{line}\n"));
+        assert_eq!(bench.run("cut bad.txt ring.fasta Far"), refused(message), "{line}");
+    }
+}

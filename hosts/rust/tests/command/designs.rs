@@ -69,3 +69,28 @@ fn a_header_that_ends_with_no_shape_is_refused() {
         assert_eq!(bench.run("cut stock.txt design.fasta"), refused(message));
     }
 }
+
+#[test]
+fn a_sequence_may_have_either_case_and_any_whitespace() {
+    let bench = Bench::new();
+    bench.save("design.fasta", ">linear\naaGA\n\ntat c AA\n");
+    assert_eq!(
+        bench.run("cut stock.txt design.fasta Far"),
+        answered("Far cuts at 5 (bottom strand 5)\n5 bp from 0\n5 bp from 5\n")
+    );
+}
+
+#[test]
+fn a_file_with_no_sequence_or_with_two_records_is_refused() {
+    let bench = Bench::new();
+    for (text, message) in [
+        (">linear\n", "design.fasta: the sequence is empty\n"),
+        (
+            ">linear\nAAGA\n>linear\nTATC\n",
+            "design.fasta: the letter at position 4 isn't A, C, G or T\n",
+        ),
+    ] {
+        bench.save("design.fasta", text);
+        assert_eq!(bench.run("cut stock.txt design.fasta Far"), refused(message));
+    }
+}

@@ -24,6 +24,25 @@ fn a_mistake_is_explained() {
 }
 
 #[test]
+fn an_unreadable_number_is_reported_before_a_bad_file_and_one_out_of_range_after_it() {
+    let bench = Bench::with_both_shapes();
+    bench.save("empty.txt", "");
+    for (args, message) in [
+        (
+            "pick empty.txt ring.fasta straight.fasta fine",
+            "the resolution has to be a whole number of bases\n",
+        ),
+        ("pick empty.txt ring.fasta straight.fasta 0", "empty.txt: the catalog has no enzymes\n"),
+        (
+            "screen --bands five empty.txt fine 10 200 10000 10 ring.fasta straight.fasta",
+            "the band limit has to be a whole number\n",
+        ),
+    ] {
+        assert_eq!(bench.run(args), refused(message));
+    }
+}
+
+#[test]
 #[cfg(target_os = "linux")] // Other systems may have no /dev/full.
 fn an_answer_that_cannot_be_written_is_an_error() {
     let bench = Bench::new();

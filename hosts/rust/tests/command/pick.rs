@@ -14,6 +14,16 @@ fn pick_shows_which_way_an_insert_went_in() {
 }
 
 #[test]
+fn pick_tells_a_ring_from_the_same_letters_left_straight() {
+    let expected = "Far + Near, with a gap of 4000 bp\n\
+                    ring.fasta: 5000*\n\
+                    straight.fasta: 4000* 1000*\n\
+                    note: Near cuts neither design\n";
+    let bench = Bench::with_both_shapes();
+    assert_eq!(bench.run("pick stock.txt ring.fasta straight.fasta 50"), answered(expected));
+}
+
+#[test]
 fn pick_stars_only_what_can_be_seen_which_by_default_is_the_resolution() {
     for (numbers, bands) in [("50 100", "824* 76"), ("100", "824* 76"), ("100 1", "824* 76*")] {
         let expected = format!(

@@ -31,6 +31,27 @@ fn screen_lists_what_each_digest_catches_and_misses() {
 }
 
 #[test]
+fn screen_counts_a_mistake_twice_if_it_is_given_twice() {
+    let args = "screen stock.txt 50 10 200 10000 10 ring.fasta straight.fasta straight.fasta";
+    let expected = "1. Far catches 2 of 2, with a margin of 80%\n\
+                    straight.fasta, 80%: 4000* 1000* against 5000*\n\
+                    straight.fasta, 80%: 4000* 1000* against 5000*\n";
+    assert_eq!(Bench::with_both_shapes().run(args), answered(expected));
+}
+
+#[test]
+fn screen_misses_an_extra_copy_of_a_repeat() {
+    let bench = Bench::new();
+    let sites = [(FAR, 1_000), (FAR, 2_000), (FAR, 3_000), (FAR, 4_000)];
+    bench.design("intended.fasta", "circular", 6_000, &sites[..3]);
+    bench.design("mistake.fasta", "circular", 7_000, &sites);
+    assert_eq!(
+        bench.run("screen stock.txt 50 10 200 10000 10 intended.fasta mistake.fasta"),
+        fell_short("no digest catches any mistake\n")
+    );
+}
+
+#[test]
 fn screen_says_when_nothing_is_caught() {
     // A shortest and a longest that are equal are accepted.
     for gel in ["50 99 100 10000", "50 10 200 200"] {
