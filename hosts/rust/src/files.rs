@@ -1,8 +1,7 @@
 //! Reads the caller's files. The library itself takes only values.
-use std::{error::Error, ffi::OsStr, fs};
+use crate::Result;
+use std::{ffi::OsStr, fs};
 use stet_restriction::{Catalog, Definition, Dna, Topology};
-
-pub type Result<T> = std::result::Result<T, Box<dyn Error>>;
 
 /// Reads a file with `parse`, and names the file in any error.
 pub fn load<T>(path: &OsStr, parse: fn(&str) -> Result<T>) -> Result<T> {

@@ -1,41 +1,32 @@
 //! A small caller of the library, which stands in for the lab's design tool.
+mod args;
 mod files;
 
-use files::{load, parse_catalog, parse_fasta, Result};
+use args::{Command, CutArgs, PickArgs, ScreenArgs};
+use files::{load, parse_catalog, parse_fasta};
 use std::{
     cmp::Reverse,
     collections::HashSet,
     env,
-    ffi::{OsStr, OsString},
+    error::Error,
+    ffi::OsString,
     io::{self, Write},
     process::ExitCode,
 };
-use stet_restriction::{best_pair, digest, Catalog, Dna, Fragment, Gel, Suggestion};
+use stet_restriction::{best_pair, digest, Catalog, Dna, Fragment, Suggestion};
 
-const USAGE: &str = "usage: ringcheck cut CATALOG FASTA ENZYME...
-       ringcheck screen [--bands LIMIT] CATALOG RESOLUTION PERCENTAGE SHORTEST LONGEST COUNT
-                        INTENDED MISTAKE...
-       ringcheck pick CATALOG FASTA FASTA RESOLUTION [SHORTEST_VISIBLE]";
+type Result<T> = std::result::Result<T, Box<dyn Error>>;
 
 const UNCUT_WARNING: &str = "warning: a ring stays uncut, so it won't run as its length suggests";
 const BLANK_WARNING: &str = "warning: the intended design may show no band on this gel";
 
 fn main() -> ExitCode {
     let args: Vec<OsString> = env::args_os().skip(1).collect();
-    let outcome = match &args[..] {
-        [command, catalog, fasta, names @ ..] if command == "cut" => cut(catalog, fasta, names),
-        [command, catalog, first, second, resolution] if command == "pick" => {
-            pick(catalog, first, second, resolution, None)
-        }
-        [command, catalog, first, second, resolution, shortest] if command == "pick" => {
-            pick(catalog, first, second, resolution, Some(shortest))
-        }
-        [command, option, rest @ ..] if command == "screen" && option == "--bands" => {
-            parse_band_limit(rest).and_then(|(limit, rest)| screen(rest, Some(limit)))
-        }
-        [command, rest @ ..] if command == "screen" => screen(rest, None),
-        _ => Err(USAGE.into()),
-    };
+    let outcome = args::parse(&args).and_then(|command| match command {
+        Command::Cut(args) => cut(&args),
+        Command::Pick(args) => pick(&args),
+        Command::Screen(args) => screen(&args),
+    });
     outcome.unwrap_or_else(|error| {
         // If this can't be written either, the exit code still says that something went wrong.
         let _ = writeln!(io::stderr(), "{error}");
@@ -49,11 +40,10 @@ fn say(line: &str) -> Result<()> {
         .map_err(|error| format!("can't write the answer: {error}").into())
 }
 
-fn cut(catalog: &OsStr, fasta: &OsStr, names: &[OsString]) -> Result<ExitCode> {
-    let names: Option<Vec<String>> =
-        names.iter().map(|name| name.to_str().map(String::from)).collect();
-    let names = names.ok_or("an enzyme's name has to be UTF-8")?;
-    let found = digest(&load(catalog, parse_catalog)?, &load(fasta, parse_fasta)?, &names)?;
+fn cut(args: &CutArgs) -> Result<ExitCode> {
+    let catalog = load(args.catalog, parse_catalog)?;
+    let design = load(args.design, parse_fasta)?;
+    let found = digest(&catalog, &design, &args.enzymes)?;
     for entry in &found.enzymes {
         if entry.cuts.is_empty() {
             say(&format!("{} doesn't cut", entry.enzyme))?;
@@ -68,28 +58,10 @@ fn cut(catalog: &OsStr, fasta: &OsStr, names: &[OsString]) -> Result<ExitCode> {
     Ok(ExitCode::SUCCESS)
 }
 
-/// Reads an argument that's a whole number. It's the library that refuses one that's out of range.
-fn number(argument: &OsStr) -> Option<i64> {
-    argument.to_str()?.parse().ok()
-}
-
-fn bases(argument: &OsStr, name: &str) -> Result<i64> {
-    number(argument).ok_or_else(|| format!("the {name} has to be a whole number of bases").into())
-}
-
 /// Exits with 1 if no pair tells the designs apart.
-fn pick(
-    catalog: &OsStr,
-    first: &OsStr,
-    second: &OsStr,
-    resolution: &OsStr,
-    given_shortest: Option<&OsStr>,
-) -> Result<ExitCode> {
-    let resolution = bases(resolution, "resolution")?;
-    let shortest = match given_shortest {
-        Some(argument) => bases(argument, "shortest visible length")?,
-        None => resolution,
-    };
+fn pick(args: &PickArgs) -> Result<ExitCode> {
+    let &PickArgs { catalog, first, second, resolution, shortest: given_shortest } = args;
+    let shortest = given_shortest.unwrap_or(resolution);
     let catalog = load(catalog, parse_catalog)?;
     let designs = (load(first, parse_fasta)?, load(second, parse_fasta)?);
     let Some(choice) = best_pair(&catalog, &designs.0, &designs.1, resolution, shortest)? else {
@@ -121,40 +93,15 @@ fn cuts(catalog: &Catalog, design: &Dna, name: &str) -> Result<bool> {
     Ok(!digest(catalog, design, &[name.into()])?.enzymes[0].cuts.is_empty())
 }
 
-fn parse_gel(
-    resolution: &OsStr,
-    percentage: &OsStr,
-    shortest: &OsStr,
-    longest: &OsStr,
-) -> Result<Gel> {
-    Ok(Gel {
-        resolution: bases(resolution, "resolution")?,
-        percentage: number(percentage).ok_or("the percentage has to be a whole number")?,
-        shortest: bases(shortest, "shortest visible length")?,
-        longest: bases(longest, "longest visible length")?,
-    })
-}
-
-/// Reads the limit that follows `--bands`, and returns it with the arguments after it.
-fn parse_band_limit(args: &[OsString]) -> Result<(i64, &[OsString])> {
-    let (limit, rest) = args.split_first().ok_or("the band limit is missing")?;
-    Ok((number(limit).ok_or("the band limit has to be a whole number")?, rest))
-}
-
 /// Exits with 1 unless the first suggestion catches every mistake.
-fn screen(args: &[OsString], band_limit: Option<i64>) -> Result<ExitCode> {
-    let [catalog, resolution, percentage, shortest, longest, count, intended, paths @ ..] = args
-    else {
-        return Err(USAGE.into());
-    };
-    let gel = parse_gel(resolution, percentage, shortest, longest)?;
-    let count = number(count).ok_or("the count of suggestions has to be a whole number")?;
+fn screen(args: &ScreenArgs) -> Result<ExitCode> {
+    let &ScreenArgs { band_limit, catalog, ref gel, count, intended, mistakes: paths } = args;
     let catalog = load(catalog, parse_catalog)?;
     let intended = load(intended, parse_fasta)?;
     let mistakes = paths.iter().map(|path| load(path, parse_fasta)).collect::<Result<Vec<_>>>()?;
     let mistakes: Vec<&Dna> = mistakes.iter().collect();
     let suggestions =
-        stet_restriction::screen(&catalog, &intended, &mistakes, &gel, count, band_limit)?;
+        stet_restriction::screen(&catalog, &intended, &mistakes, gel, count, band_limit)?;
     let Some(best) = suggestions.first() else {
         match band_limit {
             Some(limit) => {
