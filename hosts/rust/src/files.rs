@@ -3,8 +3,16 @@ use crate::Result;
 use std::{ffi::OsStr, fs};
 use stet_restriction::{Catalog, Definition, Dna, Topology};
 
+pub fn load_catalog(path: &OsStr) -> Result<Catalog> {
+    load(path, parse_catalog)
+}
+
+pub fn load_design(path: &OsStr) -> Result<Dna> {
+    load(path, parse_fasta)
+}
+
 /// Reads a file with `parse`, and names the file in any error.
-pub fn load<T>(path: &OsStr, parse: fn(&str) -> Result<T>) -> Result<T> {
+fn load<T>(path: &OsStr, parse: fn(&str) -> Result<T>) -> Result<T> {
     let read = || parse(&plain(&fs::read_to_string(path)?));
     read().map_err(|error| format!("{}: {error}", path.to_string_lossy()).into())
 }
@@ -16,7 +24,7 @@ fn plain(text: &str) -> String {
 
 /// Each line has a name, a pattern and two offsets, unless it's blank or begins with #. A file with
 /// no enzymes is refused, since it would make any two designs look alike.
-pub fn parse_catalog(text: &str) -> Result<Catalog> {
+fn parse_catalog(text: &str) -> Result<Catalog> {
     let mut definitions = Vec::new();
     for (index, line) in text.lines().map(str::trim).enumerate() {
         if line.is_empty() || line.starts_with('#') {
@@ -44,7 +52,7 @@ fn parse_definition(line: &str) -> Option<Definition> {
 }
 
 /// Reads one FASTA record, whose header ends with the word `circular` or `linear`.
-pub fn parse_fasta(text: &str) -> Result<Dna> {
+fn parse_fasta(text: &str) -> Result<Dna> {
     let (header, body) = text.split_once('\n').unwrap_or((text, ""));
     let header = header.strip_prefix('>').ok_or("the first line has to begin with >")?;
     Ok(Dna::new(&body.split_whitespace().collect::<String>(), parse_topology(header)?)?)
