@@ -1,27 +1,27 @@
 // Rules that span several calls of the library.
 
 import ./restriction { best_pair, digest, screen }
-import ./src/bands { looks_alike, tells_apart }
+import ./spec/bands { looks_alike, tells_apart }
+import ./spec/catching { margin_of }
+import ./spec/meaning { calls_for, cuts_as_defined }
+import ./spec/ranking { Question, answers_agree, is_same_choice }
+import ./spec/reading {
+  answer_is_readable, answer_keeps_band_limit, has_no_repeats, is_readable, keeps_band_limit,
+}
+import ./spec/rewriting {
+  is_same_molecule, is_same_suggestion, same_molecule_is_missed, screens_agree,
+}
+import ./spec/rotation { digests_agree, is_rewritten, is_rotation, rotation_looks_alike }
+import ./spec/shortlist { Screen }
+import ./spec/thinning { is_thinned, limit_thins }
+import ./spec/turning { is_spelling, spelling_looks_alike }
 import ./src/catalog { Catalog, Definition }
-import ./src/catching { margin_of }
 import ./src/dna { Dna }
 import ./src/enzyme { Cut }
 import ./src/fragments { lengths }
 import ./src/gel { Resolution, VisibleLength }
 import ./src/margin { Gel }
-import ./src/meaning { calls_for, cuts_as_defined }
-import ./src/ranking { Question, answers_agree, is_same_choice }
-import ./src/reading {
-  answer_is_readable, answer_keeps_band_limit, has_no_repeats, is_readable, keeps_band_limit,
-}
-import ./src/rewriting {
-  is_same_molecule, is_same_suggestion, same_molecule_is_missed, screens_agree,
-}
-import ./src/rotation { digests_agree, is_rewritten, is_rotation, rotation_looks_alike }
 import ./src/screening { BandLimit, SuggestionCount }
-import ./src/shortlist { Screen }
-import ./src/thinning { is_thinned, limit_thins }
-import ./src/turning { is_spelling, spelling_looks_alike }
 
 // The cuts that are listed under a name are exactly those that its definition's text calls for.
 pub proof fn cuts_follow_the_definitions(definitions: [Definition], dna: Dna, names: [Text]) {

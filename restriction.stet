@@ -2,15 +2,15 @@
 
 must only panic explicitly
 
+import ./spec/ranking { Question }
+import ./spec/shortlist { Screen }
 import ./src/catalog { Catalog, UnknownEnzyme }
 import ./src/choice { Choice, TooFewEnzymes, choose, is_visible, keeps_resolution }
 import ./src/digestion { Digest, is_digest }
 import ./src/dna { Dna }
 import ./src/gel { Resolution, VisibleLength }
 import ./src/margin { Gel }
-import ./src/ranking { Question }
 import ./src/screening { BandLimit, NoMistakes, Suggestion, SuggestionCount, suggest }
-import ./src/shortlist { Screen }
 
 // Cuts a molecule at every site of the named enzymes.
 export fn digest(catalog: Catalog, dna: Dna, names: [Text]) -> Digest fails UnknownEnzyme {

@@ -1,11 +1,11 @@
 // Searches every pair of enzymes for the one that best tells two designs apart.
 
-import ./bands { lane_has_bands, lane_shows_pair, lanes_differ }
+import /spec/bands { lane_has_bands, lane_shows_pair, lanes_differ }
+import /spec/ranking { Question, Rank, predicts, scores }
 import ./dna { Dna }
 import ./enzyme { Cut, Enzyme }
 import ./fragments { Fragment }
 import ./gel { Lane, Resolution, VisibleLength, differ_by, widest_gap }
-import ./ranking { Question, Rank, predicts, scores }
 
 // What the chosen pair does to one design.
 pub data Prediction {

@@ -1,7 +1,7 @@
 // Judges how well a real gel, which blurs long fragments more than short ones, tells a mistake from
 // the intended design.
 
-import ./catching { is_spread }
+import /spec/catching { is_spread }
 import ./fragments { Fragment, lengths }
 import ./gel { Lane, Resolution, VisibleLength }
 

@@ -1,16 +1,16 @@
 // Ranks every enzyme and every pair by how well it tells a design from all its likely mistakes.
 
-import ./bands { lane_shows_pair }
-import ./blank { lane_is_blank }
-import ./catching { lane_clears, lanes_have_margin, margin_of }
-import ./crowding { crowds, lane_is_crowded }
+import /spec/bands { lane_shows_pair }
+import /spec/blank { lane_is_blank }
+import /spec/catching { lane_clears, lanes_have_margin, margin_of }
+import /spec/crowding { crowds, lane_is_crowded }
+import /spec/shortlist { Place, Screen, best_are_first, narrowest, shows_bands }
 import ./digestion { is_cut }
 import ./dna { Dna }
 import ./enzyme { Cut, Enzyme }
 import ./fragments { Fragment }
 import ./gel { Lane }
 import ./margin { Gel }
-import ./shortlist { Place, Screen, best_are_first, narrowest, shows_bands }
 
 // The most suggestions that a screen should return.
 pub type SuggestionCount = Int where it >= 1, "the count of suggestions has to be at least 1"

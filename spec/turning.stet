@@ -1,12 +1,12 @@
 // The proof that writing a molecule from its other strand only swaps its two strands' lengths. Its
-// sites change strands, so its cuts are mirrored, and so are its pieces. Nothing here is built.
+// sites change strands, so its cuts are mirrored, and so are its pieces.
 
+import /src/digestion { is_boundary, is_cut }
+import /src/dna { Dna, Strand }
+import /src/enzyme { Cut, Enzyme }
+import /src/pattern { Pattern }
 import ./bands { has_length, is_piece, looks_alike, span }
-import ./digestion { is_boundary, is_cut }
-import ./dna { Dna, Strand }
-import ./enzyme { Cut, Enzyme }
 import ./meaning { far_end, partner, same_place }
-import ./pattern { Pattern }
 
 // Says whether `turned` is the same molecule, written from its other strand.
 pub spec fn is_turned(dna: Dna, turned: Dna) -> Bool {

@@ -1,13 +1,12 @@
 // What it means for a choice to be the best, stated without the search's own `Merit` or its order.
-// Nothing here is built.
 
+import /src/choice { Choice, Prediction }
+import /src/digestion { are_fragments, leaves_ring_uncut }
+import /src/dna { Dna }
+import /src/enzyme { Enzyme }
+import /src/fragments { Fragment }
+import /src/gel { Resolution }
 import ./bands { is_clear, looks_alike, tells_apart }
-import ./choice { Choice, Prediction }
-import ./digestion { are_fragments, leaves_ring_uncut }
-import ./dna { Dna }
-import ./enzyme { Enzyme }
-import ./fragments { Fragment }
-import ./gel { Resolution }
 
 // What `best_pair` is asked.
 pub spec data Question {

@@ -1,16 +1,16 @@
 // The proof that a screen's answer doesn't depend on how its designs are written, or on the order
-// of its mistakes. Nothing here is built.
+// of its mistakes.
 
+import /src/digestion { is_cut, leaves_ring_uncut }
+import /src/dna { Dna }
+import /src/enzyme { Enzyme }
+import /src/margin { Gel }
+import /src/screening { Suggestion }
 import ./bands { looks_alike }
 import ./blank { leaves_blank_lane }
 import ./catching { catches, has_clear_piece, is_clear_by, margin_of }
 import ./crowding { crowds }
-import ./digestion { is_cut, leaves_ring_uncut }
-import ./dna { Dna }
-import ./enzyme { Enzyme }
-import ./margin { Gel }
 import ./rotation { is_rewritten, rotation_looks_alike }
-import ./screening { Suggestion }
 import ./shortlist { Place, Screen, Shortlist, narrowest }
 import ./turning { is_spelling, spelling_looks_alike }
 

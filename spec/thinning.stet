@@ -1,13 +1,12 @@
-// The proof that a band limit only takes the crowded digests out of a screen's ranking. Nothing
-// here is built.
+// The proof that a band limit only takes the crowded digests out of a screen's ranking.
 
-import ./digestion { are_fragments }
-import ./dna { Dna }
-import ./enzyme { Enzyme }
-import ./fragments { Fragment }
+import /src/digestion { are_fragments }
+import /src/dna { Dna }
+import /src/enzyme { Enzyme }
+import /src/fragments { Fragment }
+import /src/screening { Suggestion }
 import ./rewriting { best_is_unique }
 import ./rotation { starts_decide_lengths }
-import ./screening { Suggestion }
 import ./shortlist { Place, Screen, Shortlist }
 
 // Says whether `found` is the first `count` of the suggestions in `all` that aren't crowded.

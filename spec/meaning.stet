@@ -1,11 +1,11 @@
 // What a definition means, stated from its text, and the proof that its compiled enzyme cuts just
 // there. This reads each strand from its own 5' end, as an enzyme does, where the library works
-// along the top strand. It must not call the code that it checks. Nothing here is built.
+// along the top strand. It must not call the code that it checks.
 
-import ./catalog { Definition }
-import ./dna { Base, Dna, Strand }
-import ./enzyme { Cut, Enzyme }
-import ./pattern { stands_for }
+import /src/catalog { Definition }
+import /src/dna { Base, Dna, Strand }
+import /src/enzyme { Cut, Enzyme }
+import /src/pattern { stands_for }
 
 // Says whether a site, on either strand, calls for this cut.
 pub spec fn calls_for(definition: Definition, dna: Dna, cut: Cut) -> Bool {

@@ -1,12 +1,11 @@
 // What it means for a design to leave a blank lane, stated from the enzymes' cuts alone, and the
-// proof that a measured lane agrees. It must not call the code that it checks. Nothing here is
-// built.
+// proof that a measured lane agrees. It must not call the code that it checks.
 
+import /src/dna { Dna, Strand }
+import /src/enzyme { Enzyme }
+import /src/gel { Lane }
+import /src/margin { Gel }
 import ./bands { fragments_are_pieces, has_length }
-import ./dna { Dna, Strand }
-import ./enzyme { Enzyme }
-import ./gel { Lane }
-import ./margin { Gel }
 
 // Says whether either strand of a design has no piece that the gel can show.
 pub spec fn leaves_blank_lane(enzymes: [Enzyme], dna: Dna, gel: Gel) -> Bool {

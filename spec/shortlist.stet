@@ -1,15 +1,15 @@
 // What it means for a screen's suggestions to be the best, stated without the search's own
-// `Standing` or its order. Nothing here is built.
+// `Standing` or its order.
 
+import /src/digestion { are_fragments, is_cut, leaves_ring_uncut }
+import /src/dna { Dna }
+import /src/enzyme { Enzyme }
+import /src/fragments { Fragment }
+import /src/margin { Gel }
+import /src/screening { BandLimit, Suggestion, Verdict }
 import ./blank { leaves_blank_lane }
 import ./catching { is_clear_by, margin_of }
 import ./crowding { crowds }
-import ./digestion { are_fragments, is_cut, leaves_ring_uncut }
-import ./dna { Dna }
-import ./enzyme { Enzyme }
-import ./fragments { Fragment }
-import ./margin { Gel }
-import ./screening { BandLimit, Suggestion, Verdict }
 
 // What `screen` is asked, apart from the count.
 pub spec data Screen {

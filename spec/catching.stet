@@ -1,12 +1,11 @@
 // What it means for a real gel to catch a mistake, stated from the enzymes' cuts alone, and the
-// proof that the measured margins agree. It must not call the code that it checks. Nothing here is
-// built.
+// proof that the measured margins agree. It must not call the code that it checks.
 
+import /src/dna { Dna, Strand }
+import /src/enzyme { Enzyme }
+import /src/gel { Lane }
+import /src/margin { Gel, any_clear, clears_lane, lanes_catch }
 import ./bands { fragments_are_pieces, has_band, has_length }
-import ./dna { Dna, Strand }
-import ./enzyme { Enzyme }
-import ./gel { Lane }
-import ./margin { Gel, any_clear, clears_lane, lanes_catch }
 
 // Says whether two lengths differ by at least this percentage of the longer.
 pub spec fn is_spread(a: Int, b: Int, percent: Int) -> Bool {

@@ -1,15 +1,15 @@
 // What someone who reads the gel relies on, stated from a suggestion's own lists and not from the
-// rule for margins, and the proof that a true account of a digest gives it. Nothing here is built.
+// rule for margins, and the proof that a true account of a digest gives it.
 
+import /src/digestion { are_fragments }
+import /src/dna { Dna }
+import /src/enzyme { Enzyme }
+import /src/fragments { Fragment, end_of, lengths, tiles }
+import /src/margin { Gel }
+import /src/screening { Suggestion, Verdict }
 import ./bands { fragments_are_pieces, has_band }
 import ./catching { has_clear_piece, is_clear_by, is_spread, margin_of }
 import ./crowding { Bands, are_bands, crowds }
-import ./digestion { are_fragments }
-import ./dna { Dna }
-import ./enzyme { Enzyme }
-import ./fragments { Fragment, end_of, lengths, tiles }
-import ./margin { Gel }
-import ./screening { Suggestion, Verdict }
 import ./shortlist { Place, Screen, Shortlist, shows_bands }
 
 // Says whether every design's fragments add up, a good clone shows a band unless there's a warning,

@@ -1,12 +1,12 @@
 // The proof that rotating a ring changes no lengths. Its sites move with it, so its breaks do, and
-// so its fragments are the same ones, listed from another point. Nothing here is built.
+// so its fragments are the same ones, listed from another point.
 
+import /src/digestion { Digest, breaks_at, is_boundary, is_cut, is_digest }
+import /src/dna { Dna, Strand }
+import /src/enzyme { Cut, Enzyme }
+import /src/fragments { Fragment, lengths, starts_at, starts_rise, tiles }
+import /src/pattern { Pattern }
 import ./bands { has_length, is_piece, looks_alike, span }
-import ./digestion { Digest, breaks_at, is_boundary, is_cut, is_digest }
-import ./dna { Dna, Strand }
-import ./enzyme { Cut, Enzyme }
-import ./fragments { Fragment, lengths, starts_at, starts_rise, tiles }
-import ./pattern { Pattern }
 
 // Says whether `rotated` is the same ring, written from position `shift`.
 pub spec fn is_rotation(ring: Dna, rotated: Dna, shift: Int) -> Bool {

@@ -1,14 +1,13 @@
 // What it means for a design to have too many bands, stated from the enzymes' cuts alone, and the
-// proof that the counted bands agree. It must not call the code that it checks. Nothing here is
-// built.
+// proof that the counted bands agree. It must not call the code that it checks.
 
+import /src/digestion { are_fragments }
+import /src/dna { Dna, Strand }
+import /src/enzyme { Enzyme }
+import /src/fragments { Fragment }
+import /src/gel { Lane }
+import /src/margin { Gel, lists_bands }
 import ./bands { fragments_are_pieces, has_length }
-import ./digestion { are_fragments }
-import ./dna { Dna, Strand }
-import ./enzyme { Enzyme }
-import ./fragments { Fragment }
-import ./gel { Lane }
-import ./margin { Gel, lists_bands }
 
 // Says whether either strand of a design has more bands than the limit.
 pub spec fn crowds(enzymes: [Enzyme], dna: Dna, gel: Gel, limit: Int) -> Bool {

@@ -1,11 +1,11 @@
 // What a gel shows, stated from the enzymes' cuts alone, and the proof that a Lane agrees. It must
-// not call the code that it checks. Nothing here is built.
+// not call the code that it checks.
 
-import ./digestion { are_fragments, breaks_at, is_boundary, leaves_ring_uncut }
-import ./dna { Dna, Strand }
-import ./enzyme { Cut, Enzyme }
-import ./fragments { Fragment, lengths, starts_at, starts_rise, tiles }
-import ./gel { Lane, any_telling, differ_by, stands_clear }
+import /src/digestion { are_fragments, breaks_at, is_boundary, leaves_ring_uncut }
+import /src/dna { Dna, Strand }
+import /src/enzyme { Cut, Enzyme }
+import /src/fragments { Fragment, lengths, starts_at, starts_rise, tiles }
+import /src/gel { Lane, any_telling, differ_by, stands_clear }
 
 // Says whether either design has, on each of its strands, a piece of at least `shortest` bases
 // that's at least `gap` away from all of the other's.
