@@ -19,8 +19,7 @@ import ./src/catalog { Catalog, Definition }
 import ./src/dna { Dna }
 import ./src/enzyme { Cut }
 import ./src/fragments { lengths }
-import ./src/gel { Resolution, VisibleLength }
-import ./src/margin { Gel }
+import ./src/gel { Gel, Resolution, VisibleLength }
 import ./src/screening { BandLimit, SuggestionCount }
 
 // The cuts that are listed under a name are exactly those that its definition's text calls for.

@@ -8,8 +8,7 @@ import ./src/catalog { Catalog, UnknownEnzyme }
 import ./src/choice { Choice, TooFewEnzymes, choose, is_visible, keeps_resolution }
 import ./src/digestion { Digest, is_digest }
 import ./src/dna { Dna }
-import ./src/gel { Resolution, VisibleLength }
-import ./src/margin { Gel }
+import ./src/gel { Gel, Resolution, VisibleLength }
 import ./src/screening { BandLimit, NoMistakes, Suggestion, SuggestionCount, suggest }
 
 // Cuts a molecule at every site of the named enzymes.

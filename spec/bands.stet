@@ -5,7 +5,8 @@ import /src/digestion { are_fragments, breaks_at, is_boundary, leaves_ring_uncut
 import /src/dna { Dna, Strand }
 import /src/enzyme { Cut, Enzyme }
 import /src/fragments { Fragment, lengths, starts_at, starts_rise, tiles }
-import /src/gel { Lane, any_telling, differ_by, stands_clear }
+import /src/gap { any_telling, differ_by, stands_clear }
+import /src/lane { Lane }
 
 // Says whether either design has, on each of its strands, a piece of at least `shortest` bases
 // that's at least `gap` away from all of the other's.

@@ -3,8 +3,8 @@
 
 import /src/dna { Dna, Strand }
 import /src/enzyme { Enzyme }
-import /src/gel { Lane }
-import /src/margin { Gel }
+import /src/gel { Gel }
+import /src/lane { Lane }
 import ./bands { fragments_are_pieces, has_length }
 
 // Says whether either strand of a design has no piece that the gel can show.

@@ -3,8 +3,9 @@
 
 import /src/dna { Dna, Strand }
 import /src/enzyme { Enzyme }
-import /src/gel { Lane }
-import /src/margin { Gel, any_clear, clears_lane, lanes_catch }
+import /src/gel { Gel }
+import /src/lane { Lane }
+import /src/margin { any_clear, clears_lane, lanes_catch, mistake_margin }
 import ./bands { fragments_are_pieces, has_band, has_length }
 
 // Says whether two lengths differ by at least this percentage of the longer.
@@ -80,7 +81,7 @@ pub proof fn lanes_have_margin(
   gel: Gel,
 ) {
   require ours.shows(enzymes, intended), theirs.shows(enzymes, mistake)
-  claim gel.margin(ours, theirs) == margin_of(enzymes, intended, mistake, gel)
+  claim mistake_margin(ours, theirs, gel) == margin_of(enzymes, intended, mistake, gel)
 
   prove every percent in gel.percentage..=100 {
     lanes_catch(ours, theirs, gel, percent) == catches(enzymes, intended, mistake, gel, percent)

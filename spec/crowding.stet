@@ -5,8 +5,8 @@ import /src/digestion { are_fragments }
 import /src/dna { Dna, Strand }
 import /src/enzyme { Enzyme }
 import /src/fragments { Fragment }
-import /src/gel { Lane }
-import /src/margin { Gel, lists_bands }
+import /src/gel { Gel, lists_bands }
+import /src/lane { Lane }
 import ./bands { fragments_are_pieces, has_length }
 
 // Says whether either strand of a design has more bands than the limit.

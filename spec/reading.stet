@@ -5,7 +5,7 @@ import /src/digestion { are_fragments }
 import /src/dna { Dna }
 import /src/enzyme { Enzyme }
 import /src/fragments { Fragment, end_of, lengths, tiles }
-import /src/margin { Gel }
+import /src/gel { Gel }
 import /src/screening { Suggestion, Verdict }
 import ./bands { fragments_are_pieces, has_band }
 import ./catching { has_clear_piece, is_clear_by, is_spread, margin_of }

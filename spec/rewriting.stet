@@ -4,7 +4,7 @@
 import /src/digestion { is_cut, leaves_ring_uncut }
 import /src/dna { Dna }
 import /src/enzyme { Enzyme }
-import /src/margin { Gel }
+import /src/gel { Gel }
 import /src/screening { Suggestion }
 import ./bands { looks_alike }
 import ./blank { leaves_blank_lane }

@@ -5,7 +5,7 @@ import /src/digestion { are_fragments, is_cut, leaves_ring_uncut }
 import /src/dna { Dna }
 import /src/enzyme { Enzyme }
 import /src/fragments { Fragment }
-import /src/margin { Gel }
+import /src/gel { Gel }
 import /src/screening { BandLimit, Suggestion, Verdict }
 import ./blank { leaves_blank_lane }
 import ./catching { is_clear_by, margin_of }

@@ -5,7 +5,9 @@ import /spec/ranking { Question, Rank, predicts, scores }
 import ./dna { Dna }
 import ./enzyme { Cut, Enzyme }
 import ./fragments { Fragment }
-import ./gel { Lane, Resolution, VisibleLength, differ_by, widest_gap }
+import ./gap { differ_by, telling_fragments, widest_gap }
+import ./gel { Resolution, VisibleLength }
+import ./lane { Lane }
 
 // What the chosen pair does to one design.
 pub data Prediction {
@@ -117,11 +119,11 @@ fn describe(
     leaves_ring_uncut: not merit.cuts_every_ring,
     first: Prediction {
       fragments: ours.fragments,
-      distinguishable: ours.distinguishable_from(theirs, resolution, shortest),
+      distinguishable: telling_fragments(ours, theirs, resolution, shortest),
     },
     second: Prediction {
       fragments: theirs.fragments,
-      distinguishable: theirs.distinguishable_from(ours, resolution, shortest),
+      distinguishable: telling_fragments(theirs, ours, resolution, shortest),
     },
   }
 }

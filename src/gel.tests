@@ -1,42 +1,27 @@
-fn straight(length: Size) -> Dna { Dna.new("A".repeat(length), :linear) }
+import ./enzyme { Cut }
+import ./fixtures { agarose, straight, two_pieces, whole }
 
-// Returns the lane of a straight molecule that's cut bluntly into these lengths.
-fn lane(lengths: [Size]) -> Lane {
-  var cuts = List<Cut>(), total = 0
-  for length in lengths {
-    if total > 0 { cuts.push(Cut { top: total, bottom: total }) }
-    total += length
-  }
+test "pieces of one length are one band, and lengths that differ at all are two" {
+  expect agarose.band_count(two_pieces(1_000, 1_000)) == 1
+  expect agarose.band_count(two_pieces(1_000, 1_001)) == 2
 
-  Lane.new(straight(total), cuts)
+  // The two pieces of 300 aren't neighbors.
+  cuts = [Cut { top: 300, bottom: 300 }, Cut { top: 700, bottom: 700 }]
+  expect agarose.band_count(straight(1_000, cuts)) == 2
 }
 
-fn telling(first: [Size], second: [Size], resolution: Resolution) -> List<Size> {
-  lane(first).distinguishable_from(lane(second), resolution, 1).map(fragment => fragment.length)
+test "only a visible piece makes a band, even if it's an uncut molecule" {
+  expect agarose.band_count(two_pieces(200, 10_000)) == 2
+  expect agarose.band_count(two_pieces(199, 10_001)) == 0
+  expect agarose.band_count(whole(10_000)) == 1
+  expect agarose.band_count(whole(10_001)) == 0
 }
 
-test "a difference of exactly the resolution can be seen, and one base less can't" {
-  expect telling([100, 300], [120, 280], 20) == [100, 300]
-  expect telling([100, 300], [120, 280], 21) == []
-}
+test "a design has as many bands as the strand that has more" {
+  // One strand has two pieces of 1,004, and the other has 1,000 and 1,008.
+  uneven = each(Cut { top: 1_004, bottom: 1_000 }, Cut { top: 1_000, bottom: 1_004 })
+  expect agarose.band_count(straight(2_008, [uneven])) == 2
 
-test "a fragment has to stand clear of its neighbors on both sides" {
-  expect telling([200], [100, 205], 10) == []
-  expect telling([200], [195, 300], 10) == []
-  expect telling([200], [190, 210], 10) == [200]
-}
-
-test "two fragments of one length look like one" {
-  expect widest_gap(lane([100, 100, 50]), lane([50, 100]), 1) == 0
-}
-
-test "the widest gap may be in either lane" {
-  expect widest_gap(lane([100, 500]), lane([110]), 1) == 390
-  expect widest_gap(lane([110]), lane([100, 500]), 1) == 390
-}
-
-test "an overhang doesn't tell a molecule from itself turned over" {
-  written = Lane.new(straight(100), [Cut { top: 10, bottom: 14 }])
-  turned = Lane.new(straight(100), [Cut { top: 86, bottom: 90 }])
-  expect widest_gap(written, turned, 1) == 0
+  // The strands' lengths aren't pooled, or this would have four.
+  expect agarose.band_count(straight(3_000, [Cut { top: 1_000, bottom: 1_004 }])) == 2
 }

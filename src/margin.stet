@@ -2,20 +2,9 @@
 // the intended design.
 
 import /spec/catching { is_spread }
-import ./fragments { Fragment, lengths }
-import ./gel { Lane, Resolution, VisibleLength }
-
-// The smallest difference between two lengths that the lab can see, as a percentage of the longer.
-pub type Percentage = Int where 1 <= it <= 99, "the percentage has to be from 1 to 99"
-
-// What a gel can show. Two bands have to differ by both the resolution and the percentage, and a
-// piece is visible if its length is from `shortest` to `longest` bases, inclusive.
-pub data Gel {
-  resolution: Resolution,
-  percentage: Percentage,
-  shortest: VisibleLength,
-  longest: Int,
-} where longest >= shortest, "the longest visible length can't be less than the shortest"
+import ./fragments { Fragment }
+import ./gel { Gel }
+import ./lane { Lane }
 
 // Says whether a length is visible, and is at least the resolution and this percentage away from
 // everything in a lane.
@@ -37,90 +26,60 @@ pub spec fn lanes_catch(first: Lane, second: Lane, gel: Gel, percent: Int) -> Bo
       and any_clear(second.bottom_fragments, first, gel, percent))
 }
 
-// Says whether these are just the visible pieces' lengths, once each.
-pub spec fn lists_bands(bands: [Size], pieces: [Fragment], gel: Gel) -> Bool {
-  bands.all_distinct(length => length) and every length: Size {
-    bands.has(length) == (lengths(pieces).has(length) and gel.shortest <= length <= gel.longest)
-  }
-}
-
 // Returns a mistake's margin, as a percentage, or 0 if it's missed.
-pub fn Gel.margin(self, intended: Lane, mistake: Lane) -> Size {
-  claim result == 0 or @percentage <= result <= 100
-  claim every percent in @percentage..=100 {
-    lanes_catch(intended, mistake, self, percent) == (percent <= result)
+pub fn mistake_margin(intended: Lane, mistake: Lane, gel: Gel) -> Size {
+  claim result == 0 or gel.percentage <= result <= 100
+  claim every percent in gel.percentage..=100 {
+    lanes_catch(intended, mistake, gel, percent) == (percent <= result)
   }
 
-  max(@design_margin(intended, mistake), @design_margin(mistake, intended))
+  max(design_margin(intended, mistake, gel), design_margin(mistake, intended, gel))
 }
 
 // Returns the top strand's fragments that stand clear of everything in the other lane.
-pub fn Gel.clear_fragments(self, ours: Lane, theirs: Lane) -> List<Fragment> {
+pub fn clear_fragments(ours: Lane, theirs: Lane, gel: Gel) -> List<Fragment> {
   claim every fragment: Fragment {
     result.has(fragment)
-      == (ours.fragments.has(fragment) and clears_lane(fragment.length, theirs, self, @percentage))
+      == (ours.fragments.has(fragment)
+        and clears_lane(fragment.length, theirs, gel, gel.percentage))
   }
 
-  ours.fragments.filter(fragment => @piece_margin(fragment.length, theirs) > 0)
-}
-
-// Returns how many bands a design shows. Overhangs can give one strand more than the other, and
-// either could be the top one, so it's the greater of their counts.
-pub fn Gel.band_count(self, lane: Lane) -> Size {
-  max(@bands(lane.fragments).size, @bands(lane.bottom_fragments).size)
-}
-
-// Says whether a design may show no band. Either strand could be the top one, so it's enough that
-// one of them has no visible piece.
-pub fn Gel.is_blank(self, lane: Lane) -> Bool {
-  not (@shows_any(lane.fragments) and @shows_any(lane.bottom_fragments))
-}
-
-fn Gel.shows_any(self, pieces: [Fragment]) -> Bool {
-  pieces.any(piece => @shortest <= piece.length <= @longest)
-}
-
-// Returns the different lengths among a strand's visible pieces, in rising order.
-pub fn Gel.bands(self, pieces: [Fragment]) -> List<Size> {
-  claim lists_bands(result, pieces, self)
-
-  var visible = pieces.map(piece => piece.length).filter(length => @shortest <= length <= @longest)
-  visible.sort()
-  visible.dedup()
-  visible
+  ours.fragments.filter(fragment => piece_margin(fragment.length, theirs, gel) > 0)
 }
 
 // A design has only the margin that both its strands bear out, since either could be the top one.
-fn Gel.design_margin(self, ours: Lane, theirs: Lane) -> Size {
-  top = @strand_margin(ours.fragments, theirs)
+fn design_margin(ours: Lane, theirs: Lane, gel: Gel) -> Size {
+  top = strand_margin(ours.fragments, theirs, gel)
 
   // This is common for the digests that cut most often, which are the slowest to measure.
   if top == 0 { return 0 }
-  min(top, @strand_margin(ours.bottom_fragments, theirs))
+  min(top, strand_margin(ours.bottom_fragments, theirs, gel))
 }
 
-fn Gel.strand_margin(self, pieces: [Fragment], other: Lane) -> Size {
-  claim result == 0 or @percentage <= result <= 100
-  claim every percent in @percentage..=100 {
-    any_clear(pieces, other, self, percent) == (percent <= result)
+fn strand_margin(pieces: [Fragment], other: Lane, gel: Gel) -> Size {
+  claim result == 0 or gel.percentage <= result <= 100
+  claim every percent in gel.percentage..=100 {
+    any_clear(pieces, other, gel, percent) == (percent <= result)
   }
 
   var widest: Size = 0
-  for piece in pieces { widest = max(widest, @piece_margin(piece.length, other)) }
+  for piece in pieces { widest = max(widest, piece_margin(piece.length, other, gel)) }
   widest
 }
 
 // Returns a piece's smallest spread from the other lane's if it stands clear, and otherwise 0.
-fn Gel.piece_margin(self, length: Size, other: Lane) -> Size {
-  claim result == 0 or @percentage <= result <= 100
-  claim every percent in @percentage..=100 {
-    clears_lane(length, other, self, percent) == (percent <= result)
+fn piece_margin(length: Size, other: Lane, gel: Gel) -> Size {
+  claim result == 0 or gel.percentage <= result <= 100
+  claim every percent in gel.percentage..=100 {
+    clears_lane(length, other, gel, percent) == (percent <= result)
   }
 
-  if not (@shortest <= length <= @longest) or other.distance(length) < @resolution { return 0 }
+  if not (gel.shortest <= length <= gel.longest) or other.distance(length) < gel.resolution {
+    return 0
+  }
 
   smallest = smallest_spread(length, other)
-  if smallest >= @percentage { smallest } else { 0 }
+  if smallest >= gel.percentage { smallest } else { 0 }
 }
 
 // The neighbor that's nearer in bases may have the wider spread, so both are measured.

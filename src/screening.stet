@@ -9,8 +9,9 @@ import ./digestion { is_cut }
 import ./dna { Dna }
 import ./enzyme { Cut, Enzyme }
 import ./fragments { Fragment }
-import ./gel { Lane }
-import ./margin { Gel }
+import ./gel { Gel }
+import ./lane { Lane }
+import ./margin { clear_fragments, mistake_margin }
 
 // The most suggestions that a screen should return.
 pub type SuggestionCount = Int where it >= 1, "the count of suggestions has to be at least 1"
@@ -312,7 +313,7 @@ fn Run.of(a: Survey, b: Survey, intended: Dna, mistakes: [Dna], gel: Gel) -> Run
     lane = Lane.new(mistake, a.mistakes[at] + b.mistakes[at])
     proof lane_shows_pair(lane, a.mistakes[at] + b.mistakes[at], a.enzyme, b.enzyme, mistake)
     proof lanes_have_margin(ours, lane, pair, intended, mistake, gel)
-    margins.push(gel.margin(ours, lane))
+    margins.push(mistake_margin(ours, lane, gel))
     lanes.push(lane)
   }
 
@@ -364,7 +365,7 @@ fn Run.verdict(self, at: Size, gel: Gel) -> Verdict {
   Verdict {
     margin,
     fragments: lane.fragments,
-    distinguishable: if margin > 0 { gel.clear_fragments(lane, @intended) } else { [] },
-    intended_distinguishable: if margin > 0 { gel.clear_fragments(@intended, lane) } else { [] },
+    distinguishable: if margin > 0 { clear_fragments(lane, @intended, gel) } else { [] },
+    intended_distinguishable: if margin > 0 { clear_fragments(@intended, lane, gel) } else { [] },
   }
 }

@@ -3,7 +3,7 @@
 
 import /src/catalog { Definition }
 import /src/dna { Dna, Topology }
-import /src/margin { Gel }
+import /src/gel { Gel }
 
 // The letters are in lower case.
 pub data Design { letters: Text, topology: Topology }

@@ -2,7 +2,7 @@ import /restriction { screen }
 import /src/catalog { Catalog, Definition }
 import /src/dna { Dna, Topology }
 import /src/fragments { Fragment }
-import /src/margin { Gel }
+import /src/gel { Gel }
 import /src/screening { NoMistakes, Suggestion }
 import ./model { Design }
 

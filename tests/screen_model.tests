@@ -4,7 +4,7 @@ import random
 import /restriction { digest, screen }
 import /src/catalog { Catalog, Definition }
 import /src/fragments { Fragment }
-import /src/margin { Gel }
+import /src/gel { Gel }
 import /src/screening { BandLimit, Suggestion }
 import ./lab { Lab }
 import ./model { Design, model_bands, model_clear, model_is_blank, model_lengths, model_screen }
