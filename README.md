@@ -130,7 +130,7 @@ No index or sum in the library can panic, though a call can still run out of mem
 
 The claims are on the exported functions, and those that span several calls are in proved.stet.
 
-**Where the proofs stop.** They show that the code agrees with a second statement of each rule, which a person has to read: `stands_for` in src/pattern.stet for the IUPAC codes, spec/meaning.stet for sites and offsets, src/digestion.stet and src/fragments.stet for fragments, spec/bands.stet for gaps, spec/ranking.stet for the best pair, spec/catching.stet for margins, spec/crowding.stet for band counts, spec/blank.stet for blank lanes, and spec/shortlist.stet for a screen's suggestions. They can't show that those match a real enzyme or gel.
+**Where the proofs stop.** They show that the code agrees with a second statement of each rule, which a person has to read: `stands_for` in src/pattern.stet for the IUPAC codes, spec/meaning.stet for sites and offsets, src/digestion.stet and src/fragments.stet for fragments, spec/pieces.stet for their lengths on both strands, spec/gaps.stet for gaps, spec/ranking.stet for the best pair, spec/catching.stet for margins, spec/crowding.stet for band counts, spec/blank.stet for blank lanes, and spec/shortlist.stet for a screen's suggestions. They can't show that those match a real enzyme or gel.
 
 ## What's only tested
 - Which fault a refusal reports, and its position. Also `Dna::length`, and that a distinguishable fragment is listed only once.

@@ -1,9 +1,10 @@
 // Rules that span several calls of the library.
 
 import ./restriction { best_pair, digest, screen }
-import ./spec/bands { looks_alike, tells_apart }
 import ./spec/catching { margin_of }
+import ./spec/gaps { tells_apart }
 import ./spec/meaning { calls_for, cuts_as_defined }
+import ./spec/pieces { looks_alike }
 import ./spec/ranking { Question, answers_agree, is_same_choice }
 import ./spec/reading {
   answer_is_readable, answer_keeps_band_limit, has_no_repeats, is_readable, keeps_band_limit,

@@ -5,7 +5,7 @@ import /src/dna { Dna, Strand }
 import /src/enzyme { Enzyme }
 import /src/gel { Gel }
 import /src/lane { Lane }
-import ./bands { fragments_are_pieces, has_length }
+import ./pieces { fragments_are_pieces, has_length }
 
 // Says whether either strand of a design has no piece that the gel can show.
 pub spec fn leaves_blank_lane(enzymes: [Enzyme], dna: Dna, gel: Gel) -> Bool {

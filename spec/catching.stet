@@ -5,8 +5,8 @@ import /src/dna { Dna, Strand }
 import /src/enzyme { Enzyme }
 import /src/gel { Gel }
 import /src/lane { Lane }
-import /src/margin { any_clear, clears_lane, lanes_catch, mistake_margin }
-import ./bands { fragments_are_pieces, has_band, has_length }
+import /src/margin { any_clear, lanes_catch, mistake_margin, stands_clear }
+import ./pieces { fragments_are_pieces, has_length, has_piece }
 
 // Says whether two lengths differ by at least this percentage of the longer.
 pub spec fn is_spread(a: Int, b: Int, percent: Int) -> Bool {
@@ -18,7 +18,7 @@ pub spec fn is_spread(a: Int, b: Int, percent: Int) -> Bool {
 // every piece of both strands of a molecule.
 pub spec fn is_clear_by(length: Int, enzymes: [Enzyme], dna: Dna, gel: Gel, percent: Int) -> Bool {
   gel.shortest <= length <= gel.longest and every other: Size {
-    if has_band(enzymes, dna, other) {
+    if has_piece(enzymes, dna, other) {
       (length - other).abs() >= gel.resolution and is_spread(length, other, percent)
     }
   }
@@ -108,18 +108,18 @@ proof fn strands_are_clear(
 
   fragments_are_pieces(lane.fragments, enzymes, ours, :top)
   fragments_are_pieces(lane.bottom_fragments, enzymes, ours, :bottom)
-  lane_clears(other, enzymes, theirs, gel, percent)
+  pieces_stand_clear(other, enzymes, theirs, gel, percent)
 }
 
-pub proof fn lane_clears(lane: Lane, enzymes: [Enzyme], dna: Dna, gel: Gel, percent: Int) {
+pub proof fn pieces_stand_clear(lane: Lane, enzymes: [Enzyme], dna: Dna, gel: Gel, percent: Int) {
   require lane.shows(enzymes, dna)
   claim every length: Size {
-    clears_lane(length, lane, gel, percent) == is_clear_by(length, enzymes, dna, gel, percent)
+    stands_clear(length, lane, gel, percent) == is_clear_by(length, enzymes, dna, gel, percent)
   }
 
   fragments_are_pieces(lane.fragments, enzymes, dna, :top)
   fragments_are_pieces(lane.bottom_fragments, enzymes, dna, :bottom)
   prove every length: Size {
-    lane.strand_lengths.has(length) == has_band(enzymes, dna, length)
+    lane.strand_lengths.has(length) == has_piece(enzymes, dna, length)
   }
 }

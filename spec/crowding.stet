@@ -7,7 +7,7 @@ import /src/enzyme { Enzyme }
 import /src/fragments { Fragment }
 import /src/gel { Gel, lists_bands }
 import /src/lane { Lane }
-import ./bands { fragments_are_pieces, has_length }
+import ./pieces { fragments_are_pieces, has_length }
 
 // Says whether either strand of a design has more bands than the limit.
 pub spec fn crowds(enzymes: [Enzyme], dna: Dna, gel: Gel, limit: Int) -> Bool {

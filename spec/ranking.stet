@@ -6,7 +6,8 @@ import /src/dna { Dna }
 import /src/enzyme { Enzyme }
 import /src/fragments { Fragment }
 import /src/gel { Resolution }
-import ./bands { is_clear, looks_alike, tells_apart }
+import ./gaps { is_apart_by, tells_apart }
+import ./pieces { looks_alike }
 
 // What `best_pair` is asked.
 pub spec data Question {
@@ -110,7 +111,7 @@ pub spec fn predicts(
     prediction.distinguishable.has(fragment)
       == (prediction.fragments.has(fragment)
         and fragment.length >= shortest
-        and is_clear(fragment.length, pair, theirs, resolution))
+        and is_apart_by(fragment.length, pair, theirs, resolution))
   }
 }
 

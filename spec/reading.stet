@@ -7,10 +7,10 @@ import /src/enzyme { Enzyme }
 import /src/fragments { Fragment, end_of, lengths, tiles }
 import /src/gel { Gel }
 import /src/screening { Suggestion, Verdict }
-import ./bands { fragments_are_pieces, has_band }
 import ./catching { has_clear_piece, is_clear_by, is_spread, margin_of }
 import ./crowding { Bands, are_bands, crowds }
-import ./shortlist { Place, Screen, Shortlist, shows_bands }
+import ./pieces { fragments_are_pieces, has_piece }
+import ./shortlist { Place, Screen, Shortlist, lists_fragments }
 
 // Says whether every design's fragments add up, a good clone shows a band unless there's a warning,
 // some mistake is caught, and each verdict is borne out.
@@ -148,13 +148,13 @@ proof fn verdict_is_borne_out(
 ) {
   require verdict.margin == margin_of(pair, intended, mistake, gel),
     are_fragments(fragments, pair, intended, :top)
-  require shows_bands(verdict, fragments, pair, intended, mistake, gel)
+  require lists_fragments(verdict, fragments, pair, intended, mistake, gel)
   claim is_borne_out(verdict, fragments, gel)
 
   fragments_are_pieces(fragments, pair, intended, :top)
   fragments_are_pieces(verdict.fragments, pair, mistake, :top)
-  prove every other in fragments { has_band(pair, intended, other.length) }
-  prove every other in verdict.fragments { has_band(pair, mistake, other.length) }
+  prove every other in fragments { has_piece(pair, intended, other.length) }
+  prove every other in verdict.fragments { has_piece(pair, mistake, other.length) }
   prove can_be_seen(verdict.distinguishable, verdict.fragments, fragments, gel)
   prove can_be_seen(verdict.intended_distinguishable, fragments, verdict.fragments, gel)
   if verdict.margin > 0 {

@@ -6,10 +6,10 @@ import /src/dna { Dna }
 import /src/enzyme { Enzyme }
 import /src/gel { Gel }
 import /src/screening { Suggestion }
-import ./bands { looks_alike }
 import ./blank { leaves_blank_lane }
 import ./catching { catches, has_clear_piece, is_clear_by, margin_of }
 import ./crowding { crowds }
+import ./pieces { looks_alike }
 import ./rotation { is_rewritten, rotation_looks_alike }
 import ./shortlist { Place, Screen, Shortlist, narrowest }
 import ./turning { is_spelling, spelling_looks_alike }

@@ -6,7 +6,7 @@ import /src/dna { Dna, Strand }
 import /src/enzyme { Cut, Enzyme }
 import /src/fragments { Fragment, lengths, starts_at, starts_rise, tiles }
 import /src/pattern { Pattern }
-import ./bands { has_length, is_piece, looks_alike, span }
+import ./pieces { has_length, is_piece, looks_alike, span }
 
 // Says whether `rotated` is the same ring, written from position `shift`.
 pub spec fn is_rotation(ring: Dna, rotated: Dna, shift: Int) -> Bool {

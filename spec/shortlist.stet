@@ -147,7 +147,7 @@ pub spec fn Screen.describes(self, suggestion: Suggestion, place: Place) -> Bool
     and suggestion.verdicts.size == @mistakes.size
     and every at in 0..@mistakes.size {
       suggestion.verdicts[at].margin == margin_of(pair, @intended, @mistakes[at], @gel)
-        and shows_bands(
+        and lists_fragments(
           suggestion.verdicts[at],
           suggestion.fragments,
           pair,
@@ -160,7 +160,7 @@ pub spec fn Screen.describes(self, suggestion: Suggestion, place: Place) -> Bool
 
 // Says whether a verdict has the mistake's fragments, and calls distinguishable exactly those of
 // each design that stand clear, or none if the mistake is missed.
-pub spec fn shows_bands(
+pub spec fn lists_fragments(
   verdict: Verdict,
   intended_fragments: [Fragment],
   pair: [Enzyme],

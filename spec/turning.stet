@@ -5,8 +5,8 @@ import /src/digestion { is_boundary, is_cut }
 import /src/dna { Dna, Strand }
 import /src/enzyme { Cut, Enzyme }
 import /src/pattern { Pattern }
-import ./bands { has_length, is_piece, looks_alike, span }
 import ./meaning { far_end, partner, same_place }
+import ./pieces { has_length, is_piece, looks_alike, span }
 
 // Says whether `turned` is the same molecule, written from its other strand.
 pub spec fn is_turned(dna: Dna, turned: Dna) -> Bool {

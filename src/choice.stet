@@ -1,6 +1,7 @@
 // Searches every pair of enzymes for the one that best tells two designs apart.
 
-import /spec/bands { lane_has_bands, lane_shows_pair, lanes_differ }
+import /spec/gaps { lane_has_pieces, lanes_differ }
+import /spec/pieces { lane_shows_pair }
 import /spec/ranking { Question, Rank, predicts, scores }
 import ./dna { Dna }
 import ./enzyme { Cut, Enzyme }
@@ -110,8 +111,8 @@ fn describe(
   theirs = pair_lane(a, b, second)
   merit = Merit.of(ours, theirs, shortest)
   proof lanes_differ(ours, theirs, [a, b], first, second, shortest)
-  proof lane_has_bands(ours, [a, b], first)
-  proof lane_has_bands(theirs, [a, b], second)
+  proof lane_has_pieces(ours, [a, b], first)
+  proof lane_has_pieces(theirs, [a, b], second)
   prove if merit.gap >= resolution { differ_by(ours, theirs, resolution, shortest) }
   Choice {
     enzymes: (a.name, b.name),

@@ -5,14 +5,14 @@ import ./gel { Resolution, VisibleLength }
 import ./lane { Lane }
 
 // Says whether a length is at least `gap` away from everything in a lane.
-pub spec fn stands_clear(length: Int, lane: Lane, gap: Int) -> Bool {
+pub spec fn is_apart(length: Int, lane: Lane, gap: Int) -> Bool {
   every other in lane.strand_lengths { (length - other).abs() >= gap }
 }
 
 // Says whether a length can be seen, and is at least `gap` away from everything in a lane, even
 // from what's too short to see.
 pub spec fn is_telling(length: Int, lane: Lane, gap: Int, shortest: Int) -> Bool {
-  length >= shortest and stands_clear(length, lane, gap)
+  length >= shortest and is_apart(length, lane, gap)
 }
 
 pub spec fn any_telling(pieces: [Fragment], lane: Lane, gap: Int, shortest: Int) -> Bool {

@@ -21,7 +21,7 @@ test "a difference of exactly the resolution can be seen, and one base less can'
   expect telling([100, 300], [120, 280], 21) == []
 }
 
-test "a fragment has to stand clear of its neighbors on both sides" {
+test "a fragment has to be apart from its neighbors on both sides" {
   expect telling([200], [100, 205], 10) == []
   expect telling([200], [195, 300], 10) == []
   expect telling([200], [190, 210], 10) == [200]

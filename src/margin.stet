@@ -8,17 +8,17 @@ import ./lane { Lane }
 
 // Says whether a length is visible, and is at least the resolution and this percentage away from
 // everything in a lane.
-pub spec fn clears_lane(length: Int, lane: Lane, gel: Gel, percent: Int) -> Bool {
+pub spec fn stands_clear(length: Int, lane: Lane, gel: Gel, percent: Int) -> Bool {
   gel.shortest <= length <= gel.longest and every other in lane.strand_lengths {
     (length - other).abs() >= gel.resolution and is_spread(length, other, percent)
   }
 }
 
 pub spec fn any_clear(pieces: [Fragment], lane: Lane, gel: Gel, percent: Int) -> Bool {
-  any piece in pieces { clears_lane(piece.length, lane, gel, percent) }
+  any piece in pieces { stands_clear(piece.length, lane, gel, percent) }
 }
 
-// Says whether either lane has, on each of its strands, a piece that clears the other.
+// Says whether either lane has, on each of its strands, a piece that stands clear of the other.
 pub spec fn lanes_catch(first: Lane, second: Lane, gel: Gel, percent: Int) -> Bool {
   (any_clear(first.fragments, second, gel, percent)
       and any_clear(first.bottom_fragments, second, gel, percent))
@@ -41,7 +41,7 @@ pub fn clear_fragments(ours: Lane, theirs: Lane, gel: Gel) -> List<Fragment> {
   claim every fragment: Fragment {
     result.has(fragment)
       == (ours.fragments.has(fragment)
-        and clears_lane(fragment.length, theirs, gel, gel.percentage))
+        and stands_clear(fragment.length, theirs, gel, gel.percentage))
   }
 
   ours.fragments.filter(fragment => piece_margin(fragment.length, theirs, gel) > 0)
@@ -71,7 +71,7 @@ fn strand_margin(pieces: [Fragment], other: Lane, gel: Gel) -> Size {
 fn piece_margin(length: Size, other: Lane, gel: Gel) -> Size {
   claim result == 0 or gel.percentage <= result <= 100
   claim every percent in gel.percentage..=100 {
-    clears_lane(length, other, gel, percent) == (percent <= result)
+    stands_clear(length, other, gel, percent) == (percent <= result)
   }
 
   if not (gel.shortest <= length <= gel.longest) or other.distance(length) < gel.resolution {

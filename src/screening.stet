@@ -1,10 +1,10 @@
 // Ranks every enzyme and every pair by how well it tells a design from all its likely mistakes.
 
-import /spec/bands { lane_shows_pair }
 import /spec/blank { lane_is_blank }
-import /spec/catching { lane_clears, lanes_have_margin, margin_of }
+import /spec/catching { lanes_have_margin, margin_of, pieces_stand_clear }
 import /spec/crowding { crowds, lane_is_crowded }
-import /spec/shortlist { Place, Screen, best_are_first, narrowest, shows_bands }
+import /spec/pieces { lane_shows_pair }
+import /spec/shortlist { Place, Screen, best_are_first, lists_fragments, narrowest }
 import ./digestion { is_cut }
 import ./dna { Dna }
 import ./enzyme { Cut, Enzyme }
@@ -212,7 +212,7 @@ fn describe(
   run = Run.of(a, b, intended, mistakes, gel)
   verdicts = List.filled_by(mistakes.size, at => run.verdict(at, gel))
   prove every at in 0..mistakes.size {
-    shows_bands(
+    lists_fragments(
       verdicts[at],
       run.intended.fragments,
       [a.enzyme, b.enzyme],
@@ -221,8 +221,8 @@ fn describe(
       gel,
     )
   } by {
-    lane_clears(run.intended, [a.enzyme, b.enzyme], intended, gel, gel.percentage)
-    lane_clears(run.mistakes[at], [a.enzyme, b.enzyme], mistakes[at], gel, gel.percentage)
+    pieces_stand_clear(run.intended, [a.enzyme, b.enzyme], intended, gel, gel.percentage)
+    pieces_stand_clear(run.mistakes[at], [a.enzyme, b.enzyme], mistakes[at], gel, gel.percentage)
   }
 
   proof lane_is_blank(run.intended, [a.enzyme, b.enzyme], intended, gel)

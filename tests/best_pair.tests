@@ -211,9 +211,9 @@ fn expect_model_choice(
     (choice.first, first, second),
     (choice.second, second, first),
   ] {
-    clear = model_distances([enzymes[i], enzymes[j]], ours, theirs, shortest)
+    telling = model_distances([enzymes[i], enzymes[j]], ours, theirs, shortest)
       .filter(entry => entry.1 >= resolution)
-    expect lengths(prediction.distinguishable) == clear.map(entry => entry.0)
+    expect lengths(prediction.distinguishable) == telling.map(entry => entry.0)
     expect prediction.fragments == digest(catalog, ours.dna(), names).fragments
   }
 }
@@ -270,14 +270,14 @@ test "a lab's design is never told from itself" (seed: u32, turn: u16) {
 
 // Returns all of a choice but where its fragments start.
 fn summary(choice: Choice) -> ((Text, Text), Size, Bool, List<List<Int>>) {
-  bands = [choice.first, choice.second].flat_map(prediction => [
+  listed = [choice.first, choice.second].flat_map(prediction => [
     lengths(prediction.fragments),
     lengths(prediction.distinguishable),
   ])
-  (choice.enzymes, choice.gap, choice.leaves_ring_uncut, bands)
+  (choice.enzymes, choice.gap, choice.leaves_ring_uncut, listed)
 }
 
-test "rotating either design changes neither the choice nor its bands" (
+test "rotating either design changes neither the choice nor its lengths" (
   seed: u32,
   turn: u16,
   resolution: LabResolution,

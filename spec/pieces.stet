@@ -1,62 +1,14 @@
-// What a gel shows, stated from the enzymes' cuts alone, and the proof that a Lane agrees. It must
-// not call the code that it checks.
+// The pieces that enzymes leave of a molecule, stated from their cuts alone, and the proof that a
+// lane has just those. It must not call the code that it checks.
 
 import /src/digestion { are_fragments, breaks_at, is_boundary, leaves_ring_uncut }
 import /src/dna { Dna, Strand }
 import /src/enzyme { Cut, Enzyme }
 import /src/fragments { Fragment, lengths, starts_at, starts_rise, tiles }
-import /src/gap { any_telling, differ_by, stands_clear }
 import /src/lane { Lane }
 
-// Says whether either design has, on each of its strands, a piece of at least `shortest` bases
-// that's at least `gap` away from all of the other's.
-pub spec fn tells_apart(
-  enzymes: [Enzyme],
-  first: Dna,
-  second: Dna,
-  gap: Int,
-  shortest: Int,
-) -> Bool {
-  opaque
-  stands_apart(enzymes, first, second, gap, shortest)
-    or stands_apart(enzymes, second, first, gap, shortest)
-}
-
-pub spec fn stands_apart(
-  enzymes: [Enzyme],
-  ours: Dna,
-  theirs: Dna,
-  gap: Int,
-  shortest: Int,
-) -> Bool {
-  has_own_band(enzymes, ours, :top, theirs, gap, shortest)
-    and has_own_band(enzymes, ours, :bottom, theirs, gap, shortest)
-}
-
-pub spec fn has_own_band(
-  enzymes: [Enzyme],
-  ours: Dna,
-  strand: Strand,
-  theirs: Dna,
-  gap: Int,
-  shortest: Int,
-) -> Bool {
-  opaque
-  any length: Size {
-    has_length(enzymes, ours, strand, length)
-      and length >= shortest
-      and is_clear(length, enzymes, theirs, gap)
-  }
-}
-
-// Says whether a length is at least `gap` away from every piece of both strands of a molecule.
-pub spec fn is_clear(length: Int, enzymes: [Enzyme], dna: Dna, gap: Int) -> Bool {
-  every other: Size {
-    if has_band(enzymes, dna, other) { (length - other).abs() >= gap }
-  }
-}
-
-pub spec fn has_band(enzymes: [Enzyme], dna: Dna, length: Int) -> Bool {
+// Says whether either strand has a piece of this length, visible or not.
+pub spec fn has_piece(enzymes: [Enzyme], dna: Dna, length: Int) -> Bool {
   has_length(enzymes, dna, :top, length) or has_length(enzymes, dna, :bottom, length)
 }
 
@@ -112,63 +64,6 @@ pub proof fn lane_shows_pair(lane: Lane, cuts: [Cut], a: Enzyme, b: Enzyme, dna:
   prove every position: Size { tops.has(position) == breaks_at([a, b], dna, :top, position) }
   prove every position: Size {
     bottoms.has(position) == breaks_at([a, b], dna, :bottom, position)
-  }
-}
-
-pub proof fn lanes_differ(
-  ours: Lane,
-  theirs: Lane,
-  enzymes: [Enzyme],
-  first: Dna,
-  second: Dna,
-  shortest: Int,
-) {
-  require ours.shows(enzymes, first), theirs.shows(enzymes, second)
-  claim every gap: Int {
-    differ_by(ours, theirs, gap, shortest) == tells_apart(enzymes, first, second, gap, shortest)
-  }
-
-  strand_differs(ours.fragments, :top, theirs, enzymes, first, second, shortest)
-  strand_differs(ours.bottom_fragments, :bottom, theirs, enzymes, first, second, shortest)
-  strand_differs(theirs.fragments, :top, ours, enzymes, second, first, shortest)
-  strand_differs(theirs.bottom_fragments, :bottom, ours, enzymes, second, first, shortest)
-}
-
-proof fn strand_differs(
-  pieces: [Fragment],
-  strand: Strand,
-  other: Lane,
-  enzymes: [Enzyme],
-  ours: Dna,
-  theirs: Dna,
-  shortest: Int,
-) {
-  require are_fragments(pieces, enzymes, ours, strand), other.shows(enzymes, theirs)
-  claim every gap: Int {
-    any_telling(pieces, other, gap, shortest)
-      == has_own_band(enzymes, ours, strand, theirs, gap, shortest)
-  }
-
-  fragments_are_pieces(pieces, enzymes, ours, strand)
-  lane_has_bands(other, enzymes, theirs)
-}
-
-pub proof fn lane_has_bands(lane: Lane, enzymes: [Enzyme], dna: Dna) {
-  require lane.shows(enzymes, dna)
-  claim every length: Size {
-    lengths(lane.fragments).has(length) == has_length(enzymes, dna, :top, length)
-  }
-
-  claim every length: Size {
-    every gap: Int {
-      stands_clear(length, lane, gap) == is_clear(length, enzymes, dna, gap)
-    }
-  }
-
-  fragments_are_pieces(lane.fragments, enzymes, dna, :top)
-  fragments_are_pieces(lane.bottom_fragments, enzymes, dna, :bottom)
-  prove every length: Size {
-    lane.strand_lengths.has(length) == has_band(enzymes, dna, length)
   }
 }
 
