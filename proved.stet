@@ -12,10 +12,10 @@ import ./spec/reading {
 import ./spec/rewriting {
   is_same_molecule, is_same_suggestion, same_molecule_is_missed, screens_agree,
 }
-import ./spec/rotation { digests_agree, is_rewritten, is_rotation, rotation_looks_alike }
+import ./spec/rotation { digests_agree, is_rotation, is_same_or_rotated, rotation_looks_alike }
 import ./spec/shortlist { Screen }
 import ./spec/thinning { is_thinned, limit_thins }
-import ./spec/turning { is_spelling, spelling_looks_alike }
+import ./spec/turning { is_same_or_turned, turning_looks_alike }
 import ./src/catalog { Catalog, Definition }
 import ./src/dna { Dna }
 import ./src/enzyme { Cut }
@@ -77,7 +77,8 @@ pub proof fn rotation_changes_no_choice(
   resolution: Resolution,
   shortest: VisibleLength,
 ) {
-  require is_rewritten(designs.0, rotated.0, shifts.0), is_rewritten(designs.1, rotated.1, shifts.1)
+  require is_same_or_rotated(designs.0, rotated.0, shifts.0),
+    is_same_or_rotated(designs.1, rotated.1, shifts.1)
   claim if best_pair(catalog, designs.0, designs.1, resolution, shortest) returns before
       and best_pair(catalog, rotated.0, rotated.1, resolution, shortest) returns after {
     is_same_choice(before, after)
@@ -122,7 +123,7 @@ pub proof fn turning_changes_no_choice(
   resolution: Resolution,
   shortest: VisibleLength,
 ) {
-  require is_spelling(designs.0, spellings.0), is_spelling(designs.1, spellings.1)
+  require is_same_or_turned(designs.0, spellings.0), is_same_or_turned(designs.1, spellings.1)
   claim if best_pair(catalog, designs.0, designs.1, resolution, shortest) returns before
       and best_pair(catalog, spellings.0, spellings.1, resolution, shortest) returns after {
     is_same_choice(before, after)
@@ -133,10 +134,10 @@ pub proof fn turning_changes_no_choice(
       looks_alike([a, b], designs.0, spellings.0) and looks_alike([a, b], designs.1, spellings.1)
     }
   } by {
-    spelling_looks_alike([a, b], designs.0, spellings.0)
+    turning_looks_alike([a, b], designs.0, spellings.0)
 
     // The second design is turned, or not, on its own.
-    spelling_looks_alike([a, b], designs.1, spellings.1)
+    turning_looks_alike([a, b], designs.1, spellings.1)
   }
 
   if best_pair(catalog, designs.0, designs.1, resolution, shortest) returns before
@@ -168,8 +169,8 @@ pub proof fn no_design_is_told_from_itself(
   resolution: Resolution,
   shortest: VisibleLength,
 ) {
-  require is_rewritten(design, rotated, shift)
-  require is_spelling(rotated, spelling)
+  require is_same_or_rotated(design, rotated, shift)
+  require is_same_or_turned(rotated, spelling)
   claim if best_pair(catalog, design, spelling, resolution, shortest) returns found {
     found is none
   }
@@ -180,7 +181,7 @@ pub proof fn no_design_is_told_from_itself(
     }
   } by {
     rotation_looks_alike([a, b], design, rotated, shift)
-    spelling_looks_alike([a, b], rotated, spelling)
+    turning_looks_alike([a, b], rotated, spelling)
   }
 }
 

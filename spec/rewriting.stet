@@ -10,16 +10,16 @@ import ./blank { leaves_blank_lane }
 import ./catching { catches, has_clear_piece, is_clear_by, margin_of }
 import ./crowding { crowds }
 import ./pieces { looks_alike }
-import ./rotation { is_rewritten, rotation_looks_alike }
+import ./rotation { is_same_or_rotated, rotation_looks_alike }
 import ./shortlist { Place, Screen, Shortlist, narrowest }
-import ./turning { is_spelling, spelling_looks_alike }
+import ./turning { is_same_or_turned, turning_looks_alike }
 
 // Says whether `other` is the same molecule, from any start and either strand.
 pub spec fn is_same_molecule(design: Dna, other: Dna) -> Bool {
   opaque
   any rotated: Dna {
     any shift: Int {
-      is_rewritten(design, rotated, shift) and is_spelling(rotated, other)
+      is_same_or_rotated(design, rotated, shift) and is_same_or_turned(rotated, other)
     }
   }
 }
@@ -294,12 +294,12 @@ proof fn molecules_look_alike(enzymes: [Enzyme], design: Dna, other: Dna) {
 
   prove every rotated: Dna {
     every shift: Int {
-      if is_rewritten(design, rotated, shift) and is_spelling(rotated, other) {
+      if is_same_or_rotated(design, rotated, shift) and is_same_or_turned(rotated, other) {
         looks_alike(enzymes, design, other) and is_cut(enzymes, design) == is_cut(enzymes, other)
       }
     }
   } by {
     rotation_looks_alike(enzymes, design, rotated, shift)
-    spelling_looks_alike(enzymes, rotated, other)
+    turning_looks_alike(enzymes, rotated, other)
   }
 }

@@ -16,9 +16,9 @@ pub spec fn is_rotation(ring: Dna, rotated: Dna, shift: Int) -> Bool {
     and rotated.bases == ring.bases[shift..] + ring.bases[..shift]
 }
 
-// Says whether `rewritten` is the same molecule, and if it's a ring, perhaps with another start.
-pub spec fn is_rewritten(design: Dna, rewritten: Dna, shift: Int) -> Bool {
-  rewritten == design or is_rotation(design, rewritten, shift)
+// Says whether `other` spells the same strand, and if it's a ring, perhaps from another start.
+pub spec fn is_same_or_rotated(design: Dna, other: Dna, shift: Int) -> Bool {
+  other == design or is_rotation(design, other, shift)
 }
 
 // Returns where a position of the ring is after the rotation.
@@ -50,7 +50,7 @@ pub proof fn digests_agree(
 }
 
 pub proof fn rotation_looks_alike(enzymes: [Enzyme], ring: Dna, rotated: Dna, shift: Int) {
-  require is_rewritten(ring, rotated, shift)
+  require is_same_or_rotated(ring, rotated, shift)
   claim looks_alike(enzymes, ring, rotated)
   claim is_cut(enzymes, ring) == is_cut(enzymes, rotated)
 
@@ -83,24 +83,24 @@ proof fn length_stays(
   breaks_move(enzymes, ring, rotated, shift, strand)
 
   // An uncut ring's one piece starts at 0 however the ring is written.
-  turn = if is_cut(enzymes, ring) { shift } else { 0 }
+  step = if is_cut(enzymes, ring) { shift } else { 0 }
   prove every position in 0..size {
     is_boundary(enzymes, ring, strand, position)
-      == is_boundary(enzymes, rotated, strand, moved(position, turn, size))
+      == is_boundary(enzymes, rotated, strand, moved(position, step, size))
   }
 
   prove every from in 0..size {
     every to in 0..size {
       if is_piece(enzymes, ring, strand, from, to) {
-        is_piece(enzymes, rotated, strand, moved(from, turn, size), moved(to, turn, size))
+        is_piece(enzymes, rotated, strand, moved(from, step, size), moved(to, step, size))
           and has_length(enzymes, rotated, strand, span(from, to, size))
       }
     }
   } by {
     prove every other in 0..size {
       if is_boundary(enzymes, rotated, strand, other) {
-        is_boundary(enzymes, ring, strand, moved(other, size - turn, size))
-          and span(moved(from, turn, size), other, size) >= span(from, to, size)
+        is_boundary(enzymes, ring, strand, moved(other, size - step, size))
+          and span(moved(from, step, size), other, size) >= span(from, to, size)
       }
     }
   }
@@ -192,38 +192,40 @@ proof fn tilings_agree(before: [Fragment], after: [Fragment], shift: Int, size: 
 
   starts_rise(before, size)
   first = before.find_where(fragment => fragment.start >= shift) else before.size
-  turned = (before[first..] + before[..first]).map(fragment => Fragment {
+  rotated = (before[first..] + before[..first]).map(fragment => Fragment {
     ..fragment,
     start: moved(fragment.start, shift, size),
   })
 
-  turned_tiles(before, turned, first, shift, size)
-  prove every position in 0..size { starts_at(turned, position) == starts_at(after, position) } by {
+  rotated_tiles(before, rotated, first, shift, size)
+  prove every position in 0..size {
+    starts_at(rotated, position) == starts_at(after, position)
+  } by {
     prove starts_at(before, moved(position, size - shift, size)) == starts_at(after, position)
-    prove starts_at(before, moved(position, size - shift, size)) == starts_at(turned, position)
+    prove starts_at(before, moved(position, size - shift, size)) == starts_at(rotated, position)
   }
 
-  starts_decide_lengths(turned, after, size)
-  prove lengths(turned) == lengths(before)[first..] + lengths(before)[..first]
+  starts_decide_lengths(rotated, after, size)
+  prove lengths(rotated) == lengths(before)[first..] + lengths(before)[..first]
 }
 
-// `turned` has the same fragments, listed from the first one that starts at or after `shift`.
-proof fn turned_tiles(before: [Fragment], turned: [Fragment], first: Int, shift: Int, size: Int) {
+// `rotated` has the same fragments, listed from the first one that starts at or after `shift`.
+proof fn rotated_tiles(before: [Fragment], rotated: [Fragment], first: Int, shift: Int, size: Int) {
   require 0 <= shift <= size, 0 <= first <= before.size, tiles(before, size)
   require every at in 0..before.size { (before[at].start >= shift) == (at >= first) }
-  require turned.size == before.size
-  require every at in 0..turned.size {
+  require rotated.size == before.size
+  require every at in 0..rotated.size {
     source = before[moved(at, before.size - first, before.size)]
-    turned[at].length == source.length and turned[at].start == moved(source.start, shift, size)
+    rotated[at].length == source.length and rotated[at].start == moved(source.start, shift, size)
   }
 
-  claim tiles(turned, size)
+  claim tiles(rotated, size)
   claim every position in 0..size {
-    starts_at(before, position) == starts_at(turned, moved(position, shift, size))
+    starts_at(before, position) == starts_at(rotated, moved(position, shift, size))
   }
 
   prove every at in 0..before.size {
-    turned[moved(at, first, before.size)].start == moved(before[at].start, shift, size)
+    rotated[moved(at, first, before.size)].start == moved(before[at].start, shift, size)
   }
 }
 

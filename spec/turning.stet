@@ -16,19 +16,19 @@ pub spec fn is_turned(dna: Dna, turned: Dna) -> Bool {
     and every at in 0..size { turned.bases[at] == partner(dna.bases[size - 1 - at]) }
 }
 
-// Says whether `spelling` is the same molecule, written from either strand.
-pub spec fn is_spelling(dna: Dna, spelling: Dna) -> Bool {
-  spelling == dna or is_turned(dna, spelling)
+// Says whether `other` is the same molecule, written from either strand but not rotated.
+pub spec fn is_same_or_turned(dna: Dna, other: Dna) -> Bool {
+  other == dna or is_turned(dna, other)
 }
 
-pub proof fn spelling_looks_alike(enzymes: [Enzyme], dna: Dna, spelling: Dna) {
-  require is_spelling(dna, spelling)
-  claim looks_alike(enzymes, dna, spelling)
-  claim is_cut(enzymes, dna) == is_cut(enzymes, spelling)
+pub proof fn turning_looks_alike(enzymes: [Enzyme], dna: Dna, other: Dna) {
+  require is_same_or_turned(dna, other)
+  claim looks_alike(enzymes, dna, other)
+  claim is_cut(enzymes, dna) == is_cut(enzymes, other)
 
-  if spelling == dna { return }
-  turning_swaps_strands(enzymes, dna, spelling)
-  boundaries_turn(enzymes, dna, spelling, :top)
+  if other == dna { return }
+  turning_swaps_strands(enzymes, dna, other)
+  boundaries_turn(enzymes, dna, other, :top)
 }
 
 proof fn turning_swaps_strands(enzymes: [Enzyme], dna: Dna, turned: Dna) {

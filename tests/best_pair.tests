@@ -218,8 +218,8 @@ fn expect_model_choice(
   }
 }
 
-fn expect_same_as_itself(enzymes: [Definition], design: Design, turn: Size) {
-  for spelling in [design.rotated(turn), design.rotated(turn).turned()] {
+fn expect_same_as_itself(enzymes: [Definition], design: Design, shift: Size) {
+  for spelling in [design.rotated(shift), design.rotated(shift).turned()] {
     expect best_pair(Catalog.new(enzymes), design.dna(), spelling.dna(), 1, 1) is none
   }
 }
@@ -246,9 +246,9 @@ test "the choice agrees with the model" (
 test "a design is never told from itself, from any start or strand" (
   enzymes: [SampleEnzyme; 3],
   sample: SampleDna,
-  turn: u8,
+  shift: u8,
 ) {
-  expect_same_as_itself(definitions_of(enzymes), sample.design(), turn)
+  expect_same_as_itself(definitions_of(enzymes), sample.design(), shift)
 }
 
 type LabResolution = Int where 1 <= it <= 60
@@ -263,9 +263,9 @@ test "the choice for a lab's designs agrees with the model" (
   expect_model_choice(lab.enzymes, lab.intended, lab.mistaken, resolution, shortest)
 }
 
-test "a lab's design is never told from itself" (seed: u32, turn: u16) {
+test "a lab's design is never told from itself" (seed: u32, shift: u16) {
   lab = Lab.new(seed)
-  expect_same_as_itself(lab.enzymes, lab.intended, turn)
+  expect_same_as_itself(lab.enzymes, lab.intended, shift)
 }
 
 // Returns all of a choice but where its fragments start.
@@ -279,14 +279,17 @@ fn summary(choice: Choice) -> ((Text, Text), Size, Bool, List<List<Int>>) {
 
 test "rotating either design changes neither the choice nor its lengths" (
   seed: u32,
-  turn: u16,
+  shift: u16,
   resolution: LabResolution,
   shortest: LabShortest,
 ) {
   Lab { enzymes, intended, mistaken, .. } = Lab.new(seed)
   catalog = Catalog.new(enzymes)
   expected = best_pair(catalog, intended.dna(), mistaken.dna(), resolution, shortest).map(summary)
-  for (first, second) in [(intended.rotated(turn), mistaken), (intended, mistaken.rotated(turn))] {
+  for (first, second) in [
+    (intended.rotated(shift), mistaken),
+    (intended, mistaken.rotated(shift)),
+  ] {
     expect best_pair(catalog, first.dna(), second.dna(), resolution, shortest).map(summary)
       == expected
   }

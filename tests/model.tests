@@ -14,8 +14,8 @@ pub fn Design.dna(self) -> Dna { Dna.new(@letters, @topology) }
 pub fn Design.turned(self) -> Design { Design { ..self, letters: other_strand(@letters) } }
 
 // Returns the same ring, written from another position. A straight molecule has only one start.
-pub fn Design.rotated(self, turn: Size) -> Design {
-  shift = if @topology is :circular { turn % @letters.size } else { 0 }
+pub fn Design.rotated(self, distance: Size) -> Design {
+  shift = if @topology is :circular { distance % @letters.size } else { 0 }
   Design { ..self, letters: @letters[shift..] + @letters[..shift] }
 }
 
