@@ -4,18 +4,16 @@ import ./restriction { best_pair, digest, screen }
 import ./spec/catching { margin_of }
 import ./spec/gaps { tells_apart }
 import ./spec/meaning { calls_for, cuts_as_defined }
+import ./spec/molecule { is_same_molecule, molecules_look_alike }
 import ./spec/pieces { looks_alike }
 import ./spec/ranking { Question, answers_agree, is_same_choice }
 import ./spec/reading {
   answer_is_readable, answer_keeps_band_limit, has_no_repeats, is_readable, keeps_band_limit,
 }
-import ./spec/rewriting {
-  is_same_molecule, is_same_suggestion, same_molecule_is_missed, screens_agree,
-}
-import ./spec/rotation { digests_agree, is_rotation, is_same_or_rotated, rotation_looks_alike }
+import ./spec/rewriting { is_same_suggestion, same_molecule_is_missed, screens_agree }
+import ./spec/rotation { digests_agree, is_rotation }
 import ./spec/shortlist { Screen }
 import ./spec/thinning { is_thinned, limit_thins }
-import ./spec/turning { is_same_or_turned, turning_looks_alike }
 import ./src/catalog { Catalog, Definition }
 import ./src/dna { Dna }
 import ./src/enzyme { Cut }
@@ -67,37 +65,35 @@ pub proof fn rotation_changes_no_lengths(
   }
 }
 
-// Rotating either of two designs, or both, leaves the chosen pair, its gap and its warning as they
-// were. If no pair would do, none does.
-pub proof fn rotation_changes_no_choice(
+// Rotating any ring, or writing either design from its other strand, changes neither the chosen
+// pair, its gap, its warning, nor whether any pair will do.
+pub proof fn rewriting_changes_no_choice(
   catalog: Catalog,
   designs: (Dna, Dna),
-  rotated: (Dna, Dna),
-  shifts: (Int, Int),
+  rewritten: (Dna, Dna),
   resolution: Resolution,
   shortest: VisibleLength,
 ) {
-  require is_same_or_rotated(designs.0, rotated.0, shifts.0),
-    is_same_or_rotated(designs.1, rotated.1, shifts.1)
+  require is_same_molecule(designs.0, rewritten.0), is_same_molecule(designs.1, rewritten.1)
   claim if best_pair(catalog, designs.0, designs.1, resolution, shortest) returns before
-      and best_pair(catalog, rotated.0, rotated.1, resolution, shortest) returns after {
+      and best_pair(catalog, rewritten.0, rewritten.1, resolution, shortest) returns after {
     is_same_choice(before, after)
   }
 
   prove every a in catalog.enzymes {
     every b in catalog.enzymes {
-      looks_alike([a, b], designs.0, rotated.0) and looks_alike([a, b], designs.1, rotated.1)
+      looks_alike([a, b], designs.0, rewritten.0) and looks_alike([a, b], designs.1, rewritten.1)
     }
   } by {
-    rotation_looks_alike([a, b], designs.0, rotated.0, shifts.0)
+    molecules_look_alike([a, b], designs.0, rewritten.0)
 
-    // The second design is rotated by a shift of its own.
-    rotation_looks_alike([a, b], designs.1, rotated.1, shifts.1)
+    // The second design is rewritten on its own.
+    molecules_look_alike([a, b], designs.1, rewritten.1)
   }
 
   if best_pair(catalog, designs.0, designs.1, resolution, shortest) returns before
-      and best_pair(catalog, rotated.0, rotated.1, resolution, shortest) returns after {
-    question = Question {
+      and best_pair(catalog, rewritten.0, rewritten.1, resolution, shortest) returns after {
+    one = Question {
       enzymes: catalog.enzymes,
       first: designs.0,
       second: designs.1,
@@ -105,57 +101,8 @@ pub proof fn rotation_changes_no_choice(
       shortest,
     }
 
-    answers_agree(
-      question,
-      Question { ..question, first: rotated.0, second: rotated.1 },
-      before,
-      after,
-    )
-  }
-}
-
-// Nor does writing either design, or both, from the other strand change the pair, its gap, its
-// warning, or whether any pair will do.
-pub proof fn turning_changes_no_choice(
-  catalog: Catalog,
-  designs: (Dna, Dna),
-  spellings: (Dna, Dna),
-  resolution: Resolution,
-  shortest: VisibleLength,
-) {
-  require is_same_or_turned(designs.0, spellings.0), is_same_or_turned(designs.1, spellings.1)
-  claim if best_pair(catalog, designs.0, designs.1, resolution, shortest) returns before
-      and best_pair(catalog, spellings.0, spellings.1, resolution, shortest) returns after {
-    is_same_choice(before, after)
-  }
-
-  prove every a in catalog.enzymes {
-    every b in catalog.enzymes {
-      looks_alike([a, b], designs.0, spellings.0) and looks_alike([a, b], designs.1, spellings.1)
-    }
-  } by {
-    turning_looks_alike([a, b], designs.0, spellings.0)
-
-    // The second design is turned, or not, on its own.
-    turning_looks_alike([a, b], designs.1, spellings.1)
-  }
-
-  if best_pair(catalog, designs.0, designs.1, resolution, shortest) returns before
-      and best_pair(catalog, spellings.0, spellings.1, resolution, shortest) returns after {
-    question = Question {
-      enzymes: catalog.enzymes,
-      first: designs.0,
-      second: designs.1,
-      resolution,
-      shortest,
-    }
-
-    answers_agree(
-      question,
-      Question { ..question, first: spellings.0, second: spellings.1 },
-      before,
-      after,
-    )
+    other = Question { ..one, first: rewritten.0, second: rewritten.1 }
+    answers_agree(one, other, before, after)
   }
 }
 
@@ -163,25 +110,17 @@ pub proof fn turning_changes_no_choice(
 pub proof fn no_design_is_told_from_itself(
   catalog: Catalog,
   design: Dna,
-  rotated: Dna,
-  shift: Int,
-  spelling: Dna,
+  other: Dna,
   resolution: Resolution,
   shortest: VisibleLength,
 ) {
-  require is_same_or_rotated(design, rotated, shift)
-  require is_same_or_turned(rotated, spelling)
-  claim if best_pair(catalog, design, spelling, resolution, shortest) returns found {
-    found is none
-  }
+  require is_same_molecule(design, other)
+  claim if best_pair(catalog, design, other, resolution, shortest) returns found { found is none }
 
   prove every a in catalog.enzymes {
-    every b in catalog.enzymes {
-      not tells_apart([a, b], design, spelling, resolution, shortest)
-    }
+    every b in catalog.enzymes { not tells_apart([a, b], design, other, resolution, shortest) }
   } by {
-    rotation_looks_alike([a, b], design, rotated, shift)
-    turning_looks_alike([a, b], rotated, spelling)
+    molecules_look_alike([a, b], design, other)
   }
 }
 

@@ -9,20 +9,9 @@ import /src/screening { Suggestion }
 import ./blank { leaves_blank_lane }
 import ./catching { catches, has_clear_piece, is_clear_by, margin_of }
 import ./crowding { crowds }
+import ./molecule { is_same_molecule, molecules_look_alike }
 import ./pieces { looks_alike }
-import ./rotation { is_same_or_rotated, rotation_looks_alike }
 import ./shortlist { Place, Screen, Shortlist, narrowest }
-import ./turning { is_same_or_turned, turning_looks_alike }
-
-// Says whether `other` is the same molecule, from any start and either strand.
-pub spec fn is_same_molecule(design: Dna, other: Dna) -> Bool {
-  opaque
-  any rotated: Dna {
-    any shift: Int {
-      is_same_or_rotated(design, rotated, shift) and is_same_or_turned(rotated, other)
-    }
-  }
-}
 
 // Says whether the second screen has the first one's designs, with its mistakes in the order of
 // `reordered`, and each written from any start and either strand.
@@ -286,20 +275,4 @@ pub proof fn same_molecule_is_missed(pair: [Enzyme], design: Dna, other: Dna, ge
 
   molecules_look_alike(pair, design, other)
   prove every percent in gel.percentage..=100 { not catches(pair, design, other, gel, percent) }
-}
-
-proof fn molecules_look_alike(enzymes: [Enzyme], design: Dna, other: Dna) {
-  require is_same_molecule(design, other)
-  claim looks_alike(enzymes, design, other) and is_cut(enzymes, design) == is_cut(enzymes, other)
-
-  prove every rotated: Dna {
-    every shift: Int {
-      if is_same_or_rotated(design, rotated, shift) and is_same_or_turned(rotated, other) {
-        looks_alike(enzymes, design, other) and is_cut(enzymes, design) == is_cut(enzymes, other)
-      }
-    }
-  } by {
-    rotation_looks_alike(enzymes, design, rotated, shift)
-    turning_looks_alike(enzymes, rotated, other)
-  }
 }

@@ -4,7 +4,7 @@ import /spec/gaps { lane_has_pieces, lanes_differ }
 import /spec/pieces { lane_shows_pair }
 import /spec/ranking { Question, Rank, predicts, scores }
 import ./dna { Dna }
-import ./enzyme { Cut, Enzyme }
+import ./enzyme { Enzyme }
 import ./fragments { Fragment }
 import ./gap { differ_by, telling_fragments, widest_gap }
 import ./gel { Resolution, VisibleLength }
