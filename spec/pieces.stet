@@ -115,3 +115,26 @@ proof fn reaches_next_start(fragments: [Fragment], at: Int, size: Int) {
 
   starts_rise(fragments, size)
 }
+
+pub proof fn starts_decide_fragments(a: [Fragment], b: [Fragment], size: Int) {
+  require tiles(a, size), tiles(b, size)
+  require every position in 0..size { starts_at(a, position) == starts_at(b, position) }
+  claim a == b
+
+  starts_rise(a, size)
+  starts_rise(b, size)
+  prove every fragment in a { starts_at(b, fragment.start) } by {
+    prove starts_at(a, fragment.start)
+  }
+
+  prove every fragment in b { starts_at(a, fragment.start) } by {
+    prove starts_at(b, fragment.start)
+  }
+
+  same_members_sorted(
+    a.map(fragment => fragment.start),
+    b.map(fragment => fragment.start),
+    (x, y) => x < y,
+  )
+  prove a.size == b.size and every at in 0..a.size { a[at].start == b[at].start }
+}

@@ -1,6 +1,7 @@
 // What someone who reads the gel relies on, stated from a suggestion's own lists and not from the
 // rule for margins, and the proof that a true account of a digest gives it.
 
+import /src/catalog { has_distinct_names }
 import /src/digestion { are_fragments }
 import /src/dna { Dna }
 import /src/enzyme { Enzyme }
@@ -86,11 +87,7 @@ pub spec fn are_seen(seen: [Size], fragments: [Fragment], gel: Gel) -> Bool {
 }
 
 pub proof fn answer_is_readable(question: Screen, found: [Suggestion], count: Int) {
-  require question.has_answer(found, count)
-  require every j in 0..question.enzymes.size {
-    every i in 0..j { question.enzymes[i].name != question.enzymes[j].name }
-  }
-
+  require has_distinct_names(question.enzymes), question.has_answer(found, count)
   claim has_no_repeats(found)
   claim every suggestion in found {
     is_readable(suggestion, question.intended, question.mistakes, question.gel)

@@ -6,7 +6,7 @@ import /src/dna { Dna, Strand }
 import /src/enzyme { Cut, Enzyme }
 import /src/fragments { Fragment, lengths, starts_at, starts_rise, tiles }
 import /src/pattern { Pattern }
-import ./pieces { has_length, is_piece, looks_alike, span }
+import ./pieces { has_length, is_piece, looks_alike, span, starts_decide_fragments }
 
 // Says whether `rotated` is the same ring, written from position `shift`.
 pub spec fn is_rotation(ring: Dna, rotated: Dna, shift: Int) -> Bool {
@@ -121,8 +121,9 @@ proof fn breaks_move(enzymes: [Enzyme], ring: Dna, rotated: Dna, shift: Int, str
   cuts_move(enzymes, rotated, ring, size - shift)
 }
 
-spec fn moved_cut(cut: Cut, shift: Int, size: Int) -> Cut {
-  if not (0 <= shift <= size <= 1 << 56) or cut.top >= size or cut.bottom >= size { return cut }
+// Arguments that are out of range leave the cut as it is, so that the result is always a Cut.
+spec fn moved_cut(cut: Cut, shift: Int, size: Size) -> Cut {
+  if not (0 <= shift <= size) or cut.top >= size or cut.bottom >= size { return cut }
   Cut { top: moved(cut.top, shift, size), bottom: moved(cut.bottom, shift, size) }
 }
 
@@ -205,7 +206,7 @@ proof fn tilings_agree(before: [Fragment], after: [Fragment], shift: Int, size: 
     prove starts_at(before, moved(position, size - shift, size)) == starts_at(rotated, position)
   }
 
-  starts_decide_lengths(rotated, after, size)
+  starts_decide_fragments(rotated, after, size)
   prove lengths(rotated) == lengths(before)[first..] + lengths(before)[..first]
 }
 
@@ -227,28 +228,4 @@ proof fn rotated_tiles(before: [Fragment], rotated: [Fragment], first: Int, shif
   prove every at in 0..before.size {
     rotated[moved(at, first, before.size)].start == moved(before[at].start, shift, size)
   }
-}
-
-pub proof fn starts_decide_lengths(a: [Fragment], b: [Fragment], size: Int) {
-  require tiles(a, size), tiles(b, size)
-  require every position in 0..size { starts_at(a, position) == starts_at(b, position) }
-  claim lengths(a) == lengths(b)
-  claim a == b
-
-  starts_rise(a, size)
-  starts_rise(b, size)
-  prove every fragment in a { starts_at(b, fragment.start) } by {
-    prove starts_at(a, fragment.start)
-  }
-
-  prove every fragment in b { starts_at(a, fragment.start) } by {
-    prove starts_at(b, fragment.start)
-  }
-
-  same_members_sorted(
-    a.map(fragment => fragment.start),
-    b.map(fragment => fragment.start),
-    (x, y) => x < y,
-  )
-  prove a.size == b.size and every at in 0..a.size { a[at].start == b[at].start }
 }

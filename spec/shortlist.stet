@@ -31,6 +31,12 @@ pub spec fn Place.beats(self, other: Place) -> Bool {
   (@i, @j) < (other.i, other.j)
 }
 
+pub spec fn are_in_order(places: [Place]) -> Bool {
+  every later in 0..places.size {
+    every earlier in 0..later { places[earlier].beats(places[later]) }
+  }
+}
+
 pub spec data Shortlist { places: List<Place> }
 
 // Says whether these are the best digests in order, with a true account of each.
@@ -46,9 +52,7 @@ pub spec fn Screen.has_answer(self, found: [Suggestion], count: Int) -> Bool {
 pub spec fn Screen.is_best(self, places: [Place], count: Int) -> Bool {
   places.size <= count
     and (every place in places { @is_earned(place) })
-    and (every later in 0..places.size {
-      every earlier in 0..later { places[earlier].beats(places[later]) }
-    })
+    and are_in_order(places)
     and every i in 0..@enzymes.size {
       every j in i..@enzymes.size {
         if @is_eligible(i, j) and not places.has(@place_of(i, j)) {
@@ -187,9 +191,7 @@ pub spec fn lists_fragments(
 // Says whether these are all the eligible digests, in order.
 pub spec fn Screen.is_ranking(self, places: [Place]) -> Bool {
   (every place in places { @is_earned(place) })
-    and (every later in 0..places.size {
-      every earlier in 0..later { places[earlier].beats(places[later]) }
-    })
+    and are_in_order(places)
     and every i in 0..@enzymes.size {
       every j in i..@enzymes.size {
         if @is_eligible(i, j) { places.has(@place_of(i, j)) }

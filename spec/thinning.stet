@@ -1,13 +1,14 @@
 // The proof that a band limit only takes the crowded digests out of a screen's ranking.
 
+import /src/catalog { has_distinct_names }
 import /src/digestion { are_fragments }
 import /src/dna { Dna }
 import /src/enzyme { Enzyme }
 import /src/fragments { Fragment }
 import /src/screening { Suggestion }
+import ./pieces { starts_decide_fragments }
 import ./rewriting { best_is_unique }
-import ./rotation { starts_decide_lengths }
-import ./shortlist { Place, Screen, Shortlist }
+import ./shortlist { Place, Screen, Shortlist, are_in_order }
 
 // Says whether `found` is the first `count` of the suggestions in `all` that aren't crowded.
 pub spec fn is_thinned(
@@ -56,20 +57,8 @@ pub spec fn is_unchanged(before: Suggestion, after: Suggestion) -> Bool {
 
 spec fn unlimited(question: Screen) -> Screen { Screen { ..question, band_limit: none } }
 
-spec fn has_distinct_names(question: Screen) -> Bool {
-  every j in 0..question.enzymes.size {
-    every i in 0..j { question.enzymes[i].name != question.enzymes[j].name }
-  }
-}
-
 spec fn uncrowded(question: Screen, places: [Place]) -> List<Place> {
   places.filter(place => not question.is_crowded(question.pair(place.i, place.j)))
-}
-
-spec fn are_in_order(places: [Place]) -> Bool {
-  every later in 0..places.size {
-    every earlier in 0..later { places[earlier].beats(places[later]) }
-  }
 }
 
 pub proof fn limit_thins(
@@ -79,7 +68,7 @@ pub proof fn limit_thins(
   found: [Suggestion],
   count: Int,
 ) {
-  require has_distinct_names(question), question.has_answer(found, count)
+  require has_distinct_names(question.enzymes), question.has_answer(found, count)
   require unlimited(question).has_answer(all, enough), all.size < enough
   claim is_thinned(question, all, found, count)
 
@@ -105,7 +94,7 @@ proof fn lists_thin(
   best: [Place],
   count: Int,
 ) {
-  require has_distinct_names(question)
+  require has_distinct_names(question.enzymes)
   require unlimited(question).is_ranking(whole), unlimited(question).describes_all(all, whole)
   require question.is_best(best, count), question.describes_all(found, best)
   claim is_thinned(question, all, found, count)
@@ -148,7 +137,7 @@ proof fn order_stays(question: Screen, places: [Place]) {
 }
 
 proof fn accounts_thin(question: Screen, all: [Suggestion], whole: [Place]) {
-  require has_distinct_names(question), unlimited(question).describes_all(all, whole)
+  require has_distinct_names(question.enzymes), unlimited(question).describes_all(all, whole)
   decreases all.size
   claim question.describes_all(
     all.filter(suggestion => is_kept(question, suggestion)),
@@ -182,5 +171,5 @@ proof fn fragments_are_unique(a: [Fragment], b: [Fragment], pair: [Enzyme], dna:
   require are_fragments(a, pair, dna, :top), are_fragments(b, pair, dna, :top)
   claim a == b
 
-  starts_decide_lengths(a, b, dna.bases.size)
+  starts_decide_fragments(a, b, dna.bases.size)
 }

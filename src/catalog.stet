@@ -48,9 +48,13 @@ UnknownEnzyme is Shown {
 
 // A compiled list of enzymes, which can be used on any number of sequences.
 pub type Catalog { pub readonly enzymes: List<Enzyme> }
-  claim every j in 0..@enzymes.size {
-    every i in 0..j { @enzymes[i].name != @enzymes[j].name }
+  claim has_distinct_names(@enzymes)
+
+pub spec fn has_distinct_names(enzymes: [Enzyme]) -> Bool {
+  every j in 0..enzymes.size {
+    every i in 0..j { enzymes[i].name != enzymes[j].name }
   }
+}
 
 // Compiles every definition, or reports the first one that's wrong.
 export fn Catalog.new(definitions: [Definition]) -> Catalog fails BadCatalog {
