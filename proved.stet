@@ -19,7 +19,7 @@ import ./src/dna { Dna }
 import ./src/enzyme { Cut }
 import ./src/fragments { lengths }
 import ./src/gel { Gel, Resolution, VisibleLength }
-import ./src/screening { BandLimit, SuggestionCount }
+import ./src/suggestion { BandLimit, SuggestionCount }
 
 // The cuts that are listed under a name are exactly those that its definition's text calls for.
 pub proof fn cuts_follow_the_definitions(definitions: [Definition], dna: Dna, names: [Text]) {

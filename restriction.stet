@@ -9,7 +9,8 @@ import ./src/choice { Choice, TooFewEnzymes, choose, is_visible, keeps_resolutio
 import ./src/digestion { Digest, is_digest }
 import ./src/dna { Dna }
 import ./src/gel { Gel, Resolution, VisibleLength }
-import ./src/screening { BandLimit, NoMistakes, Suggestion, SuggestionCount, suggest }
+import ./src/screening { suggest }
+import ./src/suggestion { BandLimit, NoMistakes, Suggestion, SuggestionCount }
 
 // Cuts a molecule at every site of the named enzymes.
 export fn digest(catalog: Catalog, dna: Dna, names: [Text]) -> Digest fails UnknownEnzyme {

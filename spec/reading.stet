@@ -7,7 +7,7 @@ import /src/dna { Dna }
 import /src/enzyme { Enzyme }
 import /src/fragments { Fragment, end_of, lengths, tiles }
 import /src/gel { Gel }
-import /src/screening { Suggestion, Verdict }
+import /src/suggestion { Suggestion, Verdict }
 import ./catching { has_clear_piece, is_clear_by, is_spread, margin_of }
 import ./crowding { Bands, crowds }
 import ./pieces { fragments_are_pieces, has_piece }

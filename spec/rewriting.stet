@@ -5,7 +5,7 @@ import /src/digestion { is_cut, leaves_ring_uncut }
 import /src/dna { Dna }
 import /src/enzyme { Enzyme }
 import /src/gel { Gel }
-import /src/screening { Suggestion }
+import /src/suggestion { Suggestion }
 import ./blank { leaves_blank_lane }
 import ./catching { catches, has_clear_piece, is_clear_by, margin_of }
 import ./crowding { crowds }

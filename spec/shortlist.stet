@@ -6,7 +6,7 @@ import /src/dna { Dna }
 import /src/enzyme { Enzyme }
 import /src/fragments { Fragment }
 import /src/gel { Gel }
-import /src/screening { BandLimit, Suggestion, Verdict }
+import /src/suggestion { BandLimit, Suggestion, Verdict }
 import ./blank { leaves_blank_lane }
 import ./catching { is_clear_by, margin_of }
 import ./crowding { crowds }

@@ -5,7 +5,7 @@ import /src/digestion { are_fragments }
 import /src/dna { Dna }
 import /src/enzyme { Enzyme }
 import /src/fragments { Fragment }
-import /src/screening { Suggestion }
+import /src/suggestion { Suggestion }
 import ./pieces { starts_decide_fragments }
 import ./rewriting { best_is_unique }
 import ./shortlist { Place, Screen, Shortlist, are_in_order }

@@ -3,7 +3,7 @@ import /src/catalog { Catalog, Definition }
 import /src/dna { Dna, Topology }
 import /src/fragments { Fragment }
 import /src/gel { Gel }
-import /src/screening { NoMistakes, Suggestion }
+import /src/suggestion { NoMistakes, Suggestion }
 import ./model { Design }
 
 const usual = Gel { resolution: 50, percentage: 10, shortest: 200, longest: 10_000 }

@@ -5,7 +5,7 @@ import /restriction { digest, screen }
 import /src/catalog { Catalog, Definition }
 import /src/fragments { Fragment }
 import /src/gel { Gel }
-import /src/screening { BandLimit, Suggestion }
+import /src/suggestion { BandLimit, Suggestion }
 import ./lab { Lab }
 import ./model { Design, model_bands, model_clear, model_is_blank, model_lengths, model_screen }
 import ./samples { SampleDna, SampleEnzyme, definitions_of }
