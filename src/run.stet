@@ -3,7 +3,7 @@
 import /spec/catching { lanes_have_margin, margin_of }
 import /spec/crowding { crowds, lane_is_crowded }
 import /spec/pieces { lane_shows_pair }
-import /spec/shortlist { Screen }
+import /spec/shortlist { Screen, narrowest }
 import ./dna { Dna }
 import ./enzyme { Enzyme }
 import ./gel { Gel }
@@ -49,12 +49,28 @@ pub spec fn Run.shows(self, pair: [Enzyme], intended: Dna, mistakes: [Dna], gel:
     }
 }
 
+// Returns the margins of the mistakes that are caught.
+pub fn Run.caught_margins(self) -> List<Size> { @margins.filter(margin => margin > 0) }
+
 pub fn Run.leaves_ring_uncut(self) -> Bool {
   @intended.is_uncut_ring or @mistakes.any(lane => lane.is_uncut_ring)
 }
 
 pub fn Run.is_crowded(self, gel: Gel, limit: BandLimit) -> Bool {
   gel.band_count(@intended) > limit or @mistakes.any(lane => gel.band_count(lane) > limit)
+}
+
+// What a run measures is what the ranking's rules say of its digest.
+pub proof fn run_is_scored(run: Run, pair: [Enzyme], question: Screen) {
+  require run.shows(pair, question.intended, question.mistakes, question.gel)
+
+  spec margins = question.margins(pair)
+  claim run.caught_margins().size == margins.count(margin => margin > 0)
+  claim if run.caught_margins().min() is some(least) { least == narrowest(margins) }
+  claim run.leaves_ring_uncut() == question.leaves_any_uncut(pair)
+
+  prove margins == run.margins
+  prove run.caught_margins().size == run.margins.count(margin => margin > 0)
 }
 
 pub proof fn run_is_crowded(run: Run, pair: [Enzyme], question: Screen) {
