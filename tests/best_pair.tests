@@ -2,7 +2,7 @@ import /restriction { best_pair, digest }
 import /src/catalog { Catalog, Definition }
 import /src/choice { Choice, TooFewEnzymes }
 import /src/dna { Dna }
-import /src/fragments { Fragment }
+import ./helpers { insert, listed_lengths, opposite_overhangs, planted, sorted_lengths }
 import ./lab { Lab }
 import ./model { Design, model_distances, model_ranking }
 import ./samples { SampleDna, SampleEnzyme, definitions_of }
@@ -18,18 +18,7 @@ fn stock(patterns: [Str]) -> Catalog {
 }
 
 // Returns a ring of 100 bases, which each of the palindromes cuts at the given position.
-fn ring(sites: [(Str, Size)]) -> Dna {
-  var letters = "A".repeat(100)
-  for (pattern, position) in sites {
-    letters = letters[..position - 2] + pattern + letters[position + 2..]
-  }
-
-  Dna.new(letters, :circular)
-}
-
-fn lengths(fragments: [Fragment]) -> List<Int> {
-  fragments.map(fragment => Int(fragment.length)).sorted()
-}
+fn ring(sites: [(Str, Size)]) -> Dna { planted(:circular, 100, sites).dna() }
 
 test "the pair with the widest gap is picked, down to the resolution" {
   enzymes = stock(["GATC", "CATG", "GTAC"])
@@ -37,8 +26,8 @@ test "the pair with the widest gap is picked, down to the resolution" {
   second = ring([("GATC", 10), ("CATG", 35), ("GTAC", 50)])
   choice = best_pair(enzymes, first, second, 15, 1) else panic("no pair")
   expect choice.enzymes == ("CATG", "GTAC") and choice.gap == 15
-  expect lengths(choice.first.distinguishable) == [30, 70]
-  expect lengths(choice.second.distinguishable) == [15, 85]
+  expect sorted_lengths(choice.first.distinguishable) == [30, 70]
+  expect sorted_lengths(choice.second.distinguishable) == [15, 85]
   expect best_pair(enzymes, first, second, 16, 1) is none
 }
 
@@ -74,24 +63,11 @@ test "an overhang narrows the gap, whichever strand a design's file spells" {
     Definition { name: "Idle", pattern: "CCCC", top_offset: 2, bottom_offset: 2 },
   ])
 
-  first = Design { letters: "a".repeat(10) + "gatc" + "a".repeat(86), topology: :linear }
-  second = Design { letters: "a".repeat(20) + "gatc" + "a".repeat(76), topology: :linear }
+  first = planted(:linear, 100, [("GATC", 12)])
+  second = planted(:linear, 100, [("GATC", 22)])
   for (one, other) in spellings(first, second) {
     expect best_pair(enzymes, one, other, 1, 1)?.gap == 6
   }
-}
-
-fn opposite_overhangs() -> Catalog {
-  Catalog.new([
-    Definition { name: "BosI", pattern: "GAATTC", top_offset: 1, bottom_offset: 5 },
-    Definition { name: "PaxI", pattern: "CTGCAG", top_offset: 5, bottom_offset: 1 },
-  ])
-}
-
-// Returns a straight design whose middle fragment is 8 bases shorter on its bottom strand.
-fn insert(spacer: Size) -> Design {
-  letters = "a".repeat(20) + "gaattc" + "a".repeat(spacer) + "ctgcag" + "a".repeat(40)
-  Design { letters, topology: :linear }
 }
 
 test "a design's gap is the smaller of its two strands' gaps" {
@@ -105,14 +81,10 @@ test "a design's gap is the smaller of its two strands' gaps" {
 test "fragments are listed and told apart as they lie on the top strand" {
   choice =
     best_pair(opposite_overhangs(), insert(30).dna(), insert(50).dna(), 7, 1) else panic("no pair")
-  expect choice.first.fragments.map(fragment => fragment.length) == [21, 40, 41]
-  expect choice.second.fragments.map(fragment => fragment.length) == [21, 60, 41]
-  expect choice.first.distinguishable == [] and lengths(choice.second.distinguishable) == [60]
-}
-
-// Returns a ring of 5,000 bases that begins with these letters.
-fn plasmid(letters: Str) -> Design {
-  Design { letters: letters.pad_end(5_000, 'a'), topology: :circular }
+  expect listed_lengths(choice.first.fragments) == [21, 40, 41]
+  expect listed_lengths(choice.second.fragments) == [21, 60, 41]
+  expect choice.first.distinguishable == []
+    and sorted_lengths(choice.second.distinguishable) == [60]
 }
 
 test "a sliver that only one strand has doesn't tell two designs apart" {
@@ -122,8 +94,8 @@ test "a sliver that only one strand has doesn't tell two designs apart" {
   ])
 
   // The two enzymes break its top strand at the same place, and its bottom one four bases apart.
-  first = plasmid("ggtctcagatatc")
-  second = plasmid("ggtctcagaaatc")
+  first = planted(:circular, 5_000, [("GGTCTC", 3), ("GATATC", 10)])
+  second = planted(:circular, 5_000, [("GGTCTC", 3), ("GAAATC", 10)])
   for (one, other) in spellings(first, second) {
     expect best_pair(enzymes, one, other, 100, 1) is none
   }
@@ -137,16 +109,16 @@ fn overlapping_pick(shortest: Int) -> Choice? {
     Definition { name: "Distant", pattern: "GAATTC", top_offset: 1, bottom_offset: 5 },
   ])
 
-  first = plasmid("cccggg".pad_end(2_000, 'a') + "gaattc")
-  second = plasmid("ctcggg".pad_end(2_000, 'a') + "gaattc")
+  first = planted(:circular, 5_000, [("CCCGGG", 3), ("GAATTC", 2_003)])
+  second = planted(:circular, 5_000, [("CTCGGG", 3), ("GAATTC", 2_003)])
   best_pair(enzymes, first.dna(), second.dna(), 100, shortest)
 }
 
 test "a sliver that's too short to see doesn't outrank long fragments" {
   choice = overlapping_pick(each(100, 3)) else panic("no pair")
   expect choice.enzymes == ("Strict", "Distant") and choice.gap == 2_998
-  expect lengths(choice.first.fragments) == [1_998, 3_002]
-  expect lengths(choice.second.fragments) == [5_000]
+  expect sorted_lengths(choice.first.fragments) == [1_998, 3_002]
+  expect sorted_lengths(choice.second.fragments) == [5_000]
   expect choice.first.distinguishable == choice.first.fragments
   expect choice.second.distinguishable == choice.second.fragments
 }
@@ -154,7 +126,7 @@ test "a sliver that's too short to see doesn't outrank long fragments" {
 test "a piece of exactly the shortest visible length counts" {
   choice = overlapping_pick(2) else panic("no pair")
   expect choice.enzymes == ("Loose", "Strict") and choice.gap == 4_998
-  expect lengths(choice.first.distinguishable + choice.second.distinguishable) == [2]
+  expect sorted_lengths(choice.first.distinguishable + choice.second.distinguishable) == [2]
 }
 
 test "no pair will do if nothing is long enough to see" { expect overlapping_pick(5_001) is none }
@@ -173,15 +145,15 @@ test "a piece that's too short to see is still listed, and still hides a fragmen
     Definition { name: "BosI", pattern: "GAATTC", top_offset: 1, bottom_offset: 5 },
   ])
 
-  first = Dna.new("A".repeat(117) + "GATATC" + "A".repeat(877), :linear)
-  second = Dna.new("A".repeat(87) + "GATATC" + "A".repeat(907), :linear)
+  first = planted(:linear, 1_000, [("GATATC", 120)]).dna()
+  second = planted(:linear, 1_000, [("GATATC", 90)]).dna()
   expect best_pair(enzymes, first, second, 31, 100) is none
 
   choice = best_pair(enzymes, first, second, 30, 100) else panic("no pair")
   expect choice.enzymes == ("Blunt", "BosI") and choice.gap == 30
-  expect lengths(choice.first.distinguishable) == [120, 880]
-  expect lengths(choice.second.distinguishable) == [910]
-  expect lengths(choice.second.fragments) == [90, 910]
+  expect sorted_lengths(choice.first.distinguishable) == [120, 880]
+  expect sorted_lengths(choice.second.distinguishable) == [910]
+  expect sorted_lengths(choice.second.fragments) == [90, 910]
 }
 
 test "a pair needs two enzymes" {
@@ -213,7 +185,7 @@ fn expect_model_choice(
   ] {
     telling = model_distances([enzymes[i], enzymes[j]], ours, theirs, shortest)
       .filter(entry => entry.1 >= resolution)
-    expect lengths(prediction.distinguishable) == telling.map(entry => entry.0)
+    expect sorted_lengths(prediction.distinguishable) == telling.map(entry => entry.0)
     expect prediction.fragments == digest(catalog, ours.dna(), names).fragments
   }
 }
@@ -271,8 +243,8 @@ test "a lab's design is never told from itself" (seed: u32, shift: u16) {
 // Returns all of a choice but where its fragments start.
 fn summary(choice: Choice) -> ((Text, Text), Size, Bool, List<List<Int>>) {
   listed = [choice.first, choice.second].flat_map(prediction => [
-    lengths(prediction.fragments),
-    lengths(prediction.distinguishable),
+    sorted_lengths(prediction.fragments),
+    sorted_lengths(prediction.distinguishable),
   ])
   (choice.enzymes, choice.gap, choice.leaves_ring_uncut, listed)
 }

@@ -4,6 +4,7 @@ import /src/digestion { Digest, EnzymeCuts }
 import /src/dna { Dna }
 import /src/enzyme { Cut }
 import /src/fragments { Fragment }
+import ./helpers { listed_lengths, sorted_lengths }
 import ./lab { Lab }
 import ./model { Design, model_cuts, model_lengths }
 import ./samples { SampleDna, SampleEnzyme, definitions_of }
@@ -16,8 +17,6 @@ fn stock() -> Catalog {
   ])
 }
 
-fn lengths(found: Digest) -> List<Int> { found.fragments.map(fragment => Int(fragment.length)) }
-
 test "two enzymes cut a ring, one of them across its starting point" {
   expect digest(stock(), Dna.new("TTCAGGACCAAAAGAA", :circular), ["FenI", "BosI"]) == Digest {
     enzymes: [
@@ -29,11 +28,13 @@ test "two enzymes cut a ring, one of them across its starting point" {
 }
 
 test "two enzymes that cut at the same place leave no empty fragment" {
-  expect lengths(digest(stock(), Dna.new("CCGAATTCCC", :linear), ["BosI", "CamI"])) == [3, 7]
+  found = digest(stock(), Dna.new("CCGAATTCCC", :linear), ["BosI", "CamI"])
+  expect listed_lengths(found.fragments) == [3, 7]
 }
 
 test "with no enzymes the molecule stays whole" {
-  expect lengths(digest(stock(), Dna.new("GAATTC", :circular), [])) == [6]
+  found = digest(stock(), Dna.new("GAATTC", :circular), [])
+  expect listed_lengths(found.fragments) == [6]
 }
 
 test "an unknown enzyme is refused" {
@@ -51,7 +52,7 @@ fn expect_model_digest(enzymes: [Definition], design: Design) {
     expect cuts == model_cuts(enzyme, design)
   }
 
-  expect lengths(found).sorted() == model_lengths(enzymes, design)
+  expect sorted_lengths(found.fragments) == model_lengths(enzymes, design)
 }
 
 test "cuts and lengths agree with the model" (enzymes: [SampleEnzyme; 2], sample: SampleDna) {
@@ -66,8 +67,8 @@ test "a lab's patterns and offsets agree with the model" (seed: u32) {
 test "rotating a ring changes no lengths" (samples: [SampleEnzyme; 2], sample: SampleDna) {
   enzymes = definitions_of(samples)
   ring = Design { ..sample.design(), topology: :circular }
-  expected = lengths(digest_with_all(enzymes, ring)).sorted()
+  expected = sorted_lengths(digest_with_all(enzymes, ring).fragments)
   for shift in 1..ring.letters.size {
-    expect lengths(digest_with_all(enzymes, ring.rotated(shift))).sorted() == expected
+    expect sorted_lengths(digest_with_all(enzymes, ring.rotated(shift)).fragments) == expected
   }
 }

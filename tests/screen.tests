@@ -1,9 +1,9 @@
 import /restriction { screen }
 import /src/catalog { Catalog, Definition }
 import /src/dna { Dna, Topology }
-import /src/fragments { Fragment }
 import /src/gel { Gel }
 import /src/suggestion { NoMistakes, Suggestion }
+import ./helpers { insert, opposite_overhangs, planted, sorted_lengths }
 import ./model { Design }
 
 const usual = Gel { resolution: 50, percentage: 10, shortest: 200, longest: 10_000 }
@@ -25,29 +25,28 @@ fn stock(cutters: [Cutter] = Cutter.all) -> Catalog {
   }))
 }
 
+fn three_enzymes() -> Catalog { stock([:far, :near, :inner]) }
+
 // Returns a design that's all A's, but for sites that cut at these positions.
 fn with_sites(topology: Topology, length: Size, sites: [(Cutter, Size)]) -> Design {
-  var letters = "a".repeat(length)
-  for (cutter, position) in sites {
-    letters = letters[..position - 3] + cutter.pattern + letters[position + 3..]
-  }
-
-  Design { letters, topology }
+  planted(topology, length, sites.map(((cutter, position)) => (cutter.pattern, position)))
 }
 
 fn ring(length: Size, sites: [(Cutter, Size)]) -> Dna { with_sites(:circular, length, sites).dna() }
 
-fn straight(length: Size, far: Size) -> Dna { with_sites(:linear, length, [(:far, far)]).dna() }
+// Returns a straight design that Far cuts at these positions.
+fn cut_by_far(length: Size, positions: [Size]) -> Dna {
+  with_sites(:linear, length, positions.map(position => (Cutter.far, position))).dna()
+}
 
 fn plasmid(inner: Size) -> Design {
   with_sites(:circular, 5_000, [(:far, 1_000), (:near, 3_500), (:inner, inner)])
 }
 
-fn empty_ring() -> Dna { ring(4_000, [(:far, 1_000), (:near, 3_500)]) }
+// A test that calls this runs once for each strand that the design could be written from.
+fn either_strand(design: Design) -> Dna { each(design, design.turned()).dna() }
 
-fn lengths(fragments: [Fragment]) -> List<Int> {
-  fragments.map(fragment => Int(fragment.length)).sorted()
-}
+fn empty_ring() -> Dna { ring(4_000, [(:far, 1_000), (:near, 3_500)]) }
 
 // Writes each suggestion as its enzymes, each mistake's margin, its own margin and any warnings.
 fn rows(suggestions: [Suggestion]) -> List<Text> {
@@ -72,12 +71,12 @@ test "digests rank by what they catch, then by cutting every ring, margin and ca
   ]
 
   (flipped, empty) = (found[0].verdicts[0], found[0].verdicts[1])
-  expect lengths(found[0].fragments) == [700, 4_300]
-  expect lengths(flipped.fragments) == [1_300, 3_700]
+  expect sorted_lengths(found[0].fragments) == [700, 4_300]
+  expect sorted_lengths(flipped.fragments) == [1_300, 3_700]
   expect flipped.distinguishable == flipped.fragments
   expect flipped.intended_distinguishable == found[0].fragments
-  expect lengths(empty.fragments) == [4_000] and empty.distinguishable == []
-  expect lengths(empty.intended_distinguishable) == [700]
+  expect sorted_lengths(empty.fragments) == [4_000] and empty.distinguishable == []
+  expect sorted_lengths(empty.intended_distinguishable) == [700]
 }
 
 test "only as many are suggested as are wanted, with the mistakes in the order given" {
@@ -104,7 +103,8 @@ test "catching more mistakes outranks cutting every ring" {
 
 test "exactly the resolution and the percentage are enough, even with a catalog of one" {
   enzymes = if each(true, false) { stock() } else { stock([:far]) }
-  (intended, mistakes) = (straight(4_000, 1_000), [straight(3_900, 900), straight(3_901, 901)])
+  intended = cut_by_far(4_000, [1_000])
+  mistakes = [cut_by_far(3_900, [900]), cut_by_far(3_901, [901])]
   expect rows(screen(enzymes, intended, mistakes, Gel { ..usual, resolution: each(50, 100) }, 10))
     == ["Far [10, 0] 10"]
   expect screen(enzymes, intended, mistakes, Gel { ..usual, resolution: 101 }, 10) == []
@@ -113,36 +113,22 @@ test "exactly the resolution and the percentage are enough, even with a catalog 
 }
 
 test "a piece that's too long to see is listed, and hides one near it, but tells nothing" {
-  intended = straight(11_000, 1_000)
-  mistakes = [straight(21_000, 1_000), straight(11_500, 1_000)]
+  intended = cut_by_far(11_000, [1_000])
+  mistakes = [cut_by_far(21_000, [1_000]), cut_by_far(11_500, [1_000])]
   found = screen(stock(), intended, mistakes, usual, 10)
   expect rows(found) == ["Far [50, 0] 50"]
 
   caught = found[0].verdicts[0]
-  expect lengths(caught.intended_distinguishable) == [10_000]
-  expect lengths(caught.fragments) == [1_000, 20_000] and caught.distinguishable == []
+  expect sorted_lengths(caught.intended_distinguishable) == [10_000]
+  expect sorted_lengths(caught.fragments) == [1_000, 20_000] and caught.distinguishable == []
   expect screen(stock(), intended, mistakes, Gel { ..usual, longest: 9_999 }, 10) == []
-}
-
-fn opposite_overhangs() -> Catalog {
-  Catalog.new([
-    Definition { name: "BosI", pattern: "GAATTC", top_offset: 1, bottom_offset: 5 },
-    Definition { name: "PaxI", pattern: "CTGCAG", top_offset: 5, bottom_offset: 1 },
-  ])
-}
-
-// Returns a straight design whose middle fragment is 8 bases shorter on its bottom strand.
-fn insert(spacer: Size, is_turned: Bool = false) -> Dna {
-  letters = "a".repeat(20) + "gaattc" + "a".repeat(spacer) + "ctgcag" + "a".repeat(40)
-  design = Design { letters, topology: :linear }
-  if is_turned { design.turned().dna() } else { design.dna() }
 }
 
 const fine = Gel { resolution: 7, percentage: 10, shortest: 1, longest: 1_000 }
 
 test "overhangs give the same margins, whichever strand each design is written from" {
-  intended = insert(30, each(false, true))
-  mistakes = [insert(50, each(false, true)), insert(200, each(false, true))]
+  intended = either_strand(insert(30))
+  mistakes = [either_strand(insert(50)), either_strand(insert(200))]
   expect rows(screen(opposite_overhangs(), intended, mistakes, fine, 10))
     == ["PaxI [20, 73] 20", "BosI [16, 67] 16", "BosI + PaxI [13, 77] 13"]
   expect rows(screen(opposite_overhangs(), intended, mistakes, Gel { ..fine, resolution: 8 }, 10))
@@ -150,13 +136,13 @@ test "overhangs give the same margins, whichever strand each design is written f
 }
 
 test "a missed mistake has no distinguishable fragment, even if its top strand has a clear one" {
-  mistakes = [insert(50), insert(200)]
-  caught = screen(opposite_overhangs(), insert(30), mistakes, fine, 10)[2].verdicts[0]
-  expect lengths(caught.distinguishable) == [60]
+  mistakes = [insert(50).dna(), insert(200).dna()]
+  caught = screen(opposite_overhangs(), insert(30).dna(), mistakes, fine, 10)[2].verdicts[0]
+  expect sorted_lengths(caught.distinguishable) == [60]
 
   coarser = Gel { ..fine, resolution: 8 }
-  missed = screen(opposite_overhangs(), insert(30), mistakes, coarser, 10)[2].verdicts[0]
-  expect lengths(missed.fragments) == [21, 41, 60]
+  missed = screen(opposite_overhangs(), insert(30).dna(), mistakes, coarser, 10)[2].verdicts[0]
+  expect sorted_lengths(missed.fragments) == [21, 41, 60]
   expect missed.distinguishable == [] and missed.intended_distinguishable == []
 }
 
@@ -177,12 +163,6 @@ test "a screen needs a mistake" {
   expect screen(stock(), empty_ring(), [], usual, 10) fails NoMistakes {}
 }
 
-fn three_enzymes() -> Catalog { stock([:far, :near, :inner]) }
-
-fn cut_by_far(length: Size, positions: [Size]) -> Dna {
-  with_sites(:linear, length, positions.map(position => (Cutter.far, position))).dna()
-}
-
 test "a band limit takes out the crowded digests, which use up none of those wanted" {
   intended =
     ring(6_000, [(:far, 1_000), (:near, 4_500), (:inner, 1_300), (:inner, 1_800), (:inner, 2_600)])
@@ -197,7 +177,8 @@ test "a band limit takes out the crowded digests, which use up none of those wan
     "Near [16] 16",
   ]
 
-  expect all.map(one => "{lengths(one.fragments)} {lengths(one.verdicts[0].fragments)}") == [
+  lanes = all.map(one => [one.fragments, one.verdicts[0].fragments].map(sorted_lengths))
+  expect lanes.map(both => "{both[0]} {both[1]}") == [
     "[500, 800, 4700] [300, 4700]",
     "[300, 500, 800, 4400] [300, 300, 4400]",
     "[500, 800, 1900, 2800] [300, 1900, 2800]",
@@ -215,10 +196,10 @@ test "a band limit takes out the crowded digests, which use up none of those wan
 
 test "fragments of one length are one band, and those a base apart are two" {
   sites: List<Size> = [1_000, 2_000, 3_000]
-  mistakes = [straight(4_000, 2_000)]
+  mistakes = [cut_by_far(4_000, [2_000])]
   found = screen(three_enzymes(), cut_by_far(4_000, sites), mistakes, usual, 10, 1)
   expect rows(found) == ["Far [50] 50"]
-  expect lengths(found[0].fragments) == [1_000, 1_000, 1_000, 1_000]
+  expect sorted_lengths(found[0].fragments) == [1_000, 1_000, 1_000, 1_000]
 
   longer = cut_by_far(4_001, sites)
   expect screen(three_enzymes(), longer, mistakes, usual, 10, 1) == []
@@ -229,14 +210,14 @@ test "a fragment that can't be seen makes no band, and is still listed" {
   (intended, mistakes) = (cut_by_far(11_200, [199, 1_199]), [cut_by_far(2_000, [])])
   found = screen(three_enzymes(), intended, mistakes, usual, 10, 1)
   expect rows(found) == ["Far [50] 50"]
-  expect lengths(found[0].fragments) == [199, 1_000, 10_001]
+  expect sorted_lengths(found[0].fragments) == [199, 1_000, 10_001]
 
   wider = each(Gel { ..usual, shortest: 199 }, Gel { ..usual, longest: 10_001 })
   expect screen(three_enzymes(), intended, mistakes, wider, 10, 1) == []
 }
 
 test "a mistake crowds a digest whether it's caught or missed" {
-  (intended, caught) = (straight(3_000, 1_000), straight(3_000, 1_500))
+  (intended, caught) = (cut_by_far(3_000, [1_000]), cut_by_far(3_000, [1_500]))
   missed = cut_by_far(4_020, [1_000, 3_000])
   expect rows(screen(three_enzymes(), intended, [caught, missed], usual, 10, 3))
     == ["Far [33, 0] 33"]
@@ -256,8 +237,8 @@ test "a pair may be suggested though each of its enzymes is crowded alone" {
 
 test "a design that's crowded on one strand is crowded whichever strand it's written from" {
   // BosI leaves two pieces of 1,000 on one strand, and 1,004 and 996 on the other.
-  design = Design { letters: "a".repeat(999) + "gaattc" + "a".repeat(995), topology: :linear }
-  (sticky, uncut) = (each(design, design.turned()).dna(), cut_by_far(2_000, []))
+  design = planted(:linear, 2_000, [("GAATTC", 1_002)])
+  (sticky, uncut) = (either_strand(design), cut_by_far(2_000, []))
   (intended, mistake) = each((sticky, uncut), (uncut, sticky))
   expect screen(opposite_overhangs(), intended, [mistake], usual, 10, 1) == []
   expect rows(screen(opposite_overhangs(), intended, [mistake], usual, 10, 2)) == ["BosI [50] 50"]
@@ -277,7 +258,7 @@ test "a blank lane is marked, only if it's the intended design's, and ranks no l
 }
 
 test "a lane is blank if its pieces are all too short to see" {
-  (intended, mistakes) = (straight(300, 150), [cut_by_far(300, [])])
+  (intended, mistakes) = (cut_by_far(300, [150]), [cut_by_far(300, [])])
   expect rows(screen(three_enzymes(), intended, mistakes, usual, 10)) == ["Far [50] 50 blank"]
   expect rows(screen(three_enzymes(), intended, mistakes, Gel { ..usual, shortest: 150 }, 10))
     == ["Far [50] 50"]
@@ -293,8 +274,8 @@ test "a lane that's blank on one strand is marked whichever strand the design is
   // BosI leaves 100 and 200 on one strand, and 104 and 196 on the other.
   enzymes =
     Catalog.new([Definition { name: "BosI", pattern: "GAATTC", top_offset: 1, bottom_offset: 5 }])
-  design = Design { letters: "a".repeat(99) + "gaattc" + "a".repeat(195), topology: :linear }
-  (intended, mistakes) = (each(design, design.turned()).dna(), [cut_by_far(2_000, [])])
+  design = planted(:linear, 300, [("GAATTC", 102)])
+  (intended, mistakes) = (either_strand(design), [cut_by_far(2_000, [])])
   expect rows(screen(enzymes, intended, mistakes, usual, 10)) == ["BosI [90] 90 blank"]
   expect rows(screen(enzymes, intended, mistakes, Gel { ..usual, shortest: 196 }, 10))
     == ["BosI [90] 90"]

@@ -3,9 +3,9 @@
 import random
 import /restriction { digest, screen }
 import /src/catalog { Catalog, Definition }
-import /src/fragments { Fragment }
 import /src/gel { Gel }
 import /src/suggestion { BandLimit, Suggestion }
+import ./helpers { sorted_lengths }
 import ./lab { Lab }
 import ./model { Design, model_bands, model_clear, model_is_blank, model_lengths, model_screen }
 import ./samples { SampleDna, SampleEnzyme, definitions_of }
@@ -78,10 +78,6 @@ fn SampleRequest.request(self) -> Request {
   }
 }
 
-fn lengths(fragments: [Fragment]) -> List<Int> {
-  fragments.map(fragment => Int(fragment.length)).sorted()
-}
-
 // Six enzymes make 21 digests.
 type SmallCount = Int where 1 <= it <= 22
 
@@ -106,7 +102,7 @@ fn expect_model_answer(request: Request, count: Int) {
         (verdict.intended_distinguishable, intended, mistakes[at]),
       ] {
         clear = model_clear(expected.mix, ours, theirs, gel).map(entry => entry.0)
-        expect lengths(listed) == if verdict.margin > 0 { clear } else { [] }
+        expect sorted_lengths(listed) == if verdict.margin > 0 { clear } else { [] }
       }
     }
   }
