@@ -10,6 +10,9 @@ import ./lab { Lab }
 import ./model { Design, model_bands, model_clear, model_is_blank, model_lengths, model_screen }
 import ./samples { SampleDna, SampleEnzyme, definitions_of }
 
+// No request has more than six enzymes, which make six digests alone and 15 in pairs.
+const every_digest = 21
+
 // A screen's catalog, designs, gel and band limit.
 data Request {
   enzymes: List<Definition>,
@@ -29,6 +32,8 @@ fn Request.answer(self, count: Int) -> List<Suggestion> {
     @band_limit,
   )
 }
+
+fn Request.whole_ranking(self) -> List<Suggestion> { @answer(every_digest) }
 
 // Returns a gel for designs of about `scale` bases. A coarse one seldom catches anything, so each
 // number is usually near its finest.
@@ -78,8 +83,7 @@ fn SampleRequest.request(self) -> Request {
   }
 }
 
-// Six enzymes make 21 digests.
-type SmallCount = Int where 1 <= it <= 22
+type SmallCount = Int where 1 <= it <= every_digest + 1
 
 fn expect_model_answer(request: Request, count: Int) {
   Request { enzymes, intended, mistakes, gel, band_limit } = request
@@ -131,10 +135,11 @@ test "a screen with a band limit agrees with the model" (
 
 test "a band limit changes nothing in the suggestions that remain" (seed: u32, limit: SmallLimit) {
   request = lab_request(seed)
-  remaining = Request { ..request, band_limit: limit }.answer(21)
+  remaining = Request { ..request, band_limit: limit }.whole_ranking()
   expect remaining
-    == request.answer(21).filter(one => remaining.any(other => other.enzymes == one.enzymes))
-  expect Request { ..request, band_limit: Int.max_value() }.answer(21) == request.answer(21)
+    == request.whole_ranking().filter(one => remaining.any(other => other.enzymes == one.enzymes))
+  expect Request { ..request, band_limit: Int.max_value() }.whole_ranking()
+    == request.whole_ranking()
 }
 
 fn has_uneven_strands(enzymes: [Definition], design: Design, gel: Gel) -> Bool {
@@ -147,9 +152,8 @@ test "a lab's screens have lists that a limit thins, and strands that differ in 
   var thinned = 0, uneven = 0
   for seed in 0..50 {
     request = lab_request(u32(seed))
-    if 0 < Request { ..request, band_limit: 4 }.answer(21).size < request.answer(21).size {
-      thinned += 1
-    }
+    limited = Request { ..request, band_limit: 4 }
+    if 0 < limited.whole_ranking().size < request.whole_ranking().size { thinned += 1 }
 
     Request { enzymes, intended, mistakes, gel, .. } = request
     if (mistakes + [intended]).any(design => has_uneven_strands(enzymes, design, gel)) {
@@ -163,7 +167,7 @@ test "a lab's screens have lists that a limit thins, and strands that differ in 
 test "a lab's screens have long lists, warnings, and mistakes that are caught and missed" {
   var long = 0, warned = 0, partial = 0, several = 0
   for seed in 0..50 {
-    found = lab_request(u32(seed)).answer(21)
+    found = lab_request(u32(seed)).whole_ranking()
     if found.size >= 5 { long += 1 }
     if found.any(each => each.leaves_ring_uncut) { warned += 1 }
     if found.any(each => each.verdicts.any(verdict => verdict.margin == 0)) { partial += 1 }
@@ -184,7 +188,8 @@ fn expect_same_however_written(request: Request, seed: u32) {
   rng.shuffle(edit order)
   intended = respelled(edit rng, request.intended)
   mistakes = order.map(at => respelled(edit rng, request.mistakes[at]))
-  (before, after) = (request.answer(21), Request { ..request, intended, mistakes }.answer(21))
+  before = request.whole_ranking()
+  after = Request { ..request, intended, mistakes }.whole_ranking()
   expect after.size == before.size
   for place, one in before {
     other = after[place]
@@ -230,7 +235,7 @@ fn borderline_request(seed: u32) -> Request {
 }
 
 test "a blank lane is marked as the model marks it, however the designs are written" (seed: u32) {
-  expect_model_answer(borderline_request(seed), 21)
+  expect_model_answer(borderline_request(seed), every_digest)
   expect_same_however_written(borderline_request(seed), seed)
 }
 
@@ -238,7 +243,7 @@ test "borderline screens leave neither strand blank, only the top, only the bott
   var kinds = Map<(Bool, Bool), Int>()
   for seed in 0..100 {
     request = borderline_request(u32(seed))
-    for suggestion in request.answer(21) {
+    for suggestion in request.whole_ranking() {
       mix = request.enzymes.filter(enzyme => suggestion.enzymes.has(enzyme.name))
       top = model_bands(mix, request.intended, request.gel)
       bottom = model_bands(mix, request.intended.turned(), request.gel)
@@ -256,7 +261,7 @@ test "no digest tells a design from itself, even on the finest gel" (
   var rng = random.new(seed)
   gel = Gel { resolution: 1, percentage: 1, shortest: 1, longest: Int.max_value() }
   for request in [sample.request(), lab_request(seed)] {
-    expect Request { ..request, mistakes: [respelled(edit rng, request.intended)], gel }.answer(21)
-      == []
+    same = respelled(edit rng, request.intended)
+    expect Request { ..request, mistakes: [same], gel }.whole_ranking() == []
   }
 }
