@@ -127,6 +127,7 @@ pub proof fn starts_decide_fragments(a: [Fragment], b: [Fragment], size: Int) {
     prove starts_at(a, fragment.start)
   }
 
+  // The same goes the other way around.
   prove every fragment in b { starts_at(a, fragment.start) } by {
     prove starts_at(b, fragment.start)
   }
@@ -136,5 +137,7 @@ pub proof fn starts_decide_fragments(a: [Fragment], b: [Fragment], size: Int) {
     b.map(fragment => fragment.start),
     (x, y) => x < y,
   )
+
+  // Both have the same starts in rising order, and each length reaches to the next start.
   prove a.size == b.size and every at in 0..a.size { a[at].start == b[at].start }
 }

@@ -70,7 +70,6 @@ pub proof fn run_is_scored(run: Run, pair: [Enzyme], question: Screen) {
   claim run.leaves_ring_uncut() == question.leaves_any_uncut(pair)
 
   prove margins == run.margins
-  prove run.caught_margins().size == run.margins.count(margin => margin > 0)
 }
 
 pub proof fn run_is_crowded(run: Run, pair: [Enzyme], question: Screen) {
