@@ -17,6 +17,18 @@ fn screen_succeeds_if_the_first_suggestion_catches_every_mistake() {
 }
 
 #[test]
+fn screen_answers_as_the_readme_shows() {
+    let args = "screen enzymes.txt 50 10 100 10000 2 intended.fasta flipped.fasta no-insert.fasta";
+    let expected = "1. CamI + KenI catches 2 of 2, with a margin of 39%\n\
+                    flipped.fasta, 49%: 482* 418* against 824* 76\n\
+                    no-insert.fasta, 39%: 500* against 824* 76\n\
+                    2. CamI + SomV catches 2 of 2, with a margin of 34%\n\
+                    flipped.fasta, 46%: 728* 172* against 570* 330*\n\
+                    no-insert.fasta, 34%: 500* against 570* 330*\n";
+    assert_eq!(run(args), answered(expected));
+}
+
+#[test]
 fn screen_lists_what_each_digest_catches_and_misses() {
     let expected = "1. CamI + KenI catches 1 of 2, with a margin of 49%\n\
                     flipped.fasta, 49%: 482* 418* against 824* 76\n\

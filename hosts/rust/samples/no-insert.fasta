@@ -1,0 +1,8 @@
+>no insert, circular
+TTCACTGAGCGTGCCATGTCAGCATGCTAGCGTATCGCCCCCCAATGCCCCGCAATAGGGTAATTCGCCGACGAG
+TAAGCGTAGATTACACACCCAGGAAACGATCTAGACAGATTGAAATCCCCTTCATTATAGGTCGTGTAGCGCTAG
+GGATCCACAGTCACCTTTAAAGGAAGAATCAGAGGCAAGATCTACGTGGCAGTCTCGTGTTGACGCCTTAGCCGG
+TGGCGAACAGTATTGACCTGGCCGATGCTAATATTCTGATTTGGGGTTGATTTGCGCTTCAGGCGCTAAAGTGGT
+TTTGAGTAACATGTCCTTTTGACGGGAGCAGGTCGCCTCAAGATAAGAGTAAACCTGCCTACCAAAACTTTAAGC
+CGGCAGAAGCTTAACTATACCCACCCCAGCTGGGATGTGTACTCTGTTACACCGTCAGTGAGTGTAATGCTCTGG
+CTAGAGCCCACGCTTCCGGCTTCGTCCTCGTGCTCCAAGTACGATACGAA
